@@ -1,0 +1,24 @@
+# Notes
+
+## Open questions
+SPEC.md is a short brief. These are the gaps that matter most, and what the program does for now.
+
+- **How do we know that a case is finished, or that the applicant has the next move?** An event
+  doesn't say. So staff mark each activity as one that opens a case, asks the applicant, is the
+  applicant's answer, or closes a case. Marks apply to past events too.
+- **Is a case finished if it was closed at the same timestamp as other work?** That would assume an
+  order. It's reported as unclear, and isn't a completion.
+- **Whose time is it when the agency works on while a request to the applicant is unanswered?** The
+  applicant's, until an answer or a closing. One answer ends the wait, however often they were asked.
+- **Do all systems give times equally exactly?** We assume so. If one sends only dates, as midnight,
+  its events seem to come before that day's events from the others.
+- **Are case numbers really anonymous?** We trust the senders. The server can't tell.
+
+## Rules that must always hold
+1. Events with the same timestamp never prove an order, and nor does the order in which they arrive.
+2. An open case is never counted as a completion, quick or otherwise.
+3. Every case belongs to exactly one variation.
+4. A simplified view says exactly how many cases it leaves out.
+5. Each stretch of a case's time is counted once, and an applicant is never blamed for time when
+   nothing had been asked of them.
+6. An event that the server has confirmed is never lost, and sending it again never counts it twice.
