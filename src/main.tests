@@ -1,0 +1,83 @@
+// These tests run the real main on a simulated network, disk and clock. The clock starts just after
+// 2027-03-01T09:00:00Z.
+import tasks
+import server/scenarios { power_loss, set_disk_fault, start, write_bytes }
+
+with scenarios
+
+fn with_server(scenario: fn()) {
+  scenarios.run(main, settings: ["--listen", "127.0.0.1:8090"], scenario)
+}
+
+// Sends lines on the named connection, which stays open. Returns the replies, if there were any.
+fn send(connection: Str, lines: Str) -> Text {
+  write_bytes(connection, "{lines}\n", 10s).bytes().utf8_lossy().trim_end()
+}
+
+const receipt = "EVENT 1 receive oslo 2026-01-05T09:00:00Z"
+
+test "an event that's sent again is a duplicate, in any time zone and after a power failure" {
+  with_server(() => {
+    expect send("a", receipt) == "OK new"
+    expect send("a", "EVENT 1 receive oslo 2026-01-05T10:00:00+01:00") == "OK duplicate"
+    expect send("a", "EVENT 1 receive bodø 2026-01-05T09:00:00Z") == "OK new"
+    expect send("a", "EVENT 2 receive oslo 2026-01-05T09:00:00Z") == "OK new"
+
+    power_loss()
+    start([])
+    expect send("b", receipt) == "OK duplicate"
+  })
+}
+
+test "a bad event is told why, and the connection carries on" {
+  with_server(() => {
+    for (line, reason) in [
+      ("EVENT 1 receive oslo", "arguments"),
+      ("EVENT 1 a+b oslo 2026-01-05T09:00:00Z", "bad_name"),
+      ("EVENT 1 receive oslo 2026-02-30T09:00:00Z", "bad_time"),
+      ("EVENT 1 receive oslo 2026-01-05T09:00:00", "bad_time"),
+      ("EVENT 1 receive oslo 2027-03-01T09:06:00Z", "future"),
+      ("EVENT 1 receive oslo 9999-12-31T23:59:59Z", "future"),
+    ] {
+      expect send("a", line).starts_with("ERR {reason} ")
+    }
+
+    expect send("a", "EVENT 1 receive oslo 2027-03-01T09:04:00Z") == "OK new"
+  })
+}
+
+test "a line that isn't a command, or is too long, closes the connection" {
+  with_server(() => {
+    for (line, reason) in [("HELLO", "unknown"), ("x".repeat(2_000)[..], "too_long")] {
+      reply = write_bytes(reason, "{line}\n{receipt}\n", 5s)
+      expect reply.bytes().starts_with("ERR {reason} ") and reply.is_closed()
+    }
+
+    expect send("a", receipt) == "OK new"
+  })
+}
+
+test "an event that can't be saved isn't confirmed" {
+  with_server(() => {
+    set_disk_fault(:full)
+    expect send("a", receipt).starts_with("ERR full ")
+    set_disk_fault(:ok)
+    expect send("a", receipt) == "OK new"
+  })
+}
+
+test "when several systems send the same event at once, it's new to only one" {
+  with_server(() => {
+    replies = simulate(only: [], () => tasks.map_index(3, i => send("system-{i}", receipt)))
+    expect replies.sorted() == ["OK duplicate", "OK duplicate", "OK new"]
+  })
+}
+
+// This runs many times, with a crash, a power loss or a bad disk at each step in turn.
+test "whatever fails, a confirmed event is kept" {
+  with_server(() => {
+    first = simulate(() => send("a", receipt))
+    second = send("b", receipt)
+    expect second == "OK duplicate" or (second == "OK new" and first != "OK new")
+  })
+}

@@ -1,0 +1,21 @@
+// Parses a line into a request. README.md lists the commands.
+import time
+import ./names { Name }
+import ./rejection { Rejection }
+import ./timeline { Event, Work }
+
+pub type Request = event(case: Name, event: Event)
+
+pub fn parse(line: [u8]) -> Request {
+  match line.utf8_lossy().words().list() {
+    ["EVENT", case, activity, office, at] => {
+      work = Work { activity: parse_name(activity), office: parse_name(office) }
+      :event(parse_name(case), Event { at: parse_time(at), work })
+    }
+    ["EVENT", ..] => fail Rejection.arguments
+    else => fail Rejection.unknown
+  }
+}
+
+fn parse_name(word: Str) -> Name { names.parse(word) else fail Rejection.bad_name }
+fn parse_time(word: Str) -> Moment { time.parse(word) else fail Rejection.bad_time }

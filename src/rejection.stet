@@ -1,0 +1,12 @@
+// Why a request was refused. The client gets "ERR", the case's name and its explanation.
+pub table Rejection | explanation: Str {
+  unknown           | "there's no such command"
+  arguments         | "the command has the wrong number of arguments"
+  bad_name          | "a name is up to 100 bytes of letters, digits and _ - . / :"
+  bad_time          | "a time is written like 2026-03-01T09:30:00+01:00"
+  future            | "the time is over five minutes ahead of the server's clock"
+  full              | "the server has no room for this"
+  down              | "the change may not have been saved, so send it again"
+}
+
+pub fn Rejection.reply(self) -> Text { "ERR {@name} {@explanation}" }
