@@ -81,3 +81,30 @@ test "whatever fails, a confirmed event is kept" {
     expect second == "OK duplicate" or (second == "OK new" and first != "OK new")
   })
 }
+
+test "lines that are sent together each get their own reply, in order" {
+  with_server(() => {
+    replies = send(
+      "a",
+      """
+        {receipt}
+        EVENT 1 decide oslo 2099-01-01T00:00:00Z
+        {receipt}\r
+        EVENT 1 decide oslo yesterday
+        EVENT 1 decide oslo 2026-01-06T09:00:00Z
+        """,
+    )
+    expect replies.lines().map(line => line.words().list()[..2].join(" "))
+      == ["OK new", "ERR future", "OK duplicate", "ERR bad_time", "OK new"]
+  })
+}
+
+test "a stream of events doesn't wait for the disk once for each" {
+  with_server(() => {
+    set_disk_fault(:slow(1s))
+    lines = List.filled_by(450, i => "EVENT {i} receive oslo 2026-01-05T09:00:00Z\n").join("")
+    expected = "OK new\n".repeat(450)
+    reply = scenarios.write_bytes_until("a", lines, 20s, got => got.bytes().size >= expected.size)
+    expect reply.bytes() == expected.bytes
+  })
+}

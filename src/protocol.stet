@@ -4,13 +4,19 @@ import ./names { Name }
 import ./rejection { Rejection }
 import ./timeline { Event, Work }
 
-pub type Request = event(case: Name, event: Event)
+pub data CaseEvent { case: Name, event: Event }
+
+pub type Request = event(CaseEvent) | invalid(Rejection)
 
 pub fn parse(line: [u8]) -> Request {
-  match line.utf8_lossy().words().list() {
+  parse_words(line.utf8_lossy().words().list()) catch reason { :invalid(reason) }
+}
+
+fn parse_words(words: [Str]) -> Request {
+  match words {
     ["EVENT", case, activity, office, at] => {
       work = Work { activity: parse_name(activity), office: parse_name(office) }
-      :event(parse_name(case), Event { at: parse_time(at), work })
+      :event(CaseEvent { case: parse_name(case), event: Event { at: parse_time(at), work } })
     }
     ["EVENT", ..] => fail Rejection.arguments
     else => fail Rejection.unknown

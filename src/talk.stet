@@ -1,46 +1,44 @@
-// Handles one connection. A change is confirmed only once it's on disk.
-import error
+// Handles one connection: it reads each request, and sends the replies in the same order.
 import net
 import server/listener
-import server/rules
-import ./protocol
-import ./rejection { Rejection }
-import ./state { database }
+import ./commands
+import ./protocol { CaseEvent }
 
 const max_line_size = 1_024
+const max_batch_size = 200
 
 pub const options: listener.Options = listener.Options { idle_timeout: 10m, shutdown_timeout: 4s }
 
 pub fn handle_connection(edit connection: listener.Connection) {
   loop {
     connection.mark_idle()  // A shutdown doesn't wait for a connection that is between requests.
-    line = connection.read_line(max_line_size)
-    reply = respond(line) catch e {
-      match e {
+    match protocol.parse(connection.read_line(max_line_size)) {
+      :event(first) => {
+        replies = commands.record(read_batch(edit connection, first))
+        connection.send("{replies.join("\n")}\n")
+      }
+      :invalid(reason) => {
+        connection.send("{reason.reply()}\n")
+
         // The client may be speaking another protocol, so its later lines mustn't run as commands.
-        Rejection(:unknown) => return connection.send("{Rejection.unknown.reply()}\n")
-        Rejection(reason) => reason.reply()
-        error.Error(failure) => explain_failed_save(failure).reply()
+        if reason is :unknown { return }
       }
     }
-
-    connection.send("{reply}\n")
   }
 }
 
-fn respond(line: [u8]) -> Text {
-  match protocol.parse(line) {
-    :event(case, event) => {
-      recorded =
-        database.change(rules.no_caller(), (state, tx) => state.record(case, event, tx.now))
-      "OK {recorded.name}"
-    }
+// Returns `first` and the events that have already arrived right behind it, so that they can share
+// one write to disk. It never waits, and leaves any other line to be read as usual.
+fn read_batch(edit connection: listener.Connection, take first: CaseEvent) -> List<CaseEvent> {
+  var batch: List<CaseEvent> = [first]
+  while batch.size < max_batch_size {
+    end = connection.buffered().first_items(max_line_size).find('\n') else break
+    :event(next) = protocol.parse(connection.buffered()[..end]) else break
+    batch.push(next)
+    connection.skip(end + 1)
   }
-}
 
-fn explain_failed_save(failure: error.Error) -> Rejection {
-  Log.line("can't save a change: {failure}")
-  if failure.status == 507 and failure.had_no_effect() { :full } else { :down }
+  batch
 }
 
 pub fn send_goodbye(socket: net.Conn, reason: listener.EndReason) {

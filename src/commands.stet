@@ -1,0 +1,31 @@
+// The commands that write. Each returns its reply only once its change is on disk.
+import error
+import server/rules
+import ./protocol { CaseEvent }
+import ./rejection { Rejection }
+import ./state { database }
+
+// Saves the events in one change, and returns a reply for each. One that's refused doesn't stop the
+// others.
+pub fn record(batch: [CaseEvent]) -> List<Text> {
+  database.change(rules.no_caller(), (state, tx) => {
+    var replies = List<Text>()
+    for item in batch {
+      recorded = state.record(item.case, item.event, tx.now) catch reason {
+        replies.push(reason.reply())
+        continue
+      }
+
+      replies.push("OK {recorded.name}")
+    }
+
+    replies
+  }) catch failure {
+    List.filled(batch.size, explain_failed_save(failure).reply())
+  }
+}
+
+fn explain_failed_save(failure: error.Error) -> Rejection {
+  Log.line("can't save a change: {failure}")
+  if failure.status == 507 and failure.had_no_effect() { :full } else { :down }
+}
