@@ -1,5 +1,8 @@
 // Why a request was refused. The client gets "ERR", the case's name and its explanation.
 pub table Rejection | explanation: Str {
+  sign_in           | "begin with AUTH system TOKEN or AUTH staff TOKEN"
+  bad_token         | "the token isn't valid"
+  busy              | "try again later"
   unknown           | "there's no such command"
   arguments         | "the command has the wrong number of arguments"
   bad_name          | "a name is up to 100 bytes of letters, digits and _ - . / :"

@@ -1,15 +1,24 @@
 // Handles one connection: it reads each request, and sends the replies in the same order.
 import net
 import server/listener
+import ./access { Tokens }
 import ./commands
 import ./protocol { CaseEvent }
+import ./rejection { Rejection }
 
 const max_line_size = 1_024
 const max_batch_size = 200
 
 pub const options: listener.Options = listener.Options { idle_timeout: 10m, shutdown_timeout: 4s }
 
-pub fn handle_connection(edit connection: listener.Connection) {
+pub fn handle_connection(edit connection: listener.Connection, tokens: Tokens) {
+  connection.mark_idle()
+  greeting = connection.read_line(max_line_size)
+  caller = tokens.sign_in(connection.socket, greeting) catch reason {
+    return connection.send("{reason.reply()}\n")
+  }
+
+  connection.send("OK {caller.name}\n")
   loop {
     connection.mark_idle()  // A shutdown doesn't wait for a connection that is between requests.
     match protocol.parse(connection.read_line(max_line_size)) {
@@ -43,7 +52,7 @@ fn read_batch(edit connection: listener.Connection, take first: CaseEvent) -> Li
 
 pub fn send_goodbye(socket: net.Conn, reason: listener.EndReason) {
   match reason {
-    :full => _ = Net.write(socket, "ERR busy the server has too many connections\n")
+    :full => _ = Net.write(socket, "{Rejection.busy.reply()}\n")
     :too_long => _ = Net.write(socket, "ERR too_long a line is up to {max_line_size} bytes\n")
     :draining | :idle | :stopped(_) | :closed | :aborted => {}
   }
