@@ -2,9 +2,21 @@
 import net
 import server/auth_throttle
 import server/config
+import ./protocol { Request }
 import ./rejection { Rejection }
 
 pub type Caller = system | staff
+
+// Returns the request, or a refusal in its place.
+pub fn Caller.screen(self, take request: Request) -> Request {
+  claim if self is :system { result is :event(_) | :invalid(_) }
+  claim if self is :staff or request is :event(_) { result == request }
+
+  match request {
+    :event(_) | :invalid(_) => request
+    :command(_) | :query(_) => if self is :staff { request } else { :invalid(:forbidden) }
+  }
+}
 
 pub type Tokens { systems: config.Tokens, staff: config.Tokens }
 

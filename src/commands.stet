@@ -1,7 +1,7 @@
 // The commands that write. Each returns its reply only once its change is on disk.
 import error
 import server/rules
-import ./protocol { CaseEvent }
+import ./protocol { CaseEvent, Command }
 import ./rejection { Rejection }
 import ./state { database }
 
@@ -23,6 +23,16 @@ pub fn record(batch: [CaseEvent]) -> List<Text> {
   }) catch failure {
     List.filled(batch.size, explain_failed_save(failure).reply())
   }
+}
+
+pub fn run(command: Command) -> Text {
+  database.change(rules.no_caller(), (state, _) => match command {
+    :mark(activity, role) => state.mark(activity, role)
+  }) catch failure {
+    return explain_failed_save(failure).reply()
+  }
+
+  "OK"
 }
 
 fn explain_failed_save(failure: error.Error) -> Rejection {

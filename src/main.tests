@@ -146,3 +146,23 @@ test "nothing is done for a client without the right token" {
     expect send("system", receipt) == "OK new"
   })
 }
+
+test "staff can mark an activity, before or after it's seen, and a system can't" {
+  with_server(() => {
+    expect send("system", receipt) == "OK new"
+    expect send("system", each("MARK receive closes", "ACTIVITIES")).starts_with("ERR forbidden ")
+    expect send("staff", "ACTIVITIES") == "OK 1\nactivity name=receive role=work events=1"
+    expect send("staff", "MARK receive starts").starts_with("ERR bad_role ")
+    for mark in ["receive opens", "decide closes", "typo asks", "typo work"] {
+      expect send("staff", "MARK {mark}") == "OK"
+    }
+
+    power_loss()
+    start([])
+    expect visit("later", "ACTIVITIES") == """
+      OK 2
+      activity name=decide role=closes events=0
+      activity name=receive role=opens events=1
+      """
+  })
+}

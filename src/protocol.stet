@@ -2,11 +2,14 @@
 import time
 import ./names { Name }
 import ./rejection { Rejection }
+import ./roles { Role }
 import ./timeline { Event, Work }
 
 pub data CaseEvent { case: Name, event: Event }
 
-pub type Request = event(CaseEvent) | invalid(Rejection)
+pub type Request = event(CaseEvent) | command(Command) | query(Query) | invalid(Rejection)
+pub type Command = mark(activity: Name, role: Role)
+pub type Query = | activities
 
 pub fn parse(line: [u8]) -> Request {
   parse_words(line.utf8_lossy().words().list()) catch reason { :invalid(reason) }
@@ -18,10 +21,13 @@ fn parse_words(words: [Str]) -> Request {
       work = Work { activity: parse_name(activity), office: parse_name(office) }
       :event(CaseEvent { case: parse_name(case), event: Event { at: parse_time(at), work } })
     }
-    ["EVENT", ..] => fail Rejection.arguments
+    ["MARK", activity, role] => :command(:mark(parse_name(activity), parse_role(role)))
+    ["ACTIVITIES"] => :query(:activities)
+    ["EVENT" | "MARK" | "ACTIVITIES", ..] => fail Rejection.arguments
     else => fail Rejection.unknown
   }
 }
 
 fn parse_name(word: Str) -> Name { names.parse(word) else fail Rejection.bad_name }
 fn parse_time(word: Str) -> Moment { time.parse(word) else fail Rejection.bad_time }
+fn parse_role(word: Str) -> Role { Role.from_name(word) else fail Rejection.bad_role }

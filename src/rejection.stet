@@ -7,6 +7,8 @@ pub table Rejection | explanation: Str {
   arguments         | "the command has the wrong number of arguments"
   bad_name          | "a name is up to 100 bytes of letters, digits and _ - . / :"
   bad_time          | "a time is written like 2026-03-01T09:30:00+01:00"
+  bad_role          | "a role is work, opens, asks, answers or closes"
+  forbidden         | "only staff may do that"
   future            | "the time is over five minutes ahead of the server's clock"
   full              | "the server has no room for this"
   down              | "the change may not have been saved, so send it again"

@@ -3,12 +3,19 @@ import server/saved_state
 import server/store
 import ./names { Name }
 import ./rejection { Rejection }
+import ./roles { Role }
 import ./timeline { Event, Timeline }
 
 // How far a sender's clock may be ahead of ours. Anything later hasn't happened yet.
 const max_clock_skew = 5m
 
-pub type State { pub readonly cases: store.Table<Name, Timeline> = store.Table() }
+// An activity is listed while it has events or a mark.
+pub data Activity { role: Role = :work, events: Int = 0 }
+
+pub type State {
+  pub readonly cases: store.Table<Name, Timeline> = store.Table(),
+  pub readonly activities: store.Table<Name, Activity> = store.Table(),
+}
 
 pub State is store.Tables
 
@@ -45,5 +52,16 @@ pub fn State.record(edit self, case: Name, event: Event, now: Moment) -> Recorde
 
   if edit known is some(timeline) { timeline.add(event) }
   @cases.put(case, known else Timeline(event))
+  @change_activity(event.work.activity, activity => { activity.events += 1 })
   :new
+}
+
+pub fn State.mark(edit self, name: Name, role: Role) {
+  @change_activity(name, activity => { activity.role = role })
+}
+
+fn State.change_activity(edit self, name: Name, change: fn(edit Activity)) {
+  var activity = @activities.get(name) else Activity {}
+  change(edit activity)
+  if activity == Activity {} { @activities.remove(name) } else { @activities.put(name, activity) }
 }

@@ -3,8 +3,10 @@ import net
 import server/listener
 import ./access { Tokens }
 import ./commands
-import ./protocol { CaseEvent }
+import ./protocol { CaseEvent, Query }
 import ./rejection { Rejection }
+import ./reports
+import ./state { database }
 
 const max_line_size = 1_024
 const max_batch_size = 200
@@ -21,11 +23,13 @@ pub fn handle_connection(edit connection: listener.Connection, tokens: Tokens) {
   connection.send("OK {caller.name}\n")
   loop {
     connection.mark_idle()  // A shutdown doesn't wait for a connection that is between requests.
-    match protocol.parse(connection.read_line(max_line_size)) {
+    match caller.screen(protocol.parse(connection.read_line(max_line_size))) {
       :event(first) => {
         replies = commands.record(read_batch(edit connection, first))
         connection.send("{replies.join("\n")}\n")
       }
+      :command(command) => connection.send("{commands.run(command)}\n")
+      :query(query) => connection.send(answer(query))
       :invalid(reason) => {
         connection.send("{reason.reply()}\n")
 
@@ -48,6 +52,13 @@ fn read_batch(edit connection: listener.Connection, take first: CaseEvent) -> Li
   }
 
   batch
+}
+
+fn answer(query: Query) -> Text {
+  lines = reports.run(database.state(), query)
+  var reply = "OK {lines.size}\n"
+  for line in lines { reply.add("{line}\n") }
+  reply
 }
 
 pub fn send_goodbye(socket: net.Conn, reason: listener.EndReason) {
