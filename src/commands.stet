@@ -26,10 +26,17 @@ pub fn record(batch: [CaseEvent]) -> List<Text> {
 }
 
 pub fn run(command: Command) -> Text {
-  database.change(rules.no_caller(), (state, _) => match command {
+  database.change(rules.no_caller(), (state, tx) => match command {
     :mark(activity, role) => state.mark(activity, role)
-  }) catch failure {
-    return explain_failed_save(failure).reply()
+    :forget(case) => {
+      tx.allow_when_full()  // This is how staff make room.
+      state.forget(case)
+    }
+  }) catch e {
+    return match e {
+      Rejection(reason) => reason.reply()
+      error.Error(failure) => explain_failed_save(failure).reply()
+    }
   }
 
   "OK"

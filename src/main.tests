@@ -166,3 +166,14 @@ test "staff can mark an activity, before or after it's seen, and a system can't"
       """
   })
 }
+
+test "a forgotten case leaves nothing behind" {
+  with_server(() => {
+    expect send("system", receipt) == "OK new"
+    expect send("system", "FORGET 1").starts_with("ERR forbidden ")
+    expect send("staff", "FORGET 1") == "OK"
+    expect send("staff", "FORGET 1").starts_with("ERR no_such_case ")
+    expect send("staff", "ACTIVITIES") == "OK 0"
+    expect send("system", receipt) == "OK new"
+  })
+}

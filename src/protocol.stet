@@ -8,7 +8,7 @@ import ./timeline { Event, Work }
 pub data CaseEvent { case: Name, event: Event }
 
 pub type Request = event(CaseEvent) | command(Command) | query(Query) | invalid(Rejection)
-pub type Command = mark(activity: Name, role: Role)
+pub type Command = mark(activity: Name, role: Role) | forget(case: Name)
 pub type Query = | activities
 
 pub fn parse(line: [u8]) -> Request {
@@ -22,8 +22,9 @@ fn parse_words(words: [Str]) -> Request {
       :event(CaseEvent { case: parse_name(case), event: Event { at: parse_time(at), work } })
     }
     ["MARK", activity, role] => :command(:mark(parse_name(activity), parse_role(role)))
+    ["FORGET", case] => :command(:forget(parse_name(case)))
     ["ACTIVITIES"] => :query(:activities)
-    ["EVENT" | "MARK" | "ACTIVITIES", ..] => fail Rejection.arguments
+    ["EVENT" | "MARK" | "FORGET" | "ACTIVITIES", ..] => fail Rejection.arguments
     else => fail Rejection.unknown
   }
 }

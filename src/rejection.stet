@@ -10,6 +10,9 @@ pub table Rejection | explanation: Str {
   bad_role          | "a role is work, opens, asks, answers or closes"
   forbidden         | "only staff may do that"
   future            | "the time is over five minutes ahead of the server's clock"
+  no_such_case      | "no event has that case number"
+  case_full         | "the case has too many events, in all or at that timestamp"
+  many_activities   | "there are too many different activities"
   full              | "the server has no room for this"
   down              | "the change may not have been saved, so send it again"
 }

@@ -9,18 +9,31 @@ import ./timeline { Event, Timeline }
 // How far a sender's clock may be ahead of ours. Anything later hasn't happened yet.
 const max_clock_skew = 5m
 
+// These quotas bound the time and the memory that a report takes.
+const max_events = 10_000_000
+const max_activities = 1_000
+const max_case_events = 1_000
+const max_tied_events = 50
+
 // An activity is listed while it has events or a mark.
 pub data Activity { role: Role = :work, events: Int = 0 }
 
 pub type State {
   pub readonly cases: store.Table<Name, Timeline> = store.Table(),
   pub readonly activities: store.Table<Name, Activity> = store.Table(),
+  event_count: Int = 0,
 }
 
 pub State is store.Tables
 
 pub State is saved_state.Stored {
-  fn rules(_before: State, _after: State, edit _tx: saved_state.Tx) {}
+  // This runs after every change, and nothing is saved if a rule is broken.
+  fn rules(before: State, after: State, edit tx: saved_state.Tx) {
+    added = after.cases.total_change(before.cases, timeline => timeline.event_count())
+    counts_match = added == after.event_count - before.event_count
+      and added == after.activities.total_change(before.activities, activity => activity.events)
+    tx.guard_rule("the counts of events match the cases", counts_match)
+  }
 }
 
 pub const database = saved_state.Database<State>.new()
@@ -49,15 +62,46 @@ pub fn State.record(edit self, case: Name, event: Event, now: Moment) -> Recorde
   var known = @cases.get(case)
   if known is some(timeline) and timeline.has(event) { return :duplicate }
   if event.at > now + max_clock_skew { fail Rejection.future }
+  if @event_count >= max_events { fail Rejection.full }
+  @check_room_for_activity(event.work.activity)
+  if edit known is some(timeline) {
+    if is_full(timeline, event.at) { fail Rejection.case_full }
+    timeline.add(event)
+  }
 
-  if edit known is some(timeline) { timeline.add(event) }
   @cases.put(case, known else Timeline(event))
   @change_activity(event.work.activity, activity => { activity.events += 1 })
+  @event_count += 1
   :new
 }
 
+fn is_full(timeline: Timeline, at: Moment) -> Bool {
+  timeline.event_count() >= max_case_events or timeline.event_count_at(at) >= max_tied_events
+}
+
+// Removes a case with all of its events.
+pub fn State.forget(edit self, case: Name) {
+  claim succeeds == (old @cases).has(case)
+  claim not @cases.has(case) and @cases.differs_only_at(old @cases, case)
+
+  timeline = @cases.get(case) else fail Rejection.no_such_case
+  for work in timeline.ticks.flat_map(tick => tick.work) {
+    @change_activity(work.activity, activity => { activity.events -= 1 })
+  }
+
+  @cases.remove(case)
+  @event_count -= timeline.event_count()
+}
+
 pub fn State.mark(edit self, name: Name, role: Role) {
+  @check_room_for_activity(name)
   @change_activity(name, activity => { activity.role = role })
+}
+
+fn State.check_room_for_activity(self, name: Name) {
+  if @activities.size() >= max_activities and not @activities.has(name) {
+    fail Rejection.many_activities
+  }
 }
 
 fn State.change_activity(edit self, name: Name, change: fn(edit Activity)) {

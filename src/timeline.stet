@@ -26,6 +26,12 @@ pub fn Timeline.has(self, event: Event) -> Bool {
   @ticks.any(tick => tick.at == event.at and tick.work.has(event.work))
 }
 
+pub fn Timeline.event_count(self) -> Int { @ticks.sum(tick => tick.work.size) }
+
+pub fn Timeline.event_count_at(self, at: Moment) -> Int {
+  @ticks.first_where(tick => tick.at == at)?.work.size else 0
+}
+
 pub fn Timeline.add(edit self, event: Event) {
   require not @has(event)
 

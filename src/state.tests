@@ -1,0 +1,55 @@
+import ./timeline { Work }
+
+const now = Moment.epoch() + 24h
+
+fn event_at(second: Int, activity: Name = "check", office: Name = "oslo") -> Event {
+  Event { at: Moment.from_seconds(second), work: Work { activity, office } }
+}
+
+test "a case has room for 1,000 events, and a full one still knows a duplicate" {
+  var state = State.new()
+  for second in 0..1_000 { expect state.record("1", event_at(second), now) == :new }
+  expect state.record("1", event_at(1_000), now) fails Rejection.case_full
+  expect state.record("1", event_at(7), now) == :duplicate
+  expect state.record("2", event_at(1_000), now) == :new
+}
+
+test "a case has room for 50 events at one timestamp" {
+  var state = State.new()
+  for i in 0..50 {
+    expect state.record("1", event_at(0, office: "office-{i}"), now) == :new
+  }
+
+  expect state.record("1", event_at(0), now) fails Rejection.case_full
+  expect state.record("1", event_at(1), now) == :new
+}
+
+test "there's room for 1,000 activities, and forgetting a case frees its own" {
+  var state = State.new()
+  for i in 0..1_000 {
+    expect state.record("{i}", event_at(0, "step-{i}"), now) == :new
+  }
+
+  expect state.record("1", event_at(1), now) fails Rejection.many_activities
+  expect state.mark("check", :opens) fails Rejection.many_activities
+  expect state.record("1", event_at(1, "step-0"), now) == :new
+
+  state.forget("2")
+  expect state.record("1", event_at(1), now) == :new
+}
+
+test "there's room for ten million events" {
+  var state = State { event_count: 9_999_999 }
+  expect state.record("1", event_at(0), now) == :new
+  expect state.record("2", event_at(0), now) fails Rejection.full
+
+  state.forget("1")
+  expect state.record("2", event_at(0), now) == :new
+}
+
+test "a change that puts the counts wrong is refused" {
+  var after = State.new(), tx = saved_state.fake_tx("", now)
+  after.cases.put("1", Timeline(event_at(0)))
+  saved_state.run_rules(State.new(), after, edit tx)
+  expect tx.broken_rule is not none
+}
