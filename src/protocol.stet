@@ -9,7 +9,7 @@ pub data CaseEvent { case: Name, event: Event }
 
 pub type Request = event(CaseEvent) | command(Command) | query(Query) | invalid(Rejection)
 pub type Command = mark(activity: Name, role: Role) | forget(case: Name)
-pub type Query = | activities
+pub type Query = activities | case(Name)
 
 pub fn parse(line: [u8]) -> Request {
   parse_words(line.utf8_lossy().words().list()) catch reason { :invalid(reason) }
@@ -24,7 +24,8 @@ fn parse_words(words: [Str]) -> Request {
     ["MARK", activity, role] => :command(:mark(parse_name(activity), parse_role(role)))
     ["FORGET", case] => :command(:forget(parse_name(case)))
     ["ACTIVITIES"] => :query(:activities)
-    ["EVENT" | "MARK" | "FORGET" | "ACTIVITIES", ..] => fail Rejection.arguments
+    ["CASE", case] => :query(:case(parse_name(case)))
+    ["EVENT" | "MARK" | "FORGET" | "ACTIVITIES" | "CASE", ..] => fail Rejection.arguments
     else => fail Rejection.unknown
   }
 }

@@ -1,4 +1,6 @@
 // What each activity means for a case. Events don't say, so staff mark the activities.
+import ./names { Name }
+import ./timeline { Tick }
 
 pub type Role =
   | work     // An ordinary step, which is what an activity is until it's marked.
@@ -6,3 +8,15 @@ pub type Role =
   | asks     // The agency asks the applicant for something.
   | answers  // The applicant answers, or the agency stops waiting for that.
   | closes   // A case ends with this.
+
+pub data Roles { marked: Map<Name, Role> = Map() }
+
+pub fn Roles.of(self, activity: Name) -> Role { @marked.get(activity) else :work }
+
+pub fn Roles.any_has(self, tick: Tick, role: Role) -> Bool {
+  tick.work.any(work => @of(work.activity) == role)
+}
+
+pub fn Roles.all_have(self, tick: Tick, role: Role) -> Bool {
+  tick.work.all(work => @of(work.activity) == role)
+}

@@ -3,7 +3,7 @@ import server/saved_state
 import server/store
 import ./names { Name }
 import ./rejection { Rejection }
-import ./roles { Role }
+import ./roles { Role, Roles }
 import ./timeline { Event, Timeline }
 
 // How far a sender's clock may be ahead of ours. Anything later hasn't happened yet.
@@ -96,6 +96,10 @@ pub fn State.forget(edit self, case: Name) {
 pub fn State.mark(edit self, name: Name, role: Role) {
   @check_room_for_activity(name)
   @change_activity(name, activity => { activity.role = role })
+}
+
+pub fn State.roles(self) -> Roles {
+  Roles { marked: Map.of(@activities.all().to_list(), ((name, activity)) => (name, activity.role)) }
 }
 
 fn State.check_room_for_activity(self, name: Name) {

@@ -55,7 +55,7 @@ fn read_batch(edit connection: listener.Connection, take first: CaseEvent) -> Li
 }
 
 fn answer(query: Query) -> Text {
-  lines = reports.run(database.state(), query)
+  lines = reports.run(database.state(), query) catch reason { return "{reason.reply()}\n" }
   var reply = "OK {lines.size}\n"
   for line in lines { reply.add("{line}\n") }
   reply

@@ -26,6 +26,9 @@ pub fn Timeline.has(self, event: Event) -> Bool {
   @ticks.any(tick => tick.at == event.at and tick.work.has(event.work))
 }
 
+pub fn Timeline.first(self) -> read Tick { @ticks[0] }
+pub fn Timeline.last(self) -> read Tick { @ticks[@ticks.size - 1] }
+
 pub fn Timeline.event_count(self) -> Int { @ticks.sum(tick => tick.work.size) }
 
 pub fn Timeline.event_count_at(self, at: Moment) -> Int {

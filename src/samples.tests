@@ -1,0 +1,53 @@
+// Builds cases for tests, in a short notation.
+import ./names { Name }
+import ./roles { Role, Roles }
+import ./state { State }
+import ./timeline { Event, Timeline, Work }
+
+pub const now = Moment.epoch() + 100 * 24h
+
+pub const marks: List<(Name, Role)> = [
+  ("receive", :opens),
+  ("ask", :asks),
+  ("answer", :answers),
+  ("decide", :closes),
+]
+
+pub fn usual_roles() -> Roles { Roles { marked: Map.of_pairs(marks) } }
+
+// Reads a story such as "receive check+ask@bodø - answer", in which each word is one day. `+` joins
+// events with the same timestamp, `-` is a day with none, and the office is oslo unless `@` says.
+pub fn events_of(story: Str) -> List<Event> {
+  var events = List<Event>()
+  for day, word in story.words().list() {
+    if word == "-" { continue }
+    for part in word.split('+') {
+      (activity, office) = part.cut('@')
+      work = Work { activity, office: office else "oslo" }
+      events.push(Event { at: Moment.epoch() + day * 24h, work })
+    }
+  }
+
+  events
+}
+
+pub fn timeline_of(story: Str) -> Timeline {
+  events = events_of(story)
+  var timeline = Timeline(events[0])
+  for event in events[1..] { timeline.add(event) }
+  timeline
+}
+
+// Returns a State with the usual marks, and that many cases of each story, numbered from 1.
+pub fn state_of(stories: [(Int, Str)]) -> State {
+  var state = State.new()
+  for (activity, role) in marks { state.mark(activity, role) }
+  for (count, story) in stories {
+    for _ in 0..count {
+      case: Name = "{state.cases.size() + 1}"
+      for event in events_of(story) { _ = state.record(case, event, now) }
+    }
+  }
+
+  state
+}
