@@ -5,11 +5,13 @@ import ./rejection { Rejection }
 import ./roles { Role }
 import ./timeline { Event, Work }
 
+const default_limit = 10
+
 pub data CaseEvent { case: Name, event: Event }
 
 pub type Request = event(CaseEvent) | command(Command) | query(Query) | invalid(Rejection)
 pub type Command = mark(activity: Name, role: Role) | forget(case: Name)
-pub type Query = activities | case(Name)
+pub type Query = activities | case(Name) | variations(limit: Size)
 
 pub fn parse(line: [u8]) -> Request {
   parse_words(line.utf8_lossy().words().list()) catch reason { :invalid(reason) }
@@ -25,7 +27,10 @@ fn parse_words(words: [Str]) -> Request {
     ["FORGET", case] => :command(:forget(parse_name(case)))
     ["ACTIVITIES"] => :query(:activities)
     ["CASE", case] => :query(:case(parse_name(case)))
-    ["EVENT" | "MARK" | "FORGET" | "ACTIVITIES" | "CASE", ..] => fail Rejection.arguments
+    ["VARIATIONS"] => :query(:variations(default_limit))
+    ["VARIATIONS", limit] => :query(:variations(parse_limit(limit)))
+    ["EVENT" | "MARK" | "FORGET" | "ACTIVITIES" | "CASE" | "VARIATIONS", ..] =>
+      fail Rejection.arguments
     else => fail Rejection.unknown
   }
 }
@@ -33,3 +38,8 @@ fn parse_words(words: [Str]) -> Request {
 fn parse_name(word: Str) -> Name { names.parse(word) else fail Rejection.bad_name }
 fn parse_time(word: Str) -> Moment { time.parse(word) else fail Rejection.bad_time }
 fn parse_role(word: Str) -> Role { Role.from_name(word) else fail Rejection.bad_role }
+
+fn parse_limit(word: Str) -> Size {
+  number = word.parse_digits(10) else fail Rejection.bad_limit
+  Size.of(number) else fail Rejection.bad_limit
+}

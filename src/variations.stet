@@ -1,0 +1,54 @@
+// Sorts cases into variations. Two cases are in the same one if they took the same route.
+import ./roles { Roles }
+import ./routes { Route }
+import ./state { State }
+import ./status { Status }
+import ./timeline { Timeline }
+
+pub data Variation { route: Route, status: Status }
+pub data Group { variation: Variation, cases: Int }
+
+// Some of the variations, and the number of cases that are in none of those.
+pub data Selection { shown: List<Group>, left_out: Int }
+
+pub type Census { pub readonly counts: Map<Variation, Int> = Map(), pub readonly cases: Int = 0 }
+  claim @cases == @counts.values().sum()
+
+pub fn variation_of(timeline: Timeline, roles: Roles) -> Variation {
+  Variation { route: routes.of(timeline), status: status.of(timeline, roles) }
+}
+
+pub fn Census.add(edit self, take variation: Variation) {
+  // The case is counted in its own variation, and in no other.
+  claim @cases == old @cases + 1
+  claim every other: Variation {
+    (@counts.get(other) else 0)
+      == ((old @counts).get(other) else 0) + if other == variation { 1 } else { 0 }
+  }
+
+  @counts.get_or_insert(variation, 0) += 1
+  @cases += 1
+}
+
+pub fn count_all(state: State) -> Census {
+  claim result.cases == state.cases.size()
+
+  roles = state.roles()
+  var census = Census {}
+  for row in state.cases.all() { census.add(variation_of(row.value(), roles)) }
+  census
+}
+
+pub fn Census.commonest(self, limit: Size) -> Selection {
+  claim result.shown.sum(group => group.cases) + result.left_out == @cases
+  claim result.shown.size == min(limit, @counts.size)
+  claim every group in result.shown { @counts.get(group.variation) == group.cases }
+  claim every i in 0..result.shown.size {
+    every j in 0..i { result.shown[i].variation != result.shown[j].variation }
+  }
+
+  var shown = @counts.map((variation, cases) => Group { variation, cases })
+  shown.sort_by(group => -group.cases)
+  hidden = shown.split_off(min(limit, shown.size))
+  Selection { shown, left_out: hidden.sum(group => group.cases) }
+}
