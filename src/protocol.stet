@@ -11,7 +11,7 @@ pub data CaseEvent { case: Name, event: Event }
 
 pub type Request = event(CaseEvent) | command(Command) | query(Query) | invalid(Rejection)
 pub type Command = mark(activity: Name, role: Role) | forget(case: Name)
-pub type Query = activities | case(Name) | variations(limit: Size)
+pub type Query = activities | case(Name) | variations(limit: Size) | workflow
 
 pub fn parse(line: [u8]) -> Request {
   parse_words(line.utf8_lossy().words().list()) catch reason { :invalid(reason) }
@@ -29,7 +29,8 @@ fn parse_words(words: [Str]) -> Request {
     ["CASE", case] => :query(:case(parse_name(case)))
     ["VARIATIONS"] => :query(:variations(default_limit))
     ["VARIATIONS", limit] => :query(:variations(parse_limit(limit)))
-    ["EVENT" | "MARK" | "FORGET" | "ACTIVITIES" | "CASE" | "VARIATIONS", ..] =>
+    ["WORKFLOW"] => :query(:workflow)
+    ["EVENT" | "MARK" | "FORGET" | "ACTIVITIES" | "CASE" | "VARIATIONS" | "WORKFLOW", ..] =>
       fail Rejection.arguments
     else => fail Rejection.unknown
   }

@@ -1,15 +1,18 @@
 // The commands that only read. Each returns lines of the form `kind key=value …`.
+import ./moves { Link }
 import ./names { Name }
 import ./protocol { Query }
 import ./rejection { Rejection }
 import ./state { State }
 import ./variations { Variation }
+import ./workflow { Relation, Step }
 
 pub fn run(state: State, query: Query) -> List<Text> {
   match query {
     :activities => list_activities(state)
     :case(number) => show_case(state, number)
     :variations(limit) => list_variations(state, limit)
+    :workflow => show_workflow(state)
   }
 }
 
@@ -47,4 +50,46 @@ fn list_variations(state: State, limit: Size) -> List<Text> {
   }
 
   lines
+}
+
+fn show_workflow(state: State) -> List<Text> {
+  census = variations.count_all(state)
+  selection = census.commonest(census.counts.size)
+  found = workflow.discover(selection.shown)
+  order = found.step_order()
+  var lines: List<Text> = [coverage_line(census.cases, selection.left_out)]
+  for name in order { lines.push(step_line(name, found.steps[name])) }
+
+  // Links are listed in the order of their steps, so that they read from start to finish.
+  positions = Map.of_pairs(List.filled_by(order.size, i => (order[i], i)))
+  for link in found.either_order.keys().sorted_by(link => position_of(link, positions)) {
+    if positions[link.from] > positions[link.to] { continue }
+    counts = "a_first={found.either_order[link]} b_first={found.either_order[link.reversed()]}"
+    lines.push("either a={link.from} b={link.to} {counts}")
+  }
+
+  keys =
+    found.relations.keys().sorted_by(((kind, link)) => (Int(kind), position_of(link, positions)))
+  for (kind, link) in keys {
+    usage = found.relations[(kind, link)]
+    lines.push("{describe(kind, link)} cases={usage.cases} times={usage.times}")
+  }
+
+  lines
+}
+
+fn position_of(link: Link, positions: Map<Name, Int>) -> (Int, Int) {
+  (positions[link.from], positions[link.to])
+}
+
+fn step_line(name: Name, step: Step) -> Text {
+  Step { cases, starts, ends, stands, repeats, .. } = step
+  "step name={name} cases={cases} starts={starts} ends={ends} stands={stands} repeats={repeats}"
+}
+
+fn describe(relation: Relation, link: Link) -> Text {
+  match relation {
+    :next | :rework => "{relation.name} from={link.from} to={link.to}"
+    :tied => "tied a={link.from} b={link.to}"
+  }
 }

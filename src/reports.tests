@@ -38,3 +38,61 @@ test "the commonest variations come first, and the cases in the rest are counted
 
 expect protocol.parse("VARIATIONS {each("-1", "x", "99999999999999999999")}")
   == :invalid(:bad_limit)
+
+// Returns the lines of the whole workflow that begin with one of these words.
+fn workflow_lines(stories: [(Int, Str)], kinds: [Str]) -> Text {
+  report = ask(state_of(stories), "WORKFLOW")
+  report.lines().filter(line => kinds.has(line.cut(' ').0)).join("\n")
+}
+
+test "a workflow has its steps, parallel steps, links, loops and ties" {
+  state = state_of([
+    (4, "receive income medical decide"),
+    (2, "receive medical income decide"),
+    (1, "receive income+medical decide"),
+    (1, "receive income ask answer income ask answer income medical"),
+  ])
+  expect ask(state, "WORKFLOW") == """
+    cases total=8 shown=8 left_out=0
+    step name=receive cases=8 starts=8 ends=0 stands=0 repeats=0
+    step name=income cases=8 starts=0 ends=0 stands=0 repeats=1
+    step name=ask cases=1 starts=0 ends=0 stands=0 repeats=1
+    step name=medical cases=8 starts=0 ends=0 stands=1 repeats=0
+    step name=decide cases=7 starts=0 ends=7 stands=0 repeats=0
+    step name=answer cases=1 starts=0 ends=0 stands=0 repeats=1
+    either a=income b=medical a_first=4 b_first=2
+    next from=receive to=income cases=6 times=6
+    next from=receive to=medical cases=3 times=3
+    next from=income to=ask cases=1 times=2
+    next from=income to=decide cases=3 times=3
+    next from=ask to=answer cases=1 times=2
+    next from=medical to=decide cases=5 times=5
+    rework from=answer to=income cases=1 times=2
+    tied a=income b=medical cases=1 times=1
+    """
+}
+
+test "going back and forth is rework, and not either order" {
+  expect workflow_lines([(3, "draft review draft review")], ["either", "next", "rework"]) == """
+    next from=draft to=review cases=3 times=6
+    rework from=review to=draft cases=3 times=3
+    """
+}
+
+test "ties don't make steps parallel, however they're sent" {
+  stories: [(Int, Str)] = [(5, "a+b"), (5, "b+a"), (1, "a b")]
+  expect workflow_lines(stories, ["either", "next", "rework", "tied"]) == """
+    next from=a to=b cases=1 times=1
+    tied a=a b=b cases=10 times=10
+    """
+}
+
+test "redoing parallel steps in the other order is one loop" {
+  expect workflow_lines([(1, "a b review b a review"), (1, "b a review")], ["rework"])
+    == "rework from=review to=b cases=1 times=1"
+}
+
+test "a loop between parallel steps is still rework" {
+  expect workflow_lines([(1, "a b a"), (1, "b a")], ["rework"])
+    == "rework from=b to=a cases=1 times=1"
+}
