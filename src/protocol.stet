@@ -1,17 +1,19 @@
 // Parses a line into a request. README.md lists the commands.
 import time
+import ./folding { Percent }
 import ./names { Name }
 import ./rejection { Rejection }
 import ./roles { Role }
 import ./timeline { Event, Work }
 
 const default_limit = 10
+const default_threshold: Percent = 2
 
 pub data CaseEvent { case: Name, event: Event }
 
 pub type Request = event(CaseEvent) | command(Command) | query(Query) | invalid(Rejection)
 pub type Command = mark(activity: Name, role: Role) | forget(case: Name)
-pub type Query = activities | case(Name) | variations(limit: Size) | workflow
+pub type Query = activities | case(Name) | variations(limit: Size) | workflow(threshold: Percent)
 
 pub fn parse(line: [u8]) -> Request {
   parse_words(line.utf8_lossy().words().list()) catch reason { :invalid(reason) }
@@ -29,7 +31,8 @@ fn parse_words(words: [Str]) -> Request {
     ["CASE", case] => :query(:case(parse_name(case)))
     ["VARIATIONS"] => :query(:variations(default_limit))
     ["VARIATIONS", limit] => :query(:variations(parse_limit(limit)))
-    ["WORKFLOW"] => :query(:workflow)
+    ["WORKFLOW"] => :query(:workflow(default_threshold))
+    ["WORKFLOW", threshold] => :query(:workflow(parse_percent(threshold)))
     ["EVENT" | "MARK" | "FORGET" | "ACTIVITIES" | "CASE" | "VARIATIONS" | "WORKFLOW", ..] =>
       fail Rejection.arguments
     else => fail Rejection.unknown
@@ -39,6 +42,10 @@ fn parse_words(words: [Str]) -> Request {
 fn parse_name(word: Str) -> Name { names.parse(word) else fail Rejection.bad_name }
 fn parse_time(word: Str) -> Moment { time.parse(word) else fail Rejection.bad_time }
 fn parse_role(word: Str) -> Role { Role.from_name(word) else fail Rejection.bad_role }
+
+fn parse_percent(word: Str) -> Percent {
+  folding.read_percent(word) else fail Rejection.bad_percent
+}
 
 fn parse_limit(word: Str) -> Size {
   number = word.parse_digits(10) else fail Rejection.bad_limit

@@ -1,4 +1,5 @@
 // The commands that only read. Each returns lines of the form `kind key=value …`.
+import ./folding { Percent }
 import ./moves { Link }
 import ./names { Name }
 import ./protocol { Query }
@@ -12,7 +13,7 @@ pub fn run(state: State, query: Query) -> List<Text> {
     :activities => list_activities(state)
     :case(number) => show_case(state, number)
     :variations(limit) => list_variations(state, limit)
-    :workflow => show_workflow(state)
+    :workflow(threshold) => show_workflow(state, threshold)
   }
 }
 
@@ -52,9 +53,9 @@ fn list_variations(state: State, limit: Size) -> List<Text> {
   lines
 }
 
-fn show_workflow(state: State) -> List<Text> {
+fn show_workflow(state: State, threshold: Percent) -> List<Text> {
   census = variations.count_all(state)
-  selection = census.commonest(census.counts.size)
+  selection = folding.fold(census, threshold)
   found = workflow.discover(selection.shown)
   order = found.step_order()
   var lines: List<Text> = [coverage_line(census.cases, selection.left_out)]

@@ -41,7 +41,7 @@ expect protocol.parse("VARIATIONS {each("-1", "x", "99999999999999999999")}")
 
 // Returns the lines of the whole workflow that begin with one of these words.
 fn workflow_lines(stories: [(Int, Str)], kinds: [Str]) -> Text {
-  report = ask(state_of(stories), "WORKFLOW")
+  report = ask(state_of(stories), "WORKFLOW 0")
   report.lines().filter(line => kinds.has(line.cut(' ').0)).join("\n")
 }
 
@@ -96,3 +96,34 @@ test "a loop between parallel steps is still rework" {
   expect workflow_lines([(1, "a b a"), (1, "b a")], ["rework"])
     == "rework from=b to=a cases=1 times=1"
 }
+
+test "rare routes are folded away, and their cases are counted" {
+  state = state_of([
+    (96, "receive decide"),
+    (1, "receive check decide"),
+    (1, "receive check check decide"),
+    (1, "receive lose"),
+    (1, "decide"),
+  ])
+  expect ask(state, "WORKFLOW") == """
+    cases total=100 shown=97 left_out=3
+    step name=receive cases=97 starts=97 ends=0 stands=0 repeats=0
+    step name=check cases=1 starts=0 ends=0 stands=0 repeats=0
+    step name=decide cases=97 starts=0 ends=97 stands=0 repeats=0
+    next from=receive to=check cases=1 times=1
+    next from=receive to=decide cases=96 times=96
+    next from=check to=decide cases=1 times=1
+    """
+  expect ask(state, "WORKFLOW 1").starts_with("cases total=100 shown=100 left_out=0\n")
+  expect ask(state, "WORKFLOW 2.01").starts_with("cases total=100 shown=96 left_out=4\n")
+  expect ask(state, "WORKFLOW 100") == "cases total=100 shown=0 left_out=100"
+  expect ask(State.new(), "WORKFLOW") == "cases total=0 shown=0 left_out=0"
+}
+
+test "one stray case doesn't make two steps parallel" {
+  state = state_of([(99, "a b"), (1, "b a")])
+  expect not ask(state, "WORKFLOW").contains("either")
+  expect ask(state, "WORKFLOW 0").contains("either a=a b=b a_first=99 b_first=1")
+}
+
+expect protocol.parse("WORKFLOW {each("-1", "100.01", "0.001", "5%")}") == :invalid(:bad_percent)

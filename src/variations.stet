@@ -52,3 +52,20 @@ pub fn Census.commonest(self, limit: Size) -> Selection {
   hidden = shown.split_off(min(limit, shown.size))
   Selection { shown, left_out: hidden.sum(group => group.cases) }
 }
+
+pub fn Census.select(self, keep: pure fn(Variation) -> Bool) -> Selection {
+  claim result.shown.sum(group => group.cases) + result.left_out == @cases
+  claim every group in result.shown { @counts.get(group.variation) == group.cases }
+
+  var shown = List<Group>(), left_out = 0
+  for variation, cases in @counts {
+    invariant shown.sum(group => group.cases)
+        + left_out
+        + _rest.entry_list().sum(entry => entry.value)
+      == @cases
+
+    if keep(variation) { shown.push(Group { variation, cases }) } else { left_out += cases }
+  }
+
+  Selection { shown, left_out }
+}
