@@ -13,7 +13,13 @@ pub data CaseEvent { case: Name, event: Event }
 
 pub type Request = event(CaseEvent) | command(Command) | query(Query) | invalid(Rejection)
 pub type Command = mark(activity: Name, role: Role) | forget(case: Name)
-pub type Query = activities | case(Name) | variations(limit: Size) | workflow(threshold: Percent)
+
+pub type Query =
+  | activities
+  | case(Name)
+  | variations(limit: Size)
+  | workflow(threshold: Percent)
+  | durations
 
 pub fn parse(line: [u8]) -> Request {
   parse_words(line.utf8_lossy().words().list()) catch reason { :invalid(reason) }
@@ -33,8 +39,11 @@ fn parse_words(words: [Str]) -> Request {
     ["VARIATIONS", limit] => :query(:variations(parse_limit(limit)))
     ["WORKFLOW"] => :query(:workflow(default_threshold))
     ["WORKFLOW", threshold] => :query(:workflow(parse_percent(threshold)))
-    ["EVENT" | "MARK" | "FORGET" | "ACTIVITIES" | "CASE" | "VARIATIONS" | "WORKFLOW", ..] =>
-      fail Rejection.arguments
+    ["DURATIONS"] => :query(:durations)
+    [
+      "EVENT" | "MARK" | "FORGET" | "ACTIVITIES" | "CASE" | "VARIATIONS" | "WORKFLOW" | "DURATIONS",
+      ..,
+    ] => fail Rejection.arguments
     else => fail Rejection.unknown
   }
 }

@@ -1,4 +1,6 @@
 // The commands that only read. Each returns lines of the form `kind key=value …`.
+import ./durations
+import ./elapsed
 import ./folding { Percent }
 import ./moves { Link }
 import ./names { Name }
@@ -8,12 +10,13 @@ import ./state { State }
 import ./variations { Variation }
 import ./workflow { Relation, Step }
 
-pub fn run(state: State, query: Query) -> List<Text> {
+pub fn run(state: State, query: Query, now: Moment) -> List<Text> {
   match query {
     :activities => list_activities(state)
     :case(number) => show_case(state, number)
     :variations(limit) => list_variations(state, limit)
     :workflow(threshold) => show_workflow(state, threshold)
+    :durations => show_durations(state, now)
   }
 }
 
@@ -93,4 +96,29 @@ fn describe(relation: Relation, link: Link) -> Text {
     :next | :rework => "{relation.name} from={link.from} to={link.to}"
     :tied => "tied a={link.from} b={link.to}"
   }
+}
+
+fn show_durations(state: State, now: Moment) -> List<Text> {
+  found = durations.measure(state, now)
+  [
+    spread_line("completed", found.completed, ""),
+    spread_line("open", found.open_ages, "_so_far"),
+    "unclear cases={found.unclear}",
+    "partial cases={found.partial}",
+  ]
+}
+
+fn spread_line(kind: Str, times: [Duration], key_suffix: Str) -> Text {
+  var line = "{kind} cases={times.size}"
+  spread = durations.spread_of(times) else return line
+  for (key, time) in [
+    ("shortest", spread.shortest),
+    ("median", spread.median),
+    ("p90", spread.p90),
+    ("longest", spread.longest),
+  ] {
+    line.add(" {key}{key_suffix}={elapsed.of(time).text()}")
+  }
+
+  line
 }

@@ -3,7 +3,7 @@ import ./samples { state_of }
 // Returns the report for a request.
 fn ask(state: State, line: Str) -> Text {
   :query(query) = protocol.parse(line) else panic("that isn't a query")
-  run(state, query).join("\n")
+  run(state, query, samples.now).join("\n")
 }
 
 test "a case is shown in order of time, with its status" {
@@ -127,3 +127,29 @@ test "one stray case doesn't make two steps parallel" {
 }
 
 expect protocol.parse("WORKFLOW {each("-1", "100.01", "0.001", "5%")}") == :invalid(:bad_percent)
+
+test "only completed cases count toward the time that a case takes" {
+  state = state_of([
+    (5, "receive - decide"),
+    (4, "receive - - decide"),
+    (1, "receive decide appeal - - decide"),
+    (20, "receive check"),
+    (1, "- - receive decide appeal"),
+    (2, "receive decide+appeal"),
+    (3, "decide"),
+  ])
+  expect ask(state, "DURATIONS") == """
+    completed cases=10 shortest=2d median=2d p90=3d longest=5d
+    open cases=21 shortest_so_far=98d median_so_far=100d p90_so_far=100d longest_so_far=100d
+    unclear cases=2
+    partial cases=3
+    """
+  expect ask(State.new(), "DURATIONS").starts_with("completed cases=0\nopen cases=0\n")
+}
+
+test "a case from a clock that's ahead of ours doesn't have a negative age" {
+  var state = State.new()
+  event = samples.events_of("receive")[0]
+  _ = state.record("1", event, event.at - 1m)
+  expect durations.measure(state, event.at - 1m).open_ages == [0s]
+}

@@ -55,7 +55,10 @@ fn read_batch(edit connection: listener.Connection, take first: CaseEvent) -> Li
 }
 
 fn answer(query: Query) -> Text {
-  lines = reports.run(database.state(), query) catch reason { return "{reason.reply()}\n" }
+  lines = reports.run(database.state(), query, Clock.now()) catch reason {
+    return "{reason.reply()}\n"
+  }
+
   var reply = "OK {lines.size}\n"
   for line in lines { reply.add("{line}\n") }
   reply

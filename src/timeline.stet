@@ -29,6 +29,9 @@ pub fn Timeline.has(self, event: Event) -> Bool {
 pub fn Timeline.first(self) -> read Tick { @ticks[0] }
 pub fn Timeline.last(self) -> read Tick { @ticks[@ticks.size - 1] }
 
+// An open case has run until now, or a little longer if a sender's clock is ahead of ours.
+pub fn Timeline.open_until(self, now: Moment) -> Moment { max(now, @last().at) }
+
 pub fn Timeline.event_count(self) -> Int { @ticks.sum(tick => tick.work.size) }
 
 pub fn Timeline.event_count_at(self, at: Moment) -> Int {
