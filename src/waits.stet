@@ -1,0 +1,85 @@
+// Splits a case's time into waits, and says whose each one is.
+import ./roles { Roles }
+import ./status
+import ./timeline { Tick, Timeline }
+
+pub type Party =
+  | applicant  // They had been asked for something, and hadn't answered.
+  | agency
+  | unknown  // It depends on the order of events that have the same timestamp.
+  | nobody   // The case was closed, though it was reopened later.
+
+// The time from one tick to the next. An open case's last wait is still going on, and has no `to`.
+pub data Wait { from: read Tick, to: read Tick?, party: Party, length: Duration }
+
+pub fn of(timeline: Timeline, roles: Roles, now: Moment) -> List<Wait> {
+  spec end = if status.of(timeline, roles) is :open {
+    max(now, timeline.last().at)
+  } else {
+    timeline.last().at
+  }
+
+  // The waits add up to the case's whole time, so none of it is lost or counted twice.
+  claim result.sum(wait => wait.length.micros()) == end.micros() - timeline.first().at.micros()
+  claim every wait in result { wait.length >= 0s }
+  claim every i in 0..result.size {
+    result[i].from == timeline.ticks[i] and result[i].party == parties_of(timeline, roles)[i]
+  }
+
+  ticks = timeline.ticks
+  parties = parties_of(timeline, roles)
+  var waits = List<Wait>()
+  for i in 0..ticks.size - 1 {
+    invariant waits.sum(wait => wait.length.micros()) == ticks[i].at.micros() - ticks[0].at.micros()
+
+    length = ticks[i + 1].at - ticks[i].at
+    waits.push(Wait { from: ticks[i], to: ticks[i + 1], party: parties[i], length })
+  }
+
+  if status.of(timeline, roles) is :open {
+    length = timeline.open_until(now) - timeline.last().at
+    waits.push(Wait { from: timeline.last(), to: none, party: parties[ticks.size - 1], length })
+  }
+
+  waits
+}
+
+// Returns who has the next move after each tick.
+fn parties_of(timeline: Timeline, roles: Roles) -> List<Party> {
+  claim result.size == timeline.ticks.size
+  claim every i in 0..result.size {
+    (result[i] is :applicant) == is_unanswered(timeline.ticks, roles, i)
+  }
+
+  var parties = List<Party>(), turn = Party.agency
+  for at, tick in timeline.ticks {
+    invariant (turn is :applicant) == is_unanswered(timeline.ticks, roles, at - 1)
+
+    is_asked = roles.any_has(tick, :asks)
+    is_closing = roles.any_has(tick, :closes)
+    turn = next_turn(turn, is_asked, is_settled: is_closing or roles.any_has(tick, :answers))
+    parties.push(
+      if roles.all_have(tick, :closes) { :nobody } else if is_closing { :unknown } else { turn }
+    )
+  }
+
+  parties
+}
+
+table next_turn(turn: Party, is_asked: Bool, is_settled: Bool) -> Party {
+  _ | true  | true  => :unknown
+  _ | true  | false => :applicant
+  _ | false | true  => :agency
+  _ | false | false => turn
+}
+
+// The applicant was asked for something, and from that timestamp through the tick `latest` there's
+// been no answer and no closing.
+spec fn is_unanswered(ticks: [Tick], roles: Roles, latest: Int) -> Bool {
+  any asked in 0..=latest {
+    ticks[asked].work.any(work => roles.of(work.activity) is :asks)
+      and every since in asked..=latest {
+        every work in ticks[since].work { roles.of(work.activity) is not :answers | :closes }
+      }
+  }
+}
