@@ -5,6 +5,8 @@ pub data Elapsed { micros: i128 = 0 }
 
 pub fn of(duration: Duration) -> Elapsed { Elapsed { micros: duration.micros() } }
 
+pub fn Elapsed.add(edit self, duration: Duration) { @micros += duration.micros() }
+
 // Writes days, hours, minutes and whole seconds, without the parts that are zero.
 pub fn Elapsed.text(self) -> Text {
   var seconds = @micros / 1_000_000, text = ""
@@ -19,3 +21,9 @@ pub fn Elapsed.text(self) -> Text {
 expect of(50h + 3m + 4.9s).text() == "2d2h3m4s"
 expect of(24h + 1s).text() == "1d1s"
 expect of(each(0s, 999ms)).text() == "0s"
+
+test "a total can pass the range of a Duration and of an Int" {
+  var total = Elapsed {}
+  for _ in 0..1_000 { total.add(1_000_000 * 24h) }
+  expect total.text() == "1000000000d"
+}

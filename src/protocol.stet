@@ -20,6 +20,7 @@ pub type Query =
   | variations(limit: Size)
   | workflow(threshold: Percent)
   | durations
+  | delays(limit: Size)
 
 pub fn parse(line: [u8]) -> Request {
   parse_words(line.utf8_lossy().words().list()) catch reason { :invalid(reason) }
@@ -40,12 +41,16 @@ fn parse_words(words: [Str]) -> Request {
     ["WORKFLOW"] => :query(:workflow(default_threshold))
     ["WORKFLOW", threshold] => :query(:workflow(parse_percent(threshold)))
     ["DURATIONS"] => :query(:durations)
-    [
-      "EVENT" | "MARK" | "FORGET" | "ACTIVITIES" | "CASE" | "VARIATIONS" | "WORKFLOW" | "DURATIONS",
-      ..,
-    ] => fail Rejection.arguments
+    ["DELAYS"] => :query(:delays(default_limit))
+    ["DELAYS", limit] => :query(:delays(parse_limit(limit)))
+    [word, ..] if is_command(word) => fail Rejection.arguments
     else => fail Rejection.unknown
   }
+}
+
+fn is_command(word: Str) -> Bool {
+  word is "EVENT" | "MARK" | "FORGET" | "ACTIVITIES" | "CASE" | "VARIATIONS" | "WORKFLOW"
+    | "DURATIONS" | "DELAYS"
 }
 
 fn parse_name(word: Str) -> Name { names.parse(word) else fail Rejection.bad_name }

@@ -1,13 +1,16 @@
 // The commands that only read. Each returns lines of the form `kind key=value …`.
 import ./durations
-import ./elapsed
+import ./elapsed { Elapsed }
 import ./folding { Percent }
 import ./moves { Link }
 import ./names { Name }
 import ./protocol { Query }
+import ./rankings { Total }
 import ./rejection { Rejection }
+import ./routes { Stage }
 import ./state { State }
 import ./variations { Variation }
+import ./waits { Party, Wait }
 import ./workflow { Relation, Step }
 
 pub fn run(state: State, query: Query, now: Moment) -> List<Text> {
@@ -17,6 +20,7 @@ pub fn run(state: State, query: Query, now: Moment) -> List<Text> {
     :variations(limit) => list_variations(state, limit)
     :workflow(threshold) => show_workflow(state, threshold)
     :durations => show_durations(state, now)
+    :delays(limit) => list_delays(state, now, limit)
   }
 }
 
@@ -121,4 +125,47 @@ fn spread_line(kind: Str, times: [Duration], key_suffix: Str) -> Text {
   }
 
   line
+}
+
+// Where in the workflow a wait was. One that's still going on has no `to`.
+data Delay { from: Stage, to: Stage?, party: Party }
+
+// The time for which a case was closed delayed nobody.
+fn delay_of(wait: Wait) -> Delay? {
+  if wait.party is :nobody { return none }
+  Delay {
+    from: routes.stage_of(wait.from),
+    to: wait.to.map(tick => routes.stage_of(tick)),
+    party: wait.party,
+  }
+}
+
+fn list_delays(state: State, now: Moment, limit: Size) -> List<Text> {
+  ranking = rankings.longest(state, now, limit, delay_of)
+  var lines: List<Text> = [coverage_line(state.cases.size(), ranking.left_out)]
+
+  by_party = rankings.add_up(state, now, wait => some((wait.party, wait.to is none)))
+  for (kind, is_ongoing) in [("waited", false), ("waiting", true)] {
+    for party in Party.all {
+      total = by_party.get((party, is_ongoing)) else continue
+      lines.push("{kind} on={party.name} {total_fields(total)}")
+    }
+  }
+
+  for (delay, total) in ranking.shown {
+    place = if delay.to is some(to) {
+      "delay from={delay.from.text()} to={to.text()}"
+    } else {
+      "pending after={delay.from.text()}"
+    }
+
+    lines.push("{place} on={delay.party.name} {total_fields(total)}")
+  }
+
+  lines
+}
+
+fn total_fields(total: Total) -> Text {
+  mean = Elapsed { micros: total.time.micros / total.waits }
+  "cases={total.cases} waits={total.waits} time={total.time.text()} mean={mean.text()}"
 }

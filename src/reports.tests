@@ -153,3 +153,26 @@ test "a case from a clock that's ahead of ours doesn't have a negative age" {
   _ = state.record("1", event, event.at - 1m)
   expect durations.measure(state, event.at - 1m).open_ages == [0s]
 }
+
+test "delays are split between applicant and agency, and waits that go on are kept apart" {
+  state = state_of([
+    (2, "receive ask - - answer ask - - - - answer - - decide"),
+    (1, "receive ask"),
+    (1, "receive - - - - - - decide - appeal decide"),
+    (1, "receive ask+answer decide"),
+  ])
+  expect ask(state, "DELAYS 3") == """
+    cases total=5 shown=0 left_out=5
+    waited on=applicant cases=2 waits=4 time=16d mean=4d
+    waited on=agency cases=5 waits=10 time=20d mean=2d
+    waited on=unknown cases=1 waits=1 time=1d mean=1d
+    waited on=nobody cases=1 waits=1 time=2d mean=2d
+    waiting on=applicant cases=1 waits=1 time=99d mean=99d
+    pending after=ask on=applicant cases=1 waits=1 time=99d mean=99d
+    delay from=ask to=answer on=applicant cases=2 waits=4 time=16d mean=4d
+    delay from=receive to=decide on=agency cases=1 waits=1 time=7d mean=7d
+    """
+  expect ask(state, "DELAYS 5").starts_with("cases total=5 shown=1 left_out=4\n")
+  expect ask(state, "DELAYS").starts_with("cases total=5 shown=5 left_out=0\n")
+  expect ask(State.new(), "DELAYS") == "cases total=0 shown=0 left_out=0"
+}
