@@ -21,6 +21,7 @@ pub type Query =
   | workflow(threshold: Percent)
   | durations
   | delays(limit: Size)
+  | handoffs(limit: Size)
 
 pub fn parse(line: [u8]) -> Request {
   parse_words(line.utf8_lossy().words().list()) catch reason { :invalid(reason) }
@@ -43,6 +44,8 @@ fn parse_words(words: [Str]) -> Request {
     ["DURATIONS"] => :query(:durations)
     ["DELAYS"] => :query(:delays(default_limit))
     ["DELAYS", limit] => :query(:delays(parse_limit(limit)))
+    ["HANDOFFS"] => :query(:handoffs(default_limit))
+    ["HANDOFFS", limit] => :query(:handoffs(parse_limit(limit)))
     [word, ..] if is_command(word) => fail Rejection.arguments
     else => fail Rejection.unknown
   }
@@ -50,7 +53,7 @@ fn parse_words(words: [Str]) -> Request {
 
 fn is_command(word: Str) -> Bool {
   word is "EVENT" | "MARK" | "FORGET" | "ACTIVITIES" | "CASE" | "VARIATIONS" | "WORKFLOW"
-    | "DURATIONS" | "DELAYS"
+    | "DURATIONS" | "DELAYS" | "HANDOFFS"
 }
 
 fn parse_name(word: Str) -> Name { names.parse(word) else fail Rejection.bad_name }

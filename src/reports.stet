@@ -2,6 +2,7 @@
 import ./durations
 import ./elapsed { Elapsed }
 import ./folding { Percent }
+import ./handoffs
 import ./moves { Link }
 import ./names { Name }
 import ./protocol { Query }
@@ -21,6 +22,7 @@ pub fn run(state: State, query: Query, now: Moment) -> List<Text> {
     :workflow(threshold) => show_workflow(state, threshold)
     :durations => show_durations(state, now)
     :delays(limit) => list_delays(state, now, limit)
+    :handoffs(limit) => list_handoffs(state, now, limit)
   }
 }
 
@@ -160,6 +162,20 @@ fn list_delays(state: State, now: Moment, limit: Size) -> List<Text> {
     }
 
     lines.push("{place} on={delay.party.name} {total_fields(total)}")
+  }
+
+  lines
+}
+
+fn list_handoffs(state: State, now: Moment, limit: Size) -> List<Text> {
+  ranking = rankings.longest(state, now, limit, handoffs.of)
+  var lines: List<Text> = [coverage_line(state.cases.size(), ranking.left_out)]
+
+  by_label = rankings.add_up<Text>(state, now, wait => (try handoffs.whereabouts_of(wait)).label())
+  for label in by_label.keys().sorted() { lines.push("{label} {total_fields(by_label[label])}") }
+
+  for (handoff, total) in ranking.shown {
+    lines.push("handoff from={handoff.from} to={handoff.to} {total_fields(total)}")
   }
 
   lines

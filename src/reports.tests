@@ -176,3 +176,22 @@ test "delays are split between applicant and agency, and waits that go on are ke
   expect ask(state, "DELAYS").starts_with("cases total=5 shown=5 left_out=0\n")
   expect ask(State.new(), "DELAYS") == "cases total=0 shown=0 left_out=0"
 }
+
+test "time between offices leaves out the applicant's, and any that a tie makes unclear" {
+  state = state_of([
+    (2, "receive - - check@bodø+file@bodø check@bodø decide"),
+    (1, "receive - - - - decide@alta"),
+    (1, "receive ask - - answer@bodø decide@bodø"),
+    (1, "receive check@bodø+check@alta decide"),
+  ])
+  expect ask(state, "HANDOFFS 2") == """
+    cases total=5 shown=3 left_out=2
+    between_offices cases=3 waits=5 time=13d mean=2d14h24m
+    office_unknown cases=1 waits=2 time=2d mean=1d
+    within_office cases=3 waits=4 time=4d mean=1d
+    handoff from=oslo to=bodø cases=2 waits=2 time=6d mean=3d
+    handoff from=oslo to=alta cases=1 waits=1 time=5d mean=5d
+    """
+  expect ask(state, "HANDOFFS").starts_with("cases total=5 shown=5 left_out=0\n")
+  expect ask(state, "HANDOFFS 0").starts_with("cases total=5 shown=2 left_out=3\n")
+}
