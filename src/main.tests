@@ -177,3 +177,28 @@ test "a forgotten case leaves nothing behind" {
     expect send("system", receipt) == "OK new"
   })
 }
+
+test "a report that's made while events arrive shows the cases as they were at one moment" {
+  with_server(() => {
+    simulate(only: [], () => {
+      replies = tasks.map_index(5, i => {
+        if i < 2 {
+          visit("client-{i}", "EVENT {i} receive oslo 2026-01-05T09:00:00Z")
+        } else {
+          visit("client-{i}", "VARIATIONS")
+        }
+      })
+
+      expect replies[..2] == ["OK new", "OK new"]
+      for report in replies[2..] { expect List.filled_by(3, received_cases).has(report) }
+      expect send("staff", "VARIATIONS") == received_cases(2)
+    })
+  })
+}
+
+// The reply to VARIATIONS when that many cases have only been received.
+fn received_cases(count: Int) -> Text {
+  coverage = "cases total={count} shown={count} left_out=0"
+  if count == 0 { return "OK 1\n{coverage}" }
+  "OK 2\n{coverage}\nvariation cases={count} status=open route=receive"
+}

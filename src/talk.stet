@@ -1,6 +1,8 @@
 // Handles one connection: it reads each request, and sends the replies in the same order.
+import cores
 import net
 import server/listener
+import server/slots
 import ./access { Tokens }
 import ./commands
 import ./protocol { CaseEvent, Query }
@@ -10,6 +12,7 @@ import ./state { database }
 
 const max_line_size = 1_024
 const max_batch_size = 200
+const max_reports_at_once = 2
 
 pub const options: listener.Options = listener.Options { idle_timeout: 10m, shutdown_timeout: 4s }
 
@@ -29,7 +32,10 @@ pub fn handle_connection(edit connection: listener.Connection, tokens: Tokens) {
         connection.send("{replies.join("\n")}\n")
       }
       :command(command) => connection.send("{commands.run(command)}\n")
-      :query(query) => connection.send(answer(query))
+      :query(query) => {
+        connection.flush()  // Earlier replies needn't wait for a long report.
+        connection.send(answer(query))
+      }
       :invalid(reason) => {
         connection.send("{reason.reply()}\n")
 
@@ -55,13 +61,26 @@ fn read_batch(edit connection: listener.Connection, take first: CaseEvent) -> Li
 }
 
 fn answer(query: Query) -> Text {
-  lines = reports.run(database.state(), query, Clock.now()) catch reason {
-    return "{reason.reply()}\n"
+  // A report on every case may need as much memory as the cases do, so those take turns.
+  reply = if query is :activities | :case(_) {
+    compute_reply(query)
+  } else {
+    slots.run_when_free("reports", () => max_reports_at_once, 2m, () => compute_reply(query))
+      else none
   }
 
-  var reply = "OK {lines.size}\n"
-  for line in lines { reply.add("{line}\n") }
-  reply
+  reply else "{Rejection.busy.reply()}\n"
+}
+
+// Works on the state as it is now, while other clients go on changing it.
+fn compute_reply(query: Query) -> Text? {
+  (snapshot, now) = (database.state(), Clock.now())
+  cores.compute(() => {
+    lines = reports.run(snapshot, query, now) catch reason { return "{reason.reply()}\n" }
+    var reply = "OK {lines.size}\n"
+    for line in lines { reply.add("{line}\n") }
+    reply
+  })
 }
 
 pub fn send_goodbye(socket: net.Conn, reason: listener.EndReason) {

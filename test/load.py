@@ -1,0 +1,140 @@
+#!/usr/bin/env python3
+"""Loads the built server from several systems at once, kills it, and then runs every report.
+
+Usage: load.py [SHAPE CASES]. PROGRAM and PORT say what to run, and where.
+"""
+import os, random, socket, subprocess, sys, tempfile, time
+from concurrent.futures import ThreadPoolExecutor
+
+PORT = int(os.environ["PORT"])
+TOKENS = {"system": "token-for-the-systems", "staff": "token-for-the-staff"}
+MARKS = ["receive opens", "ask asks", "answer answers", "decide closes"]
+SENDERS = 4
+
+
+def usual_case(rng):
+    """Ten events, each with a timestamp of its own."""
+    checks = rng.sample(["income", "medical", "residence"], 3)
+    extra = rng.choice([["ask", "answer"], ["review", "assess"], ["review", f"rare-{rng.randrange(200)}"]])
+    return [[step] for step in ["receive", "sort", *checks, "assess", *extra, "sign", "decide"]]
+
+
+def tangled_case(rng):
+    """The most events and ties that a case may have, on a route that no other case takes."""
+    ties = [[f"step-{n}" for n in rng.sample(range(996), 50)] for _ in range(20)]
+    return [["receive"], *ties[:-1], ties[-1][:48], ["decide"]]
+
+
+def event_lines(shape, case):
+    rng = random.Random(case)
+    second = 1_600_000_000 + case
+    lines = []
+    for stage in shape(rng):
+        second += rng.randrange(1, 1_000_000)
+        at = time.strftime("%Y-%m-%dT%H:%M:%SZ", time.gmtime(second))
+        lines += [f"EVENT {case} {step} office-{rng.randrange(40)} {at}\n" for step in stage]
+    rng.shuffle(lines)
+    return lines
+
+
+class Client:
+    def __init__(self, kind):
+        self.socket = socket.create_connection(("127.0.0.1", PORT), timeout=900)
+        self.replies = self.socket.makefile("r", encoding="utf-8")
+        assert self.send(f"AUTH {kind} {TOKENS[kind]}") == f"OK {kind}"
+
+    def send(self, line):
+        self.socket.sendall(f"{line}\n".encode())
+        return self.replies.readline().rstrip("\n")
+
+    def report(self, line):
+        status = self.send(line)
+        assert status.startswith("OK "), f"{line} gave {status!r}"
+        return [self.replies.readline().rstrip("\n") for _ in range(int(status[3:]))]
+
+    def stream(self, lines):
+        self.socket.sendall("".join(lines).encode())
+        for _ in lines:
+            reply = self.replies.readline()
+            assert reply == "OK new\n", reply
+
+
+def start_server(data):
+    tokens = {f"{kind.upper()}_TOKENS": f"test:{token}" for kind, token in TOKENS.items()}
+    command = [os.environ["PROGRAM"], "--listen", f"127.0.0.1:{PORT}", "--data", data]
+    server = subprocess.Popen(command, env=os.environ | tokens, stdout=subprocess.PIPE)
+    assert server.stdout.readline().startswith(b"listening"), "the server didn't start"
+    return server
+
+
+def send_cases(shape, cases):
+    client, lines = Client("system"), []
+    for case in cases:
+        lines += event_lines(shape, case)
+        if len(lines) >= 1_000:
+            client.stream(lines)
+            lines = []
+    client.stream(lines)
+
+
+def timed(label, work):
+    began = time.monotonic()
+    result = work()
+    print(f"{label}: {time.monotonic() - began:.1f} s", flush=True)
+    return result
+
+
+def longest_pause_during(running):
+    """Returns the longest that a system had to wait for a reply until `running` was done."""
+    client, longest = Client("system"), 0
+    line = "EVENT 0 receive nowhere 9999-01-01T00:00:00Z"
+    while not running.done():
+        began = time.monotonic()
+        assert client.send(line).startswith("ERR future")
+        longest = max(longest, time.monotonic() - began)
+        time.sleep(0.01)
+    return longest
+
+
+def check_reports(pool, cases):
+    staff = Client("staff")
+    for request in ["VARIATIONS", "WORKFLOW", "WORKFLOW 0", "DELAYS", "HANDOFFS", "DURATIONS"]:
+        running = pool.submit(timed, request, lambda: staff.report(request))
+        pause = longest_pause_during(running)
+        assert pause < 10, f"{request} held up a system for {pause:.1f} s"
+        print(f"  longest pause for a system: {pause:.2f} s")
+        first_line = running.result()[0]
+        expected = "completed cases" if request == "DURATIONS" else "cases total"
+        assert first_line.startswith(f"{expected}={cases} "), first_line
+
+    coverage, *variations = staff.report(f"VARIATIONS {cases}")
+    assert coverage == f"cases total={cases} shown={cases} left_out=0", coverage
+    assert sum(int(line.split()[1].removeprefix("cases=")) for line in variations) == cases
+
+
+def run(shape, cases):
+    with tempfile.TemporaryDirectory() as data, ThreadPoolExecutor(SENDERS) as pool:
+        server = start_server(data)
+        try:
+            staff = Client("staff")
+            assert all(staff.send(f"MARK {mark}") == "OK" for mark in MARKS)
+            shares = [range(first, cases, SENDERS) for first in range(SENDERS)]
+            timed("load", lambda: list(pool.map(lambda share: send_cases(shape, share), shares)))
+
+            server.kill()
+            server.wait()
+            server = timed("restart", lambda: start_server(data))
+            check_reports(pool, cases)
+
+            server.terminate()
+            assert server.wait(30) == 0, "the server didn't stop cleanly"
+        finally:
+            server.kill()
+
+
+SHAPES = {"usual": usual_case, "tangled": tangled_case}
+if len(sys.argv) > 1:
+    run(SHAPES[sys.argv[1]], int(sys.argv[2]))
+else:
+    run(usual_case, 20_000)
+    run(tangled_case, 10)
