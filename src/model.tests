@@ -219,7 +219,8 @@ test "delays and handoffs match the model" (log: List<Sent>) {
   expect lines_of(report(state, "DELAYS") + report(state, "HANDOFFS"), kinds) == expected.sorted()
 
   handed_off = cases.count(case => case.waits().any(wait => wait.0 == "between_offices"))
-  expect report(state, "HANDOFFS 0")[0].ends_with(" left_out={handed_off}")
+  expect report(state, "HANDOFFS 0")[0]
+    .ends_with(" left_out={handed_off} unaffected={cases.size - handed_off}")
 }
 
 test "no report depends on the order that events arrive in, or on repeats" (log: List<Sent>) {

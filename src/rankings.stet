@@ -27,8 +27,17 @@ pub fn add_up<P: Key + Copy + Owned>(
   totals
 }
 
-// `left_out` is the number of cases that waited at any place that isn't shown.
-pub data Ranking<P: Copy + Owned> { shown: List<(P, Total)>, left_out: Int }
+// The cases, by how many of the places that they waited at are shown.
+pub data Coverage {
+  shown: Int = 0,         // all
+  partly_shown: Int = 0,  // some
+  left_out: Int = 0,      // none
+  unaffected: Int = 0,    // They didn't wait at any place of this kind.
+}
+
+spec fn Coverage.cases(self) -> Int { @shown + @partly_shown + @left_out + @unaffected }
+
+pub data Ranking<P: Copy + Owned> { shown: List<(P, Total)>, coverage: Coverage }
 
 pub fn longest<P: Key + Copy + Owned>(
   state: State,
@@ -36,6 +45,8 @@ pub fn longest<P: Key + Copy + Owned>(
   limit: Size,
   place_of: pure fn(Wait) -> P?,
 ) -> Ranking<P> {
+  claim result.coverage.cases() == state.cases.size()
+
   var shown = add_up(state, now, place_of).map((place, total) => (place, total))
   shown.sort_by(((_, total)) => -total.time.micros)
   shown.truncate(limit)
@@ -43,11 +54,25 @@ pub fn longest<P: Key + Copy + Owned>(
   // One case can wait at several hidden places, so their own counts of cases can't be added up.
   shown_places = Set.of(shown.map(((place, _)) => place))
   roles = state.roles()
-  var left_out = 0
+  var coverage = Coverage {}
   for row in state.cases.all() {
+    invariant coverage.cases() + _rest.rows_left().size() == state.cases.size()
+
     places = waits.of(row.value(), roles, now).filter_map(place_of)
-    if not places.all(place => shown_places.has(place)) { left_out += 1 }
+    coverage.add(places.size, shown_waits: places.count(place => shown_places.has(place)))
   }
 
-  Ranking { shown, left_out }
+  Ranking { shown, coverage }
+}
+
+fn Coverage.add(edit self, all_waits: Int, shown_waits: Int) {
+  if all_waits == 0 {
+    @unaffected += 1
+  } else if shown_waits == 0 {
+    @left_out += 1
+  } else if shown_waits < all_waits {
+    @partly_shown += 1
+  } else {
+    @shown += 1
+  }
 }

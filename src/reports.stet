@@ -6,7 +6,7 @@ import ./handoffs
 import ./moves { Link }
 import ./names { Name }
 import ./protocol { Query }
-import ./rankings { Total }
+import ./rankings { Coverage, Total }
 import ./rejection { Rejection }
 import ./routes { Stage }
 import ./state { State }
@@ -45,7 +45,7 @@ fn show_case(state: State, number: Name) -> List<Text> {
   lines
 }
 
-// Every simplified view begins with this line.
+// A view that leaves out whole cases begins with this line.
 fn coverage_line(total: Int, left_out: Int) -> Text {
   "cases total={total} shown={total - left_out} left_out={left_out}"
 }
@@ -144,7 +144,7 @@ fn delay_of(wait: Wait) -> Delay? {
 
 fn list_delays(state: State, now: Moment, limit: Size) -> List<Text> {
   ranking = rankings.longest(state, now, limit, delay_of)
-  var lines: List<Text> = [coverage_line(state.cases.size(), ranking.left_out)]
+  var lines: List<Text> = [ranking_coverage_line(state.cases.size(), ranking.coverage)]
 
   by_party = rankings.add_up(state, now, wait => some((wait.party, wait.to is none)))
   for (kind, is_ongoing) in [("waited", false), ("waiting", true)] {
@@ -169,7 +169,7 @@ fn list_delays(state: State, now: Moment, limit: Size) -> List<Text> {
 
 fn list_handoffs(state: State, now: Moment, limit: Size) -> List<Text> {
   ranking = rankings.longest(state, now, limit, handoffs.of)
-  var lines: List<Text> = [coverage_line(state.cases.size(), ranking.left_out)]
+  var lines: List<Text> = [ranking_coverage_line(state.cases.size(), ranking.coverage)]
 
   by_label = rankings.add_up<Text>(state, now, wait => (try handoffs.whereabouts_of(wait)).label())
   for label in by_label.keys().sorted() { lines.push("{label} {total_fields(by_label[label])}") }
@@ -179,6 +179,11 @@ fn list_handoffs(state: State, now: Moment, limit: Size) -> List<Text> {
   }
 
   lines
+}
+
+fn ranking_coverage_line(total: Int, coverage: Coverage) -> Text {
+  Coverage { shown, partly_shown, left_out, unaffected } = coverage
+  "cases total={total} shown={shown} partly_shown={partly_shown} left_out={left_out} unaffected={unaffected}"
 }
 
 fn total_fields(total: Total) -> Text {

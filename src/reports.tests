@@ -162,7 +162,7 @@ test "delays are split between applicant and agency, and waits that go on are ke
     (1, "receive ask+answer decide"),
   ])
   expect ask(state, "DELAYS 3") == """
-    cases total=5 shown=0 left_out=5
+    cases total=5 shown=0 partly_shown=4 left_out=1 unaffected=0
     waited on=applicant cases=2 waits=4 time=16d mean=4d
     waited on=agency cases=5 waits=10 time=20d mean=2d
     waited on=unknown cases=1 waits=1 time=1d mean=1d
@@ -172,9 +172,12 @@ test "delays are split between applicant and agency, and waits that go on are ke
     delay from=ask to=answer on=applicant cases=2 waits=4 time=16d mean=4d
     delay from=receive to=decide on=agency cases=1 waits=1 time=7d mean=7d
     """
-  expect ask(state, "DELAYS 5").starts_with("cases total=5 shown=1 left_out=4\n")
-  expect ask(state, "DELAYS").starts_with("cases total=5 shown=5 left_out=0\n")
-  expect ask(State.new(), "DELAYS") == "cases total=0 shown=0 left_out=0"
+  expect ask(state, "DELAYS 5")
+    .starts_with("cases total=5 shown=1 partly_shown=3 left_out=1 unaffected=0\n")
+  expect ask(state, "DELAYS")
+    .starts_with("cases total=5 shown=5 partly_shown=0 left_out=0 unaffected=0\n")
+  expect ask(State.new(), "DELAYS")
+    == "cases total=0 shown=0 partly_shown=0 left_out=0 unaffected=0"
 }
 
 test "time between offices leaves out the applicant's, and any that a tie makes unclear" {
@@ -185,13 +188,15 @@ test "time between offices leaves out the applicant's, and any that a tie makes 
     (1, "receive check@bodø+check@alta decide"),
   ])
   expect ask(state, "HANDOFFS 2") == """
-    cases total=5 shown=3 left_out=2
+    cases total=5 shown=1 partly_shown=2 left_out=0 unaffected=2
     between_offices cases=3 waits=5 time=13d mean=2d14h24m
     office_unknown cases=1 waits=2 time=2d mean=1d
     within_office cases=3 waits=4 time=4d mean=1d
     handoff from=oslo to=bodø cases=2 waits=2 time=6d mean=3d
     handoff from=oslo to=alta cases=1 waits=1 time=5d mean=5d
     """
-  expect ask(state, "HANDOFFS").starts_with("cases total=5 shown=5 left_out=0\n")
-  expect ask(state, "HANDOFFS 0").starts_with("cases total=5 shown=2 left_out=3\n")
+  expect ask(state, "HANDOFFS")
+    .starts_with("cases total=5 shown=3 partly_shown=0 left_out=0 unaffected=2\n")
+  expect ask(state, "HANDOFFS 0")
+    .starts_with("cases total=5 shown=0 partly_shown=0 left_out=3 unaffected=2\n")
 }
