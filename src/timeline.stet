@@ -26,8 +26,17 @@ pub fn Timeline.has(self, event: Event) -> Bool {
   @ticks.any(tick => tick.at == event.at and tick.work.has(event.work))
 }
 
-pub fn Timeline.first(self) -> read Tick { @ticks[0] }
-pub fn Timeline.last(self) -> read Tick { @ticks[@ticks.size - 1] }
+pub fn Timeline.first(self) -> read Tick {
+  claim @ticks.has(result) and every tick in @ticks { result.at <= tick.at }
+
+  @ticks[0]
+}
+
+pub fn Timeline.last(self) -> read Tick {
+  claim @ticks.has(result) and every tick in @ticks { tick.at <= result.at }
+
+  @ticks[@ticks.size - 1]
+}
 
 // An open case has run until now, or a little longer if a sender's clock is ahead of ours.
 pub fn Timeline.open_until(self, now: Moment) -> Moment { max(now, @last().at) }

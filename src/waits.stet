@@ -51,9 +51,15 @@ fn parties_of(timeline: Timeline, roles: Roles) -> List<Party> {
     (result[i] is :applicant) == is_unanswered(timeline.ticks, roles, i)
   }
 
+  // The agency isn't blamed for time in which a request may still have been with the applicant.
+  claim every i in 0..result.size {
+    if result[i] is :agency { is_all_settled(timeline.ticks, roles, i) }
+  }
+
   var parties = List<Party>(), turn = Party.agency
   for at, tick in timeline.ticks {
     invariant (turn is :applicant) == is_unanswered(timeline.ticks, roles, at - 1)
+    invariant if turn is :agency { is_all_settled(timeline.ticks, roles, at - 1) }
 
     is_asked = roles.any_has(tick, :asks)
     is_closing = roles.any_has(tick, :closes)
@@ -81,5 +87,17 @@ spec fn is_unanswered(ticks: [Tick], roles: Roles, latest: Int) -> Bool {
       and every since in asked..=latest {
         every work in ticks[since].work { roles.of(work.activity) is not :answers | :closes }
       }
+  }
+}
+
+// Every request through the tick `latest` has been followed, strictly later, by an answer or a
+// closing.
+spec fn is_all_settled(ticks: [Tick], roles: Roles, latest: Int) -> Bool {
+  every asked in 0..=latest {
+    if ticks[asked].work.any(work => roles.of(work.activity) is :asks) {
+      any later in asked + 1..=latest {
+        ticks[later].work.any(work => roles.of(work.activity) is :answers | :closes)
+      }
+    }
   }
 }
