@@ -22,3 +22,22 @@ SPEC.md is a short brief. These are the gaps that matter most, and what the prog
 5. Each stretch of a case's time is counted once, and an applicant is never blamed for time when
    nothing had been asked of them.
 6. An event that the server has confirmed is never lost, and sending it again never counts it twice.
+
+## Other rules
+- Two events are the same if their case, activity, office and instant are. Times are kept to the
+  microsecond, so events that are closer than that can tie.
+- An event that's more than five minutes ahead of the server's clock is refused, so that a planned
+  closing can't complete an open case.
+- Capitals matter in names. A composed and a decomposed å are the same letter.
+- An activity that several offices did at one timestamp is one step, and isn't rework.
+- Cases that took parallel steps in different orders are in different variations.
+- Variations, delays and handoffs that rank equally are listed by their alphabetically first case
+  number.
+- The median and p90 are times that a case really took: the shortest that 50% or 90% don't exceed.
+  Reports drop fractions of a second.
+- A case that's `unclear` has no wait that's still going on.
+- A report shows the data as it was when the report began. Two reports on all cases run at once, and
+  another waits up to two minutes for its turn before it gets `ERR busy`.
+- A forgotten case begins again if more of its events arrive.
+- The server closes a connection after a failed sign-in, a line that isn't a command (even an empty
+  one), a line of over 1,024 bytes, or ten minutes of silence.

@@ -1,2 +1,85 @@
 # How Cases Really Move
-A TCP server that collects case events and discovers the workflow behind them.
+A TCP server that collects an agency's case events, and discovers the workflow behind them: which steps follow one another, which happen in either order, where cases circle back, and whose time the delays were. Events may arrive late, twice or in any order.
+
+## Try it
+    stet build
+    export SYSTEM_TOKENS=intake:a-system-token-for-the-demo STAFF_TOKENS=kari:a-staff-token-for-the-demo
+    tmp/main --listen 127.0.0.1:7400 --data data
+
+In another terminal, load 2,000 made-up cases and ask about them:
+
+    export TOKEN=a-staff-token-for-the-demo
+    demo/agency.py | demo/client.py 127.0.0.1:7400 staff | sort | uniq -c
+    printf '%s\n' WORKFLOW 'VARIATIONS 3' DURATIONS DELAYS HANDOFFS | demo/client.py 127.0.0.1:7400 staff
+
+Among the replies are these lines. Health and income are checked in either order, a quarter of the cases go back to assessment, and Bodø's cases take longest to reach the central office.
+
+    cases total=2000 shown=1983 left_out=17
+    either a=helse b=inntekt a_first=779 b_first=698
+    rework from=svar to=vurdering cases=502 times=684
+    variation cases=513 status=completed route=søknad>helse>inntekt>vurdering>vedtak
+    waited on=applicant cases=520 waits=708 time=9632d1h mean=13d14h30m35s
+    handoff from=bodø to=sentral cases=619 waits=619 time=15207d12h mean=24d13h37m42s
+
+For real use, make each token from 16 random bytes. Each variable takes `name:token` pairs, separated by commas. There's no TLS, so keep the server on a trusted network or behind a tunnel.
+
+## The protocol
+A request is a line of UTF-8 words. The reply is `OK …` or `ERR reason explanation`, and a report is `OK n` followed by n lines. You can send many requests without waiting, as long as you read the replies meanwhile.
+
+A connection begins with `AUTH system TOKEN` or `AUTH staff TOKEN`. A system may only send `EVENT`.
+
+| Request | What it does |
+|-|-|
+| `EVENT case activity office time` | Replies `OK new` once the event is on disk, or `OK duplicate`. After `ERR down` or no reply, send it again |
+| `MARK activity role` | Says what an activity means, in past events too |
+| `FORGET case` | Removes a case and its events |
+| `ACTIVITIES` | Lists the activities, with their roles |
+| `CASE case` | Shows a case's variation and events |
+| `VARIATIONS [n]` | Lists the n commonest variations (10 by default) |
+| `WORKFLOW [percent]` | Shows the workflow without its rare routes (2 by default, and 0 for all routes) |
+| `DURATIONS` | Shows how long completed cases took and, separately, how old the open ones are |
+| `DELAYS [n]` | Splits the waiting between applicant and agency, and lists the n places that cost most time |
+| `HANDOFFS [n]` | Splits the agency's time between and within offices, and lists the n costliest handoffs |
+
+A name is up to 100 bytes of letters, digits and `_ - . / :`. A time is in RFC 3339, such as `2026-03-01T09:30:00+01:00`.
+
+**Mark the activities first,** or every case is open and all of its time is the agency's. The roles are `opens`, `asks` (the applicant for something), `answers` (or the agency stops waiting for that), `closes`, and the default, `work`. Anything after a closing reopens the case, so mark a last step such as archiving `closes` too.
+
+## Reading the reports
+**A case's status** goes by what happened at its latest timestamp.
+- `completed`: all of that closes the case, and it was opened at its first timestamp.
+- `partial`: all of that closes the case, but its opening is missing, so we don't know how long it took.
+- `unclear`: only some of that closes the case, so other work may have come after.
+- `open`: none of that closes the case. Quick cases finish first, so read the completed cases' times beside the ages of these.
+
+**A variation** is a route, such as `søknad>helse+inntekt>vedtak`. Steps that share a timestamp are joined by `+`, in alphabetical order.
+
+**The workflow** leaves out each case that took a rare link, which is a first step or a move from one step to the next that less than `percent` of all cases took. The other lines count only the cases that are shown.
+- `step`: how many cases took it, started with it, ended with it, stand at it now, and repeated it.
+- `next`: cases went straight from one step to the other. If steps share a timestamp, each is linked to the steps before and after, and never to the others.
+- `either`: the first time that they took these steps, some cases went straight from a to b, and others from b to a. These are the parallel steps.
+- `rework`: cases repeated a step, or went back to one that they first took earlier. Between parallel steps, only a move that begins a new round of them counts.
+- `tied`: the steps shared a timestamp, which shows neither an order nor that they're parallel.
+
+**A wait** runs from one of a case's timestamps to the next. It's the `applicant`'s from a request until an answer or a closing, `nobody`'s while the case is closed, `unknown` if that depends on the order of a tie, and otherwise the `agency`'s. The lines `waited` and `delay` count waits that have ended, and `waiting` and `pending` count those that open cases are in now.
+
+**A handoff** is a finished wait on the agency that began at one office and ended at another. If several offices share one of the two timestamps, it's `office_unknown`.
+
+DELAYS and HANDOFFS begin by counting the cases whose waits are all listed (`shown`), partly listed, not listed (`left_out`), or that had none (`unaffected`). Their totals always cover every case.
+
+## What's proved, and what's tested
+Proved, taking the store's word for what its tables do:
+- Recording an event adds just that event. One that's sent again or refused changes nothing.
+- Every move from one step to another comes from two events of which the second is strictly later.
+- A case is completed exactly as described above, and all of its other events are then strictly before its closing. Only such a case adds a completion time, which runs from its first event to its last.
+- Counting a case adds one to its variation and to no other, and the variations add up to the number of cases.
+- In VARIATIONS and WORKFLOW, the cases shown and left out add up to all cases, and so do the counts at the top of DELAYS and HANDOFFS, and those in DURATIONS.
+- A case's waits add up to its whole time. A wait is the applicant's exactly when a request is unanswered, and is never the agency's unless every request has been followed by an answer or a closing.
+- A handoff is never the applicant's time, and never rests on a tie between offices.
+
+Checked on every change: the saved counts of events match the cases.
+
+The rest is only tested. Generated cases are compared with a plain model for which variations are commonest, what's folded away, which links are parallel or rework, and the totals of waits. Simulations test that confirmed events survive crashes and disk faults, and that clients can act at once. Examples test parsing, sign-in, quotas, marks, percentiles, rankings and the text of the replies.
+
+## Size
+The server holds up to ten million events of 1,000 activities. A case may have 1,000 events, and 50 at one timestamp. With a million cases of ten events, it used about 350 MB, restarted in 3 seconds, and made each report in 1 to 5 seconds while it went on answering systems. Large ties are the slow input: with 400 cases of twenty 50-way ties, `WORKFLOW 0` took 48 seconds. slow/largest.sh runs both.
