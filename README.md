@@ -71,7 +71,7 @@ DELAYS and HANDOFFS begin by counting the cases whose waits are all listed (`sho
 Proved, taking the store's word for what its tables do:
 - Recording an event adds just that event. One that's sent again or refused changes nothing.
 - Every move from one step to another comes from two events of which the second is strictly later.
-- A case is completed exactly as described above, and all of its other events are then strictly before its closing. Only such a case adds a completion time, which runs from its first event to its last.
+- A case is completed exactly as described above, and each of its events that isn't a closing is then strictly before the last closing. Only such a case adds a completion time, which runs from its first event to its last.
 - Counting a case adds one to its variation and to no other, and the variations add up to the number of cases.
 - In VARIATIONS and WORKFLOW, the cases shown and left out add up to all cases, and so do the counts at the top of DELAYS and HANDOFFS, and those in DURATIONS.
 - A case's waits add up to its whole time. A wait is the applicant's exactly when a request is unanswered, and is never the agency's unless every request has been followed by an answer or a closing.
