@@ -82,4 +82,4 @@ Checked on every change: the saved counts of events match the cases.
 The rest is only tested. Generated cases are compared with a plain model for which variations are commonest, what's folded away, which links are parallel or rework, and the totals of waits. Simulations test that confirmed events survive crashes and disk faults, and that clients can act at once. Examples test parsing, sign-in, quotas, marks, percentiles, rankings and the text of the replies.
 
 ## Size
-The server holds up to ten million events of 1,000 activities. A case may have 1,000 events, and 50 at one timestamp. With a million cases of ten events, it used about 350 MB, restarted in 3 seconds, and made each report in 1 to 5 seconds while it went on answering systems. Large ties are the slow input: with 400 cases of twenty 50-way ties, `WORKFLOW 0` took 48 seconds. slow/largest.sh runs both.
+The server holds up to ten million events of 1,000 activities. A case may have 1,000 events, and 50 at one timestamp. With a million cases of ten events, it used about 350 MB, restarted in 3 seconds, and made each report in 1 to 6 seconds while it went on answering systems. Large ties are the slow input: with 400 cases of twenty 50-way ties, `WORKFLOW 0` took 48 seconds. slow/largest.sh runs both.
