@@ -35,7 +35,12 @@ pub fn count_all(state: State) -> Census {
 
   roles = state.roles()
   var census = Census {}
-  for row in state.cases.all() { census.add(variation_of(row.value(), roles)) }
+  for row in state.cases.all() {
+    invariant census.cases + _rest.rows_left().size() == state.cases.size()
+
+    census.add(variation_of(row.value(), roles))
+  }
+
   census
 }
 

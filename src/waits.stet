@@ -58,6 +58,11 @@ fn parties_of(timeline: Timeline, roles: Roles) -> List<Party> {
 
   var parties = List<Party>(), turn = Party.agency
   for at, tick in timeline.ticks {
+    invariant parties.size == at
+    invariant every i in 0..at {
+      (parties[i] is :applicant) == is_unanswered(timeline.ticks, roles, i)
+    }
+
     invariant (turn is :applicant) == is_unanswered(timeline.ticks, roles, at - 1)
     invariant if turn is :agency { is_all_settled(timeline.ticks, roles, at - 1) }
 
