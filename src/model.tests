@@ -48,6 +48,9 @@ fn cases_in(log: [Sent]) -> List<Case> {
 
 fn Case.days(self) -> List<Int> { Set.of(@events.map(sent => Int(sent.day))).keys().sorted() }
 
+fn Case.first_day(self) -> Int { @days()[0] }
+fn Case.last_day(self) -> Int { @days()[@days().size - 1] }
+
 fn Case.days_of(self, activity: Activity) -> List<Int> {
   @days().filter(day => @did(activity, day))
 }
@@ -65,11 +68,10 @@ fn Case.offices_on(self, day: Int) -> List<Office> {
 }
 
 fn Case.status(self) -> Str {
-  days = @days()
-  last = @on(days[days.size - 1])
+  last = @on(@last_day())
   if not last.has(:decide) { return "open" }
   if last.size > 1 { return "unclear" }
-  if @did(:receive, days[0]) { "completed" } else { "partial" }
+  if @did(:receive, @first_day()) { "completed" } else { "partial" }
 }
 
 fn Case.route(self) -> Text {
@@ -106,8 +108,8 @@ fn Case.party_after(self, day: Int) -> Str {
 
 fn has_rare_link(case: Case, cases: [Case], percent: Int) -> Bool {
   Activity.all.any(a => {
-    starters = cases.count(other => other.did(a, other.days()[0]))
-    (case.did(a, case.days()[0]) and starters * 100 < percent * cases.size)
+    starters = cases.count(other => other.did(a, other.first_day()))
+    (case.did(a, case.first_day()) and starters * 100 < percent * cases.size)
       or Activity.all.any(b => {
         takers = cases.count(other => other.gaps_from(a, b).size > 0)
         case.gaps_from(a, b).size > 0 and takers * 100 < percent * cases.size
@@ -115,12 +117,39 @@ fn has_rare_link(case: Case, cases: [Case], percent: Int) -> Bool {
   })
 }
 
-fn relations_between(a: Activity, b: Activity, cases: [Case]) -> List<Text> {
+// The steps that were taken, by the mean number of a case's timestamps that came before them.
+fn steps_in(cases: [Case]) -> List<Activity> {
+  taken = Activity.all.filter(step => cases.any(case => case.days_of(step).size > 0))
+  taken.sorted_by(step => {
+    takers = cases.filter(case => case.days_of(step).size > 0)
+    earlier = takers.sum(case => case.days().count(day => day < case.days_of(step)[0]))
+    (F64(earlier) / F64(takers.size), step.name)
+  })
+}
+
+fn step_line(step: Activity, cases: [Case]) -> Text {
+  takers = cases.count(case => case.days_of(step).size > 0)
+  starts = cases.count(case => case.did(step, case.first_day()))
+  finishers = cases.filter(case => case.did(step, case.last_day()))
+  ends = finishers.count(case => case.status() is "completed" | "partial")
+  stands = finishers.count(case => case.status() is "open" | "unclear")
+  repeats = cases.count(case => case.days_of(step).size > 1)
+  "step name={step.name} cases={takers} starts={starts} ends={ends} stands={stands} repeats={repeats}"
+}
+
+fn relations_between(
+  a: Activity,
+  b: Activity,
+  is_a_listed_first: Bool,
+  cases: [Case],
+) -> List<Text> {
   is_parallel =
     cases.any(case => case.began_with(a, b)) and cases.any(case => case.began_with(b, a))
   var lines = List<Text>()
-  if is_parallel {
-    lines.push("either {a.name} {b.name} {cases.count(case => case.began_with(a, b))}")
+  if is_parallel and is_a_listed_first {
+    a_first = cases.count(case => case.began_with(a, b))
+    b_first = cases.count(case => case.began_with(b, a))
+    lines.push("either a={a.name} b={b.name} a_first={a_first} b_first={b_first}")
   }
 
   rework = cases.map(case => case.gaps_from(a, b).count(((before, after)) => {
@@ -144,6 +173,29 @@ fn usage_line(start: Str, times: [Int]) -> List<Text> {
   ["{start} cases={times.count(count => count > 0)} times={times.sum()}"]
 }
 
+fn coverage_line(total: Int, shown: Int) -> Text {
+  "cases total={total} shown={shown} left_out={total - shown}"
+}
+
+fn workflow_of(cases: [Case], percent: Int) -> List<Text> {
+  kept = cases.filter(case => not has_rare_link(case, cases, percent))
+  steps = steps_in(kept)
+  var links = List<Text>()
+  for i, a in steps {
+    for j, b in steps {
+      links += relations_between(a, b, is_a_listed_first: i < j, kept)
+    }
+  }
+
+  var lines: List<Text> = [coverage_line(cases.size, shown: kept.size)]
+  lines += steps.map(step => step_line(step, kept))
+  for kind in ["either", "next", "rework", "tied"] {
+    lines += links.filter(line => line.starts_with(kind))
+  }
+
+  lines
+}
+
 // Each of a case's waits, as the start of the line that counts it, and its days.
 fn Case.waits(self) -> List<(Text, Int)> {
   var found = List<(Text, Int)>()
@@ -159,7 +211,7 @@ fn Case.waits(self) -> List<(Text, Int)> {
     for place in places { found.push((place, after - before)) }
   }
 
-  last = @days()[@days().size - 1]
+  last = @last_day()
   if @status() == "open" {
     found.push(("waiting on={@party_after(last)}", today - last))
   }
@@ -190,21 +242,7 @@ test "the workflow matches the model" (log: List<Sent>) {
   cases = cases_in(log)
   state = state_after(log)
   for percent in [0, 30, 50] {
-    lines = report(state, "WORKFLOW {percent}")
-    kept = cases.filter(case => not has_rare_link(case, cases, percent))
-    expect lines[0]
-      == "cases total={cases.size} shown={kept.size} left_out={cases.size - kept.size}"
-
-    // The server writes one line for both orders, where the model has one for each.
-    var found = lines_of(lines, ["next", "rework", "tied"])
-    for line in lines_of(lines, ["either"]) {
-      [a, b, a_first, b_first] =
-        line.words().filter_map(word => word.cut('=').1) else panic("a bad line")
-      found += ["either {a} {b} {a_first}", "either {b} {a} {b_first}"]
-    }
-
-    expected = Activity.all.flat_map(a => Activity.all.flat_map(b => relations_between(a, b, kept)))
-    expect found.sorted() == expected.sorted()
+    expect report(state, "WORKFLOW {percent}") == workflow_of(cases, percent)
   }
 }
 

@@ -72,6 +72,20 @@ test "a workflow has its steps, parallel steps, links, loops and ties" {
     """
 }
 
+test "each step of a tie starts or ends the case, and only a closed case has ended" {
+  stories: [(Int, Str)] = [
+    (1, "receive+check decide"),
+    (2, "check decide"),
+    (4, "receive decide+check"),
+    (8, "receive check"),
+  ]
+  expect workflow_lines(stories, ["step"]) == """
+    step name=receive cases=13 starts=13 ends=0 stands=0 repeats=0
+    step name=check cases=15 starts=3 ends=0 stands=12 repeats=0
+    step name=decide cases=7 starts=0 ends=3 stands=4 repeats=0
+    """
+}
+
 test "going back and forth is rework, and not either order" {
   expect workflow_lines([(3, "draft review draft review")], ["either", "next", "rework"]) == """
     next from=draft to=review cases=3 times=6
