@@ -32,7 +32,9 @@ SPEC.md is a short brief. These are the gaps that matter most, and what the prog
 - An activity that several offices did at one timestamp is one step, and isn't rework.
 - Cases that took parallel steps in different orders are in different variations.
 - Variations, delays and handoffs that rank equally are listed by their alphabetically first case
-  number.
+  number, and then by which came first in that case.
+- Alphabetical order goes by code point, so 10 is before 9, capitals are before small letters, and å
+  is before æ and ø.
 - The median and p90 are times that a case really took: the shortest that 50% or 90% don't exceed.
   Reports drop fractions of a second.
 - A case that's `unclear` has no wait that's still going on.

@@ -7,7 +7,7 @@ import ./state { State }
 import ./timeline { Event, Work }
 
 // With so few values, generated events often tie, repeat and share a route.
-type CaseNumber = Int where 0 <= it <= 3
+type CaseNumber = Int where 8 <= it <= 11  // 10 is alphabetically before 9.
 type Day = Int where 0 <= it <= 5
 type Activity = answer | ask | check | decide | receive
 type Office = north | south
@@ -32,18 +32,17 @@ fn report(state: State, request: Str) -> List<Text> {
   reports.run(state, query, samples.now)
 }
 
-// Returns the report's lines of these kinds, sorted, and with any `mean` left off.
-fn lines_of(lines: [Text], kinds: [Str]) -> List<Text> {
-  kept = lines.filter(line => kinds.has(line.cut(' ').0))
-  kept.map(line => "{line.cut_text(" mean=").0}").sorted()
-}
-
 // ## The model
 
 data Case { events: List<Sent> }
 
+// The cases, in alphabetical order of their numbers. Whatever ranks equally stays in this order.
 fn cases_in(log: [Sent]) -> List<Case> {
-  log.group_by(sent => sent.case).values().map(events => Case { events })
+  log
+    .sorted_by(sent => "{sent.case}")
+    .group_by(sent => sent.case)
+    .values()
+    .map(events => Case { events })
 }
 
 fn Case.days(self) -> List<Int> { Set.of(@events.map(sent => Int(sent.day))).keys().sorted() }
@@ -74,8 +73,10 @@ fn Case.status(self) -> Str {
   if @did(:receive, @first_day()) { "completed" } else { "partial" }
 }
 
-fn Case.route(self) -> Text {
-  @days().map(day => @on(day).map(activity => activity.name).join("+")).join(">")
+fn Case.stage(self, day: Int) -> Text { @on(day).map(activity => activity.name).join("+") }
+
+fn Case.variation(self) -> Text {
+  "status={@status()} route={@days().map(day => @stage(day)).join(">")}"
 }
 
 // Each pair of days on which something happened, with nothing between them.
@@ -196,46 +197,132 @@ fn workflow_of(cases: [Case], percent: Int) -> List<Text> {
   lines
 }
 
-// Each of a case's waits, as the start of the line that counts it, and its days.
-fn Case.waits(self) -> List<(Text, Int)> {
-  var found = List<(Text, Int)>()
-  for (before, after) in @gaps() {
-    found.push(("waited on={@party_after(before)}", after - before))
-    if @party_after(before) != "agency" { continue }
-    places: List<Text> = match (@offices_on(before), @offices_on(after)) {
-      ([from], [to]) if from == to => ["within_office"]
-      ([from], [to]) => ["between_offices", "handoff from={from.name} to={to.name}"]
-      else => ["office_unknown"]
-    }
+fn variations_of(cases: [Case], limit: Int) -> List<Text> {
+  groups = cases.group_by(case => case.variation()).values().sorted_by(members => -members.size)
+  shown = groups.first_items(limit)
+  var lines: List<Text> = [coverage_line(cases.size, shown: shown.sum(members => members.size))]
+  lines + shown.map(members => "variation cases={members.size} {members[0].variation()}")
+}
 
-    for place in places { found.push((place, after - before)) }
+fn seconds_text(seconds: Int) -> Text {
+  parts = [
+    (seconds / 86_400, "d"),
+    (seconds / 3_600 % 24, "h"),
+    (seconds / 60 % 60, "m"),
+    (seconds % 60, "s"),
+  ]
+  if seconds == 0 { return "0s" }
+  parts.filter(part => part.0 > 0).map(part => "{part.0}{part.1}").join("")
+}
+
+fn days_text(days: Int) -> Text { seconds_text(days * 86_400) }
+
+fn spread_line(status: Str, times: [Int], suffix: Str) -> Text {
+  var line = "{status} cases={times.size}"
+  for (key, percent) in [("shortest", 0), ("median", 50), ("p90", 90), ("longest", 100)] {
+    enough = times.filter(time => times.count(other => other <= time) * 100 >= percent * times.size)
+    if enough.min() is some(days) { line.add(" {key}{suffix}={days_text(days)}") }
   }
 
-  last = @last_day()
+  line
+}
+
+fn durations_of(cases: [Case]) -> List<Text> {
+  completed = cases.filter(case => case.status() == "completed")
+  open = cases.filter(case => case.status() == "open")
+  [
+    spread_line("completed", completed.map(case => case.last_day() - case.first_day()), ""),
+    spread_line("open", open.map(case => today - case.first_day()), "_so_far"),
+    "unclear cases={cases.count(case => case.status() == "unclear")}",
+    "partial cases={cases.count(case => case.status() == "partial")}",
+  ]
+}
+
+// A wait, as the start of a line that counts it.
+data Counted { line: Text, days: Int }
+
+// Each of a case's waits, once for each line of DELAYS and HANDOFFS that counts it.
+fn Case.waits(self) -> List<Counted> {
+  var found = List<Counted>()
+  for (before, after) in @gaps() {
+    party = @party_after(before)
+    var lines: List<Text> = ["waited on={party}"]
+    if party != "nobody" {
+      lines.push("delay from={@stage(before)} to={@stage(after)} on={party}")
+    }
+
+    if party == "agency" {
+      match (@offices_on(before), @offices_on(after)) {
+        ([from], [to]) if from == to => lines.push("within_office")
+        ([from], [to]) => lines += ["between_offices", "handoff from={from.name} to={to.name}"]
+        else => lines.push("office_unknown")
+      }
+    }
+
+    for line in lines { found.push(Counted { line, days: after - before }) }
+  }
+
   if @status() == "open" {
-    found.push(("waiting on={@party_after(last)}", today - last))
+    (party, days) = (@party_after(@last_day()), today - @last_day())
+    found.push(Counted { line: "waiting on={party}", days })
+    found.push(Counted { line: "pending after={@stage(@last_day())} on={party}", days })
   }
 
   found
+}
+
+// `totals` are the lines that cover every case, and `kinds` are the kinds of line that are ranked.
+fn ranking_of(cases: [Case], totals: [Text], kinds: [Str], limit: Int) -> List<Text> {
+  waits = cases.map(case => case.waits())
+  by_line = waits.flat_map(own => own).group_by(wait => wait.line)
+  places = by_line.keys().filter(line => kinds.has(line.cut(' ').0))
+  ranked = places.sorted_by(line => -by_line[line].sum(wait => wait.days))
+  (listed, hidden) = (ranked.first_items(limit), ranked[min(limit, ranked.size)..])
+
+  // For each case, whether it waited at a listed place, and whether it waited at a hidden one.
+  seen = waits.map(own => {
+    (own.any(wait => listed.has(wait.line)), own.any(wait => hidden.has(wait.line)))
+  })
+
+  counts = [
+    ("shown", (true, false)),
+    ("partly_shown", (true, true)),
+    ("left_out", (false, true)),
+    ("unaffected", (false, false)),
+  ].map(((key, kind)) => "{key}={seen.count(each => each == kind)}")
+  var lines: List<Text> = ["cases total={cases.size} {counts.join(" ")}"]
+  for line in totals + listed {
+    all = by_line.get(line) else continue
+    count = waits.count(own => own.any(wait => wait.line == line))
+    days = all.sum(wait => wait.days)
+    times = "time={days_text(days)} mean={seconds_text(days * 86_400 / all.size)}"
+    lines.push("{line} cases={count} waits={all.size} {times}")
+  }
+
+  lines
+}
+
+fn delays_of(cases: [Case], limit: Int) -> List<Text> {
+  totals = ["waited", "waiting"].flat_map(kind => {
+    ["applicant", "agency", "unknown", "nobody"].map(party => "{kind} on={party}")
+  })
+
+  ranking_of(cases, totals, ["delay", "pending"], limit)
+}
+
+fn handoffs_of(cases: [Case], limit: Int) -> List<Text> {
+  ranking_of(cases, ["between_offices", "office_unknown", "within_office"], ["handoff"], limit)
 }
 
 // ## The comparisons
 
 test "variations and durations match the model" (log: List<Sent>) {
   (state, cases) = (state_after(log), cases_in(log))
-  groups = cases.group_by(case => "status={case.status()} route={case.route()}")
-  expect lines_of(report(state, "VARIATIONS"), ["variation"])
-    == groups.map((variation, members) => "variation cases={members.size} {variation}").sorted()
+  for limit in [0, 1, 2, 10] {
+    expect report(state, "VARIATIONS {limit}") == variations_of(cases, limit)
+  }
 
-  sizes = groups.values().map(members => members.size).sorted().reversed()
-  shown = sizes.first_items(2).sum()
-  expect report(state, "VARIATIONS 2")[0]
-    == "cases total={cases.size} shown={shown} left_out={cases.size - shown}"
-
-  expect report(state, "DURATIONS").map(line => line.words().list()[..2].join(" "))
-    == ["completed", "open", "unclear", "partial"].map(status => {
-      "{status} cases={cases.count(case => case.status() == status)}"
-    })
+  expect report(state, "DURATIONS") == durations_of(cases)
 }
 
 test "the workflow matches the model" (log: List<Sent>) {
@@ -248,17 +335,10 @@ test "the workflow matches the model" (log: List<Sent>) {
 
 test "delays and handoffs match the model" (log: List<Sent>) {
   (state, cases) = (state_after(log), cases_in(log))
-  expected = cases.flat_map(case => case.waits()).group_by(wait => wait.0).map((start, all) => {
-    count = cases.count(case => case.waits().any(wait => wait.0 == start))
-    "{start} cases={count} waits={all.size} time={all.sum(wait => wait.1)}d"
-  })
-
-  kinds = ["waited", "waiting", "within_office", "between_offices", "office_unknown", "handoff"]
-  expect lines_of(report(state, "DELAYS") + report(state, "HANDOFFS"), kinds) == expected.sorted()
-
-  handed_off = cases.count(case => case.waits().any(wait => wait.0 == "between_offices"))
-  expect report(state, "HANDOFFS 0")[0]
-    .ends_with(" left_out={handed_off} unaffected={cases.size - handed_off}")
+  for limit in [0, 1, 2, 5, 100] {
+    expect report(state, "DELAYS {limit}") == delays_of(cases, limit)
+    expect report(state, "HANDOFFS {limit}") == handoffs_of(cases, limit)
+  }
 }
 
 test "no report depends on the order that events arrive in, or on repeats" (log: List<Sent>) {

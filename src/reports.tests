@@ -214,3 +214,31 @@ test "time between offices leaves out the applicant's, and any that a tie makes 
   expect ask(state, "HANDOFFS 0")
     .starts_with("cases total=5 shown=0 partly_shown=0 left_out=3 unaffected=2\n")
 }
+
+test "what ranks equally is listed by its alphabetically first case number, whichever came first" {
+  var state = state_of([])
+  for (case, story) in [
+    ("9", "receive a@alta+decide@alta"),
+    ("b", "receive b@bodø+decide@bodø"),
+    ("10", "receive c@førde+decide@førde"),
+    ("C", "receive d@drammen+decide@drammen"),
+  ] {
+    for event in samples.events_of(story) { _ = state.record(case, event, samples.now) }
+  }
+
+  expect ask(state, "VARIATIONS 3") == """
+    cases total=4 shown=3 left_out=1
+    variation cases=1 status=unclear route=receive>c+decide
+    variation cases=1 status=unclear route=receive>a+decide
+    variation cases=1 status=unclear route=receive>d+decide
+    """
+  expect ask(state, "DELAYS 3").lines()[2..].map(line => "{line.words().list()[2]}")
+    == ["to=c+decide", "to=a+decide", "to=d+decide"]
+  expect ask(state, "HANDOFFS 3").lines()[2..].map(line => "{line.words().list()[2]}")
+    == ["to=førde", "to=alta", "to=drammen"]
+}
+
+test "one case's equal handoffs are listed in the order that they happened" {
+  expect ask(state_of([(1, "a@oslo b@bodø c@alta")]), "HANDOFFS 1")
+    .ends_with("\nhandoff from=oslo to=bodø cases=1 waits=1 time=1d mean=1d")
+}
