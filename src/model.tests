@@ -1,27 +1,61 @@
 // Compares the reports with a slow model that's written from README.md. The model works on a plain
-// list of events, and calls none of the server's code.
+// list of events and marks, and calls none of the server's code.
+import random
 import ./protocol
 import ./reports
+import ./roles { Role }
 import ./samples
 import ./state { State }
 import ./timeline { Event, Work }
 
 // With so few values, generated events often tie, repeat and share a route.
-type CaseNumber = Int where 8 <= it <= 11  // 10 is alphabetically before 9.
+type CaseNumber = Int where 8 <= it <= 31  // 10 is alphabetically before 9.
 type Day = Int where 0 <= it <= 5
 type Activity = answer | ask | check | decide | receive
 type Office = north | south
+type Mark = work | opens | asks | answers | closes
 
 data Sent { case: CaseNumber, day: Day, activity: Activity, office: Office }
 
+type Action = send(Sent) | mark(Activity, Mark) | forget(CaseNumber)
+
+// A history begins with the usual marks and a log of events, so that its actions have something to
+// change.
+data History { log: List<Sent>, actions: List<Action> }
+
 const today = 100
 
-fn state_after(log: [Sent]) -> State {
-  var state = samples.state_of([])
-  for sent in log {
-    work = Work { activity: sent.activity.name, office: sent.office.name }
-    event = Event { at: Moment.epoch() + sent.day * 24h, work }
-    _ = state.record("{sent.case}", event, samples.now)
+const usual_marks: List<Action> = [
+  :mark(:receive, :opens),
+  :mark(:ask, :asks),
+  :mark(:answer, :answers),
+  :mark(:decide, :closes),
+]
+
+// Only four case numbers are used, so that even a short history has cases of several events.
+fn History.all_actions(self) -> List<Action> {
+  actions = usual_marks + @log.map(sent => Action.send(sent)) + @actions
+  actions.map(action => match action {
+    :send(sent) => Action.send(Sent { ..sent, case: 8 + sent.case % 4 })
+    :forget(case) => :forget(8 + case % 4)
+    :mark(_, _) => action
+  })
+}
+
+fn state_after(actions: [Action]) -> State {
+  var state = State.new()
+  for action in actions {
+    match action {
+      :send(sent) => {
+        work = Work { activity: sent.activity.name, office: sent.office.name }
+        event = Event { at: Moment.epoch() + sent.day * 24h, work }
+        _ = state.record("{sent.case}", event, samples.now)
+      }
+      :mark(activity, mark) => {
+        state.mark(activity.name, Role.from_name(mark.name) else panic("that isn't a role"))
+      }
+      :forget(case) => if state.cases.has("{case}") { state.forget("{case}") }
+    }
   }
 
   state
@@ -34,15 +68,50 @@ fn report(state: State, request: Str) -> List<Text> {
 
 // ## The model
 
-data Case { events: List<Sent> }
+data Agency {
+  events: List<Sent> = [],
+  marks: List<Mark> = List.filled(Activity.all.size, Mark.work),
+}
+
+fn Agency.apply(edit self, action: Action) {
+  match action {
+    :send(sent) => @events.push_unique(sent)
+    :mark(activity, mark) => @marks[Int(activity)] = mark
+    :forget(case) => @events.retain(sent => sent.case != case)
+  }
+}
+
+fn agency_after(actions: [Action]) -> Agency {
+  var agency = Agency {}
+  for action in actions { agency.apply(action) }
+  agency
+}
+
+data Case { number: CaseNumber, events: List<Sent>, marks: List<Mark> }
 
 // The cases, in alphabetical order of their numbers. Whatever ranks equally stays in this order.
-fn cases_in(log: [Sent]) -> List<Case> {
-  log
-    .sorted_by(sent => "{sent.case}")
-    .group_by(sent => sent.case)
-    .values()
-    .map(events => Case { events })
+fn Agency.cases(self) -> List<Case> {
+  by_number = @events.group_by(sent => sent.case)
+  cases = by_number.map((number, events) => Case { number, events, marks: @marks })
+  cases.sorted_by(case => "{case.number}")
+}
+
+fn Agency.activity_lines(self) -> List<Text> {
+  Activity.all.filter_map(activity => {
+    (mark, events) = (@marks[Int(activity)], @events.count(sent => sent.activity == activity))
+    if mark is :work and events == 0 { return none }
+    "activity name={activity.name} role={mark.name} events={events}"
+  })
+}
+
+fn Case.lines(self) -> List<Text> {
+  var lines: List<Text> = ["case number={@number} {@variation()}"]
+  for sent in @events.sorted_by(sent => (Int(sent.day), sent.activity.name, sent.office.name)) {
+    at = "1970-01-0{sent.day + 1}T00:00:00.000Z"
+    lines.push("event at={at} activity={sent.activity.name} office={sent.office.name}")
+  }
+
+  lines
 }
 
 fn Case.days(self) -> List<Int> { Set.of(@events.map(sent => Int(sent.day))).keys().sorted() }
@@ -66,11 +135,13 @@ fn Case.offices_on(self, day: Int) -> List<Office> {
   Office.all.filter(office => @events.any(sent => sent.day == day and sent.office == office))
 }
 
+fn Case.marks_on(self, day: Int) -> List<Mark> { @on(day).map(activity => @marks[Int(activity)]) }
+
 fn Case.status(self) -> Str {
-  last = @on(@last_day())
-  if not last.has(:decide) { return "open" }
-  if last.size > 1 { return "unclear" }
-  if @did(:receive, @first_day()) { "completed" } else { "partial" }
+  last = @marks_on(@last_day())
+  if not last.has(:closes) { return "open" }
+  if last.any(mark => mark is not :closes) { return "unclear" }
+  if @marks_on(@first_day()).has(:opens) { "completed" } else { "partial" }
 }
 
 fn Case.stage(self, day: Int) -> Text { @on(day).map(activity => activity.name).join("+") }
@@ -98,12 +169,14 @@ fn Case.round(self, activity: Activity, day: Int) -> Int {
 }
 
 fn Case.party_after(self, day: Int) -> Str {
-  if @did(:decide, day) {
-    return if @on(day).size == 1 { "nobody" } else { "unknown" }
+  if @marks_on(day).has(:closes) {
+    return if @marks_on(day).all(mark => mark is :closes) { "nobody" } else { "unknown" }
   }
 
-  asked = @days_of(:ask).filter(each => each <= day).max() else return "agency"
-  settled = (@days_of(:answer) + @days_of(:decide)).filter(each => each <= day).max() else -1
+  so_far = @days().filter(each => each <= day)
+  asked = so_far.filter(each => @marks_on(each).has(:asks)).max() else return "agency"
+  settled =
+    so_far.filter(each => @marks_on(each).any(mark => mark is :answers | :closes)).max() else -1
   if asked > settled { "applicant" } else if asked == settled { "unknown" } else { "agency" }
 }
 
@@ -314,35 +387,74 @@ fn handoffs_of(cases: [Case], limit: Int) -> List<Text> {
   ranking_of(cases, ["between_offices", "office_unknown", "within_office"], ["handoff"], limit)
 }
 
+// Requests for every report, each with the lines that it should give.
+fn Agency.reports(self) -> List<(Text, List<Text>)> {
+  cases = @cases()
+  var all: List<(Text, List<Text>)> = [
+    ("ACTIVITIES", @activity_lines()),
+    ("DURATIONS", durations_of(cases)),
+  ]
+  for case in cases { all.push(("CASE {case.number}", case.lines())) }
+  for percent in [0, 30, 50] {
+    all.push(("WORKFLOW {percent}", workflow_of(cases, percent)))
+  }
+
+  for limit in [0, 1, 2, 5, 100] {
+    all.push(("VARIATIONS {limit}", variations_of(cases, limit)))
+    all.push(("DELAYS {limit}", delays_of(cases, limit)))
+    all.push(("HANDOFFS {limit}", handoffs_of(cases, limit)))
+  }
+
+  all
+}
+
 // ## The comparisons
 
-test "variations and durations match the model" (log: List<Sent>) {
-  (state, cases) = (state_after(log), cases_in(log))
-  for limit in [0, 1, 2, 10] {
-    expect report(state, "VARIATIONS {limit}") == variations_of(cases, limit)
-  }
-
-  expect report(state, "DURATIONS") == durations_of(cases)
-}
-
-test "the workflow matches the model" (log: List<Sent>) {
-  cases = cases_in(log)
-  state = state_after(log)
-  for percent in [0, 30, 50] {
-    expect report(state, "WORKFLOW {percent}") == workflow_of(cases, percent)
+fn expect_same_reports(actions: [Action]) {
+  state = state_after(actions)
+  for (request, lines) in agency_after(actions).reports() {
+    expect (request, report(state, request)) == (request, lines)
   }
 }
 
-test "delays and handoffs match the model" (log: List<Sent>) {
-  (state, cases) = (state_after(log), cases_in(log))
-  for limit in [0, 1, 2, 5, 100] {
-    expect report(state, "DELAYS {limit}") == delays_of(cases, limit)
-    expect report(state, "HANDOFFS {limit}") == handoffs_of(cases, limit)
+test "every report matches the model, with the usual marks" (log: List<Sent>) {
+  expect_same_reports(History { log, actions: [] }.all_actions())
+}
+
+test "every report matches the model, after any marks and forgotten cases" (history: History) {
+  expect_same_reports(history.all_actions())
+}
+
+// Up to 24 cases, of which some are long and some share a route.
+fn busy_history(seed: Int) -> List<Action> {
+  var rng = random.new(seed), actions = copy usual_marks, events = List<Sent>()
+  for case in 8..12 + rng.below(21) {
+    if events.is_empty() or rng.below(3) > 0 {
+      events.clear()
+      for _ in 0..1 + rng.below(8) {
+        (activity, office) = (Activity.all[rng.below(5)], Office.all[rng.below(2)])
+        events.push(Sent { case, day: rng.below(6), activity, office })
+      }
+    }
+
+    for sent in events { actions.push(:send(Sent { ..sent, case })) }
+    match rng.below(8) {
+      0 => actions.push(:forget(8 + rng.below(case - 7)))
+      1 => actions.push(:mark(Activity.all[rng.below(5)], Mark.all[rng.below(5)]))
+      else => {}
+    }
   }
+
+  actions
+}
+
+test "every report matches the model, in a busy agency" {
+  expect_same_reports(busy_history(seed: each(0..60)))
 }
 
 test "no report depends on the order that events arrive in, or on repeats" (log: List<Sent>) {
-  (once, twice) = (state_after(log), state_after(log.reversed() + log))
+  once = state_after(History { log, actions: [] }.all_actions())
+  twice = state_after(History { log: log.reversed() + log, actions: [] }.all_actions())
   for request in ["ACTIVITIES", "VARIATIONS 2", "WORKFLOW", "DURATIONS", "DELAYS 2", "HANDOFFS 1"] {
     expect report(once, request) == report(twice, request)
   }
