@@ -46,6 +46,16 @@ pub spec fn State.has_event(self, case: Name, event: Event) -> Bool {
   @cases.row(case) is some(timeline) and timeline.has(event)
 }
 
+// Every case, in alphabetical order of their numbers. The reports' claims are about this list.
+pub spec fn State.timelines(self) -> [Timeline] { @cases.entries().map(entry => entry.1) }
+
+// Whether a walk over the cases has been through just the first `done` of them.
+pub spec fn State.has_walked(self, done: Int, left: SpecMap<Name, Timeline>) -> Bool {
+  done >= 0
+    and done + left.size() == @cases.size()
+    and every i, entry in @cases.entries() { left.has(entry.0) == (i >= done) }
+}
+
 pub fn State.record(edit self, case: Name, event: Event, now: Moment) -> Recorded {
   // An event that's accepted is kept, and no other event is lost or made up.
   claim if succeeds { @has_event(case, event) }

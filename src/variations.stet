@@ -33,15 +33,31 @@ pub fn Census.add(edit self, take variation: Variation) {
 pub fn count_all(state: State) -> Census {
   claim result.cases == state.cases.size()
 
+  // A variation's count is the number of cases that took it, so each case is in exactly one.
+  claim every variation: Variation {
+    (result.counts.get(variation) else 0) == takers(state.timelines(), state.roles(), variation)
+  }
+
   roles = state.roles()
   var census = Census {}
   for row in state.cases.all() {
-    invariant census.cases + _rest.rows_left().size() == state.cases.size()
+    invariant state.has_walked(census.cases, _rest.rows_left())
+    invariant every variation: Variation {
+      (census.counts.get(variation) else 0)
+        == takers(state.timelines()[..census.cases], roles, variation)
+    }
+
+    prove state.cases.entries()[census.cases].0 == row.key()
+    prove identical(state.timelines()[census.cases], row.value())
 
     census.add(variation_of(row.value(), roles))
   }
 
   census
+}
+
+spec fn takers(timelines: [Timeline], roles: Roles, variation: Variation) -> Int {
+  timelines.count(timeline => variation_of(timeline, roles) == variation)
 }
 
 pub fn Census.commonest(self, limit: Size) -> Selection {
@@ -50,6 +66,13 @@ pub fn Census.commonest(self, limit: Size) -> Selection {
   claim every group in result.shown { @counts.get(group.variation) == group.cases }
   claim every i in 0..result.shown.size {
     every j in 0..i { result.shown[i].variation != result.shown[j].variation }
+  }
+
+  // They're listed from the commonest, and none that's left out is commoner than one that's shown.
+  claim every i in 1..result.shown.size { result.shown[i - 1].cases >= result.shown[i].cases }
+  claim every variation, cases in @counts {
+    result.shown.any(group => group.variation == variation)
+      or result.shown.all(group => group.cases >= cases)
   }
 
   var shown = @counts.map((variation, cases) => Group { variation, cases })
@@ -61,6 +84,13 @@ pub fn Census.commonest(self, limit: Size) -> Selection {
 pub fn Census.select(self, keep: pure fn(Variation) -> Bool) -> Selection {
   claim result.shown.sum(group => group.cases) + result.left_out == @cases
   claim every group in result.shown { @counts.get(group.variation) == group.cases }
+  claim every variation, _ in @counts {
+    result.shown.any(group => group.variation == variation) == keep(variation)
+  }
+
+  claim every i in 0..result.shown.size {
+    every j in 0..i { result.shown[i].variation != result.shown[j].variation }
+  }
 
   var shown = List<Group>(), left_out = 0
   for variation, cases in @counts {
@@ -68,6 +98,10 @@ pub fn Census.select(self, keep: pure fn(Variation) -> Bool) -> Selection {
         + left_out
         + _rest.entry_list().sum(entry => entry.value)
       == @cases
+    invariant every group in shown { not _rest.has(group.variation) }
+    invariant every i in 0..shown.size {
+      every j in 0..i { shown[i].variation != shown[j].variation }
+    }
 
     if keep(variation) { shown.push(Group { variation, cases }) } else { left_out += cases }
   }
