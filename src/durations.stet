@@ -2,7 +2,7 @@
 // completed cases took.
 import ./roles { Roles }
 import ./state { State }
-import ./status
+import ./status { Status }
 import ./timeline { Timeline }
 
 pub data Durations {
@@ -15,6 +15,19 @@ pub data Durations {
 pub data Spread { shortest: Duration, median: Duration, p90: Duration, longest: Duration }
 
 spec fn Durations.cases(self) -> Int { @completed.size + @open_ages.size + @unclear + @partial }
+
+spec fn Durations.is_of(self, timelines: [Timeline], roles: Roles, now: Moment) -> Bool {
+  @completed
+      == with_status(timelines, roles, :completed).map(case => case.last().at - case.first().at)
+    and @open_ages == with_status(timelines, roles, :open)
+      .map(case => max(now, case.last().at) - case.first().at)
+    and @unclear == with_status(timelines, roles, :unclear).size
+    and @partial == with_status(timelines, roles, :partial).size
+}
+
+spec fn with_status(timelines: [Timeline], roles: Roles, wanted: Status) -> [Timeline] {
+  timelines.filter(timeline => status.of(timeline, roles) == wanted)
+}
 
 fn Durations.add(edit self, timeline: Timeline, roles: Roles, now: Moment) {
   claim @cases() == (old self).cases() + 1
@@ -36,12 +49,21 @@ fn Durations.add(edit self, timeline: Timeline, roles: Roles, now: Moment) {
 }
 
 pub fn measure(state: State, now: Moment) -> Durations {
+  spec timelines = state.timelines()
+
   claim result.cases() == state.cases.size()
+
+  // Each case is counted under its own status, with its own time.
+  claim result.is_of(timelines, state.roles(), now)
 
   roles = state.roles()
   var durations = Durations {}
   for row in state.cases.all() {
-    invariant durations.cases() + _rest.rows_left().size() == state.cases.size()
+    invariant state.has_walked(durations.cases(), _rest.rows_left())
+    invariant durations.is_of(timelines[..durations.cases()], roles, now)
+
+    prove state.cases.entries()[durations.cases()].0 == row.key()
+    prove identical(timelines[durations.cases()], row.value())
 
     durations.add(row.value(), roles, now)
   }
@@ -51,6 +73,17 @@ pub fn measure(state: State, now: Moment) -> Durations {
 
 // Each percentile is the shortest of the times that so many percent of them don't exceed.
 pub fn spread_of(times: [Duration]) -> Spread? {
+  claim (result is none) == times.is_empty()
+  claim if result is some(spread) {
+    times.has(spread.shortest) and every time in times { spread.shortest <= time <= spread.longest }
+  }
+
+  claim if result is some(spread) {
+    is_percentile(spread.median, times, 50)
+      and is_percentile(spread.p90, times, 90)
+      and times.has(spread.longest)
+  }
+
   if times.is_empty() { return none }
   sorted = times.sorted()
   Spread {
@@ -61,6 +94,18 @@ pub fn spread_of(times: [Duration]) -> Spread? {
   }
 }
 
+spec fn is_percentile(found: Duration, times: [Duration], percent: Int) -> Bool {
+  times.has(found)
+    and times.count(time => time <= found) * 100 >= times.size * percent
+    and times.count(time => time < found) * 100 < times.size * percent
+}
+
 fn percentile(sorted: [Duration], percent: Int) -> Duration {
-  sorted[(sorted.size * percent).ceil_div(100) - 1]
+  proved require sorted.size > 0 and sorted.is_sorted() and 0 < percent <= 100
+  claim is_percentile(result, sorted, percent)
+
+  index = (sorted.size * percent).ceil_div(100) - 1
+  prove sorted[..index + 1].count(time => time <= sorted[index]) == index + 1
+  prove sorted[index..].count(time => time < sorted[index]) == 0
+  sorted[index]
 }
