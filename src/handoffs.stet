@@ -21,11 +21,27 @@ pub fn whereabouts_of(wait: Wait) -> Whereabouts? {
       and next.work.all(work => work.office == handoff.to)
   }
 
+  // And no handoff is missed, or passed off as time within an office.
+  claim if result is some(found) and wait.to is some(next) {
+    (found is :office_unknown) == (has_several_offices(wait.from) or has_several_offices(next))
+      and if found is :within_office {
+        every a in wait.from.work {
+          every b in next.work { a.office == b.office }
+        }
+      }
+  }
+
   if wait.party is not :agency { return none }
   next = try wait.to
   from = sole_office(wait.from) else return :office_unknown
   to = sole_office(next) else return :office_unknown
   if from == to { :within_office } else { :between_offices(Handoff { from, to }) }
+}
+
+spec fn has_several_offices(tick: Tick) -> Bool {
+  any a in tick.work {
+    any b in tick.work { a.office != b.office }
+  }
 }
 
 pub fn of(wait: Wait) -> Handoff? {

@@ -26,6 +26,18 @@ pub fn of(timeline: Timeline, roles: Roles, now: Moment) -> List<Wait> {
     result[i].from == timeline.ticks[i] and result[i].party == parties_of(timeline, roles)[i]
   }
 
+  // There's one wait from each timestamp to the next, and only an open case has one that goes on.
+  claim result.size == timeline.ticks.size - Int(status.of(timeline, roles) is not :open)
+  claim every i, wait in result {
+    if wait.to is some(next) {
+      i + 1 < timeline.ticks.size
+        and next == timeline.ticks[i + 1]
+        and wait.length == next.at - wait.from.at
+    } else {
+      i + 1 == timeline.ticks.size and wait.length == end - wait.from.at
+    }
+  }
+
   ticks = timeline.ticks
   parties = parties_of(timeline, roles)
   var waits = List<Wait>()
@@ -54,6 +66,11 @@ fn parties_of(timeline: Timeline, roles: Roles) -> List<Party> {
   // The agency isn't blamed for time in which a request may still have been with the applicant.
   claim every i in 0..result.size {
     if result[i] is :agency { is_all_settled(timeline.ticks, roles, i) }
+  }
+
+  // Time is nobody's only while the case is closed.
+  claim every i in 0..result.size {
+    (result[i] is :nobody) == timeline.ticks[i].work.all(work => roles.of(work.activity) is :closes)
   }
 
   var parties = List<Party>(), turn = Party.agency
