@@ -5,28 +5,96 @@ import ./state { State }
 import ./timeline { Timeline }
 import ./waits { Wait }
 
+// A wait, with the place that it's counted at.
+data Stop<P: Copy + Owned> { place: P, length: Duration }
+
+// Waits for which `place_of` returns none aren't counted.
+fn stops_of<P: Key + Copy + Owned>(
+  timeline: Timeline,
+  roles: Roles,
+  now: Moment,
+  place_of: pure fn(Wait) -> P?,
+) -> List<Stop<P>> {
+  waits.of(timeline, roles, now)
+    .filter_map(wait => Stop { place: try place_of(wait), length: wait.length })
+}
+
 pub data Total { cases: Int = 0, waits: Int = 0, time: Elapsed = Elapsed {} }
 
-// Returns a total for each place. Waits for which `place_of` returns none aren't counted.
+// Returns a total for each place.
 pub fn add_up<P: Key + Copy + Owned>(
   state: State,
   now: Moment,
   place_of: pure fn(Wait) -> P?,
 ) -> Map<P, Total> {
+  spec cases = state.timelines().map(case => stops_of(case, state.roles(), now, place_of))
+
+  // Each wait is counted once, at its own place.
+  claim every place: P { (result.get(place) else Total {}).is_of(cases, place) }
+
   roles = state.roles()
   var totals = Map<P, Total>()
+  spec var done = 0
   for row in state.cases.all() {
-    var visited = Set<P>()
-    for wait in waits.of(row.value(), roles, now) {
-      place = place_of(wait) else continue
-      edit total = totals.get_or_insert(place, Total {})
-      total.waits += 1
-      total.time.add(wait.length)
-      if visited.add(place) { total.cases += 1 }
+    invariant state.has_walked(done, _rest.rows_left())
+    invariant every place: P {
+      (totals.get(place) else Total {}).is_of(cases[..done], place)
     }
+
+    prove state.cases.entries()[done].0 == row.key()
+    prove identical(state.timelines()[done], row.value())
+
+    stops = stops_of(row.value(), roles, now, place_of)
+    prove identical(cases[done], stops)
+    add_case(edit totals, stops)
+    prove cases[..done + 1] == cases[..done] + [cases[done]]
+    spec done += 1
   }
 
   totals
+}
+
+fn add_case<P: Key + Copy + Owned>(edit totals: Map<P, Total>, stops: [Stop<P>]) {
+  claim every place: P {
+    (totals.get(place) else Total {}).adds(stops, place, (old totals).get(place) else Total {})
+  }
+
+  var visited = Set<P>()
+  for at, stop in stops {
+    invariant every place: P { visited.has(place) == (waits_at(stops[..at], place) > 0) }
+    invariant every place: P {
+      (totals.get(place) else Total {}).adds(
+        stops[..at],
+        place,
+        (old totals).get(place) else Total {},
+      )
+    }
+
+    edit total = totals.get_or_insert(stop.place, Total {})
+    total.waits += 1
+    total.time.add(stop.length)
+    if visited.add(stop.place) { total.cases += 1 }
+  }
+}
+
+spec fn Total.is_of<P: Key + Copy + Owned>(self, cases: [List<Stop<P>>], place: P) -> Bool {
+  @cases == cases.count(stops => waits_at(stops, place) > 0)
+    and @waits == cases.sum(stops => waits_at(stops, place))
+    and @time.micros == cases.sum(stops => micros_at(stops, place))
+}
+
+spec fn Total.adds<P: Key + Copy + Owned>(self, stops: [Stop<P>], place: P, before: Total) -> Bool {
+  @cases == before.cases + Int(waits_at(stops, place) > 0)
+    and @waits == before.waits + waits_at(stops, place)
+    and @time.micros == before.time.micros + micros_at(stops, place)
+}
+
+spec fn waits_at<P: Key + Copy + Owned>(stops: [Stop<P>], place: P) -> Int {
+  stops.count(stop => stop.place == place)
+}
+
+spec fn micros_at<P: Key + Copy + Owned>(stops: [Stop<P>], place: P) -> Int {
+  stops.sum(stop => if stop.place == place { stop.length.micros() } else { 0 })
 }
 
 // The cases, by how many of the places that they waited at are shown.
@@ -47,11 +115,27 @@ pub fn longest<P: Key + Copy + Owned>(
   limit: Size,
   place_of: pure fn(Wait) -> P?,
 ) -> Ranking<P> {
+  spec totals = add_up(state, now, place_of)
+
   claim result.coverage.cases() == state.cases.size()
   claim result.coverage.is_of(
     state.timelines()
-      .map(case => seen_of(places_of(case, state.roles(), now, place_of), places_in(result.shown)))
+      .map(case => seen_of(stops_of(case, state.roles(), now, place_of), places_in(result.shown)))
   )
+
+  // What's listed has its true total, from the longest, and nothing that's left out took longer.
+  claim every (place, total) in result.shown { totals.get(place) == total }
+  claim result.shown.size == min(limit, totals.size)
+  claim every i, (place, total) in result.shown {
+    every (other, earlier) in result.shown[..i] {
+      other != place and earlier.time.micros >= total.time.micros
+    }
+  }
+
+  claim every place, total in totals {
+    result.shown.any(entry => entry.0 == place)
+      or result.shown.all(entry => entry.1.time.micros >= total.time.micros)
+  }
 
   var shown = add_up(state, now, place_of).map((place, total) => (place, total))
   shown.sort_by(((_, total)) => -total.time.micros)
@@ -75,7 +159,7 @@ fn coverage_of<P: Key + Copy + Owned>(
   place_of: pure fn(Wait) -> P?,
 ) -> Coverage {
   spec all =
-    state.timelines().map(case => seen_of(places_of(case, state.roles(), now, place_of), listed))
+    state.timelines().map(case => seen_of(stops_of(case, state.roles(), now, place_of), listed))
 
   claim result.cases() == state.cases.size()
   claim result.is_of(all)
@@ -90,31 +174,22 @@ fn coverage_of<P: Key + Copy + Owned>(
     prove state.cases.entries()[done].0 == row.key()
     prove identical(state.timelines()[done], row.value())
 
-    places = places_of(row.value(), roles, now, place_of)
-    prove all[done] == seen_of(places, listed)
-    coverage.add(places, listed)
+    stops = stops_of(row.value(), roles, now, place_of)
+    prove all[done] == seen_of(stops, listed)
+    coverage.add(stops, listed)
     prove all[..done + 1] == all[..done] + [all[done]]
   }
 
   coverage
 }
 
-fn places_of<P: Key + Copy + Owned>(
-  timeline: Timeline,
-  roles: Roles,
-  now: Moment,
-  place_of: pure fn(Wait) -> P?,
-) -> List<P> {
-  waits.of(timeline, roles, now).filter_map(place_of)
-}
-
 spec type Seen = shown | partly_shown | left_out | unaffected
 
-spec fn seen_of<P: Key + Copy + Owned>(places: [P], listed: Set<P>) -> Seen {
+spec fn seen_of<P: Key + Copy + Owned>(stops: [Stop<P>], listed: Set<P>) -> Seen {
   opaque
-  if places.size == 0 { return :unaffected }
-  if every place in places { listed.has(place) } { return :shown }
-  if any place in places { listed.has(place) } { :partly_shown } else { :left_out }
+  if stops.size == 0 { return :unaffected }
+  if every stop in stops { listed.has(stop.place) } { return :shown }
+  if any stop in stops { listed.has(stop.place) } { :partly_shown } else { :left_out }
 }
 
 spec fn Coverage.is_of(self, cases: [Seen]) -> Bool {
@@ -124,20 +199,20 @@ spec fn Coverage.is_of(self, cases: [Seen]) -> Bool {
     and @unaffected == cases.count(seen => seen is :unaffected)
 }
 
-fn Coverage.add<P: Key + Copy + Owned>(edit self, places: [P], listed: Set<P>) {
-  spec seen = seen_of(places, listed)
+fn Coverage.add<P: Key + Copy + Owned>(edit self, stops: [Stop<P>], listed: Set<P>) {
+  spec seen = seen_of(stops, listed)
 
   claim @shown == old @shown + Int(seen is :shown)
   claim @partly_shown == old @partly_shown + Int(seen is :partly_shown)
   claim @left_out == old @left_out + Int(seen is :left_out)
   claim @unaffected == old @unaffected + Int(seen is :unaffected)
 
-  shown_waits = places.count(place => listed.has(place))
-  if places.is_empty() {
+  shown_waits = stops.count(stop => listed.has(stop.place))
+  if stops.is_empty() {
     @unaffected += 1
   } else if shown_waits == 0 {
     @left_out += 1
-  } else if shown_waits < places.size {
+  } else if shown_waits < stops.size {
     @partly_shown += 1
   } else {
     @shown += 1
