@@ -32,10 +32,37 @@ pub fn visits_of(route: Route) -> List<List<Visit>> {
     every visit in result[i] { route.stages[i].activities.has(visit.activity) }
   }
 
+  claim every i in 0..result.size { are_visits_at(result[i], route, i) }
+  claim every i in 0..result.size {
+    every step: Name { times_in(result[i], step) == Int(route.has_at(i, step)) }
+  }
+
   var latest = Map<Name, Visit>(), stages = List<List<Visit>>()
   for index, stage in route.stages {
+    invariant stages.size == index
+    invariant every i in 0..index { are_visits_at(stages[i], route, i) }
+    invariant every i in 0..index {
+      every step: Name { times_in(stages[i], step) == Int(route.has_at(i, step)) }
+    }
+
+    invariant every step: Name { is_latest(latest.get(step), step, route, index) }
+
     var visits = List<Visit>()
-    for activity in stage.activities {
+    for at, activity in stage.activities {
+      invariant visits.size == at
+      invariant every step: Name {
+        times_in(visits, step) == Int(stage.activities[..at].has(step))
+      }
+
+      invariant every j in 0..at {
+        visits[j].activity == stage.activities[j] and visits[j].is_at(route, index)
+      }
+
+      invariant every step: Name {
+        is_latest(latest.get(step), step, route, index + Int(stage.activities[..at].has(step)))
+      }
+
+      prove not stage.activities[..at].has(activity)
       previous = latest.get(activity) else Visit { activity, round: 0, first_stage: index }
       visit = Visit { activity, round: previous.round + 1, first_stage: previous.first_stage }
       latest[activity] = visit
@@ -48,19 +75,100 @@ pub fn visits_of(route: Route) -> List<List<Visit>> {
   stages
 }
 
+pub spec fn are_visits_at(visits: [Visit], route: Route, stage: Int) -> Bool {
+  0 <= stage < route.stages.size
+    and visits.size == route.stages[stage].activities.size
+    and every j, visit in visits {
+      visit.activity == route.stages[stage].activities[j] and visit.is_at(route, stage)
+    }
+}
+
+pub spec fn Visit.is_at(self, route: Route, stage: Int) -> Bool {
+  @round == route.rounds(@activity, stage + 1)
+    and route.has_at(@first_stage, @activity)
+    and route.rounds(@activity, @first_stage) == 0
+}
+
+spec fn is_latest(visit: Visit?, step: Name, route: Route, stages: Int) -> Bool {
+  if visit is some(found) {
+    found.activity == step and found.is_at(route, stages - 1)
+  } else {
+    route.rounds(step, stages) == 0
+  }
+}
+
 // Any step of a stage may have been its first or its last, so each has a move to each in the next.
 pub fn of(route: Route) -> List<Move> {
   claim every move in result { crosses_stages(move, route) }
+  claim every move in result {
+    move.from.is_at(route, move.stage - 1) and move.to.is_at(route, move.stage)
+  }
+
+  // No move is missed, or made twice.
+  claim every stage: Int {
+    every link: Link {
+      times_made(result, stage, link) == Int(link.arrives_at(route, stage))
+    }
+  }
 
   stages = visits_of(route)
   var moves = List<Move>()
   for stage in 1..stages.size {
-    for from in stages[stage - 1] {
-      for to in stages[stage] { moves.push(Move { from, to, stage }) }
+    invariant every at: Int {
+      every link: Link {
+        times_made(moves, at, link) == Int(at < stage and link.arrives_at(route, at))
+      }
     }
+
+    add_moves(edit moves, stages[stage - 1], stages[stage], stage)
   }
 
   moves
+}
+
+fn add_moves(edit moves: List<Move>, before: [Visit], after: [Visit], stage: Int) {
+  claim adds_pairs(moves, old moves, stage, before, after)
+
+  for i, from in before {
+    invariant adds_pairs(moves, old moves, stage, before[..i], after)
+
+    spec earlier = moves
+    for j, to in after {
+      invariant adds_pairs(moves, earlier, stage, [from], after[..j])
+
+      moves.push(Move { from, to, stage })
+    }
+  }
+}
+
+spec fn adds_pairs(
+  moves: [Move],
+  earlier: [Move],
+  stage: Int,
+  before: [Visit],
+  after: [Visit],
+) -> Bool {
+  every at: Int {
+    every link: Link {
+      times_made(moves, at, link) - times_made(earlier, at, link)
+        == if at == stage { times_in(before, link.from) * times_in(after, link.to) } else { 0 }
+    }
+  }
+}
+
+pub spec fn times_in(visits: [Visit], step: Name) -> Int {
+  visits.count(visit => visit.activity == step)
+}
+
+pub spec fn times_made(moves: [Move], stage: Int, link: Link) -> Int {
+  moves.count(
+    move => move.stage == stage and move.from.activity == link.from and move.to.activity == link.to
+  )
+}
+
+// Whether the route has the link's second step at this stage, and its first at the one before.
+pub spec fn Link.arrives_at(self, route: Route, stage: Int) -> Bool {
+  route.has_at(stage - 1, @from) and route.has_at(stage, @to)
 }
 
 spec fn crosses_stages(move: Move, route: Route) -> Bool {

@@ -4,7 +4,10 @@ import ./timeline { Tick, Timeline }
 
 // The activities that share a timestamp, each once and in alphabetical order. Nothing is known
 // about the order in which they happened.
-pub data Stage { activities: List<Name> }
+pub type Stage { pub readonly activities: List<Name> }
+  claim every j in 0..@activities.size {
+    every i in 0..j { @activities[i] != @activities[j] }
+  }
 
 pub data Route { stages: List<Stage> }
 
@@ -26,3 +29,12 @@ pub fn of(timeline: Timeline) -> Route {
 
 pub fn Stage.text(self) -> Text { @activities.join("+") }
 pub fn Route.text(self) -> Text { @stages.map(stage => stage.text()).join(">") }
+
+// The number of times that a case on this route took the step, in its first `stages` stages.
+pub spec fn Route.rounds(self, step: Name, stages: Int) -> Int {
+  range_list(0, stages).count(i => @has_at(i, step))
+}
+
+pub spec fn Route.has_at(self, stage: Int, step: Name) -> Bool {
+  0 <= stage < @stages.size and @stages[stage].activities.has(step)
+}
