@@ -6,7 +6,7 @@ import ./timeline { Tick, Timeline }
 // about the order in which they happened.
 pub type Stage { pub readonly activities: List<Name> }
   claim every j in 0..@activities.size {
-    every i in 0..j { @activities[i] != @activities[j] }
+    every i in 0..j { @activities[i] < @activities[j] }
   }
 
 pub data Route { stages: List<Stage> }
@@ -17,7 +17,14 @@ pub fn stage_of(tick: Tick) -> Stage {
   }
 
   var activities = List<Name>()
-  for work in tick.work { activities.push_unique(work.activity) }
+  for at, work in tick.work {
+    invariant every name in activities {
+      every later in tick.work[at..] { name <= later.activity }
+    }
+
+    activities.push_unique(work.activity)
+  }
+
   Stage { activities }
 }
 

@@ -7,13 +7,29 @@ pub data Work { activity: Name, office: Name }
 pub data Event { at: Moment, work: Work }
 
 // All that happened at one timestamp. `work` is in alphabetical order, whichever arrived first.
-pub data Tick { at: Moment, work: List<Work> }
+pub type Tick { pub readonly at: Moment, pub readonly work: List<Work> }
+  claim every j in 1..@work.size { @work[j - 1].is_before(@work[j]) }
+
+pub fn Work.is_before(self, other: Work) -> Bool {
+  @activity < other.activity or (@activity == other.activity and @office < other.office)
+}
+
+fn Tick.add(edit self, work: Work) {
+  proved require not @work.has(work)
+  claim @at == old @at
+  claim every other: Work {
+    @work.has(other) == (other == work or (old @work).has(other))
+  }
+
+  @work.insert(@work.find_where(other => work.is_before(other)) else @work.size, work)
+}
 
 pub type Timeline { pub readonly ticks: List<Tick> }
   claim @ticks.size > 0
   claim every tick in @ticks { tick.work.size > 0 }
   claim every i in 1..@ticks.size { @ticks[i - 1].at < @ticks[i].at }
 
+pub Tick is store.Row
 pub Timeline is store.Row
 
 pub fn Timeline.new(first: Event) -> Timeline {
@@ -55,9 +71,50 @@ pub fn Timeline.add(edit self, event: Event) {
 
   index = @ticks.find_where(tick => tick.at >= event.at) else @ticks.size
   if index < @ticks.size and @ticks[index].at == event.at {
-    @ticks[index].work.push(event.work)
-    @ticks[index].work.sort_by(work => (work.activity[..], work.office[..]))
+    @ticks[index].add(event.work)
   } else {
     @ticks.insert(index, Tick { at: event.at, work: [event.work] })
+  }
+}
+
+// A timeline keeps no trace of the order in which its events arrived.
+pub proof fn arrival_order_is_lost(a: Timeline, b: Timeline) {
+  require every event: Event { a.has(event) == b.has(event) }
+
+  claim a == b
+
+  prove every x in a.ticks {
+    any y in b.ticks { x.at == y.at }
+  } by {
+    prove a.has(Event { at: x.at, work: x.work[0] })
+  }
+
+  prove every y in b.ticks {
+    any x in a.ticks { x.at == y.at }
+  } by {
+    prove b.has(Event { at: y.at, work: y.work[0] })
+  }
+
+  prove every x in a.ticks {
+    every y in b.ticks {
+      if x.at == y.at { identical(x, y) }
+    }
+  } by {
+    same_tick(a, b, x, y)
+  }
+
+  same_members_sorted(a.ticks, b.ticks, (x, y) => x.at < y.at)
+}
+
+proof fn same_tick(a: Timeline, b: Timeline, x: Tick, y: Tick) {
+  require every event: Event { a.has(event) == b.has(event) }
+  require a.ticks.has(x), b.ticks.has(y)
+
+  claim if x.at == y.at { identical(x, y) }
+
+  if x.at == y.at {
+    prove every work in x.work { y.work.has(work) } by { prove a.has(Event { at: x.at, work }) }
+    prove every work in y.work { x.work.has(work) } by { prove b.has(Event { at: y.at, work }) }
+    same_members_sorted(x.work, y.work, (p, q) => p.is_before(q))
   }
 }
