@@ -45,3 +45,6 @@ pub spec fn Route.rounds(self, step: Name, stages: Int) -> Int {
 pub spec fn Route.has_at(self, stage: Int, step: Name) -> Bool {
   0 <= stage < @stages.size and @stages[stage].activities.has(step)
 }
+
+pub spec fn Route.has_last(self, step: Name) -> Bool { @has_at(@stages.size - 1, step) }
+pub spec fn Route.times_taken(self, step: Name) -> Int { @rounds(step, @stages.size) }

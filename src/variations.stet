@@ -8,6 +8,10 @@ import ./timeline { Timeline }
 pub data Variation { route: Route, status: Status }
 pub data Group { variation: Variation, cases: Int }
 
+pub spec fn cases_where(groups: [Group], test: fn(Variation) -> Bool) -> Int {
+  groups.sum(group => if test(group.variation) { group.cases } else { 0 })
+}
+
 // Some of the variations, and the number of cases that are in none of those.
 pub data Selection { shown: List<Group>, left_out: Int }
 

@@ -2,7 +2,7 @@
 import ./moves { Link, Move }
 import ./names { Name }
 import ./routes { Route }
-import ./variations { Group }
+import ./variations { Group, Variation, cases_where }
 
 // Each field but the last is a number of cases.
 pub data Step {
@@ -30,9 +30,15 @@ pub type Workflow {
 }
 
 pub fn discover(groups: [Group]) -> Workflow {
+  claim every name: Name { (result.steps.get(name) else Step {}).is_of(groups, name) }
+
   var workflow = Workflow { either_order: find_either_order(groups) }
-  for group in groups {
-    workflow.add_steps(group)
+  for done, group in groups {
+    invariant every name: Name {
+      (workflow.steps.get(name) else Step {}).is_of(groups[..done], name)
+    }
+
+    add_steps(edit workflow.steps, group)
     workflow.add_relations(group)
   }
 
@@ -54,12 +60,66 @@ fn find_either_order(groups: [Group]) -> Map<Link, Int> {
   }))
 }
 
-fn Workflow.add_steps(edit self, group: Group) {
+// Every step of a tie counts alike, and a case has ended only if it's closed beyond doubt.
+spec fn Step.is_of(self, groups: [Group], name: Name) -> Bool {
+  @cases == cases_where(groups, it => it.route.times_taken(name) >= 1)
+    and @starts == cases_where(groups, it => it.route.has_at(0, name))
+    and @ends
+      == cases_where(groups, it => it.route.has_last(name) and it.status is :completed | :partial)
+    and @stands
+      == cases_where(groups, it => it.route.has_last(name) and it.status is :open | :unclear)
+    and @repeats == cases_where(groups, it => it.route.times_taken(name) >= 2)
+}
+
+// What a group's first `stages` stages add to a step's counts.
+spec fn share_of(group: Group, name: Name, stages: Int) -> Step {
+  Variation { route, status } = group.variation
+  is_last = stages == route.stages.size and route.has_last(name)
+  Step {
+    cases: if route.rounds(name, stages) >= 1 { group.cases } else { 0 },
+    starts: if stages > 0 and route.has_at(0, name) { group.cases } else { 0 },
+    ends: if is_last and status is :completed | :partial { group.cases } else { 0 },
+    stands: if is_last and status is :open | :unclear { group.cases } else { 0 },
+    repeats: if route.rounds(name, stages) >= 2 { group.cases } else { 0 },
+  }
+}
+
+spec fn has_grown(now: Step?, before: Step?, share: Step) -> Bool {
+  (step, earlier) = (now else Step {}, before else Step {})
+  step.cases == earlier.cases + share.cases
+    and step.starts == earlier.starts + share.starts
+    and step.ends == earlier.ends + share.ends
+    and step.stands == earlier.stands + share.stands
+    and step.repeats == earlier.repeats + share.repeats
+}
+
+fn add_steps(edit steps: Map<Name, Step>, group: Group) {
+  spec route = group.variation.route
+
+  claim every name: Name {
+    has_grown(steps.get(name), (old steps).get(name), share_of(group, name, route.stages.size))
+  }
+
   stages = moves.visits_of(group.variation.route)
   is_closed = group.variation.status is :completed | :partial
   for index, visits in stages {
-    for visit in visits {
-      edit step = @steps.get_or_insert(visit.activity, Step {})
+    invariant every name: Name {
+      has_grown(steps.get(name), (old steps).get(name), share_of(group, name, index))
+    }
+
+    for at, visit in visits {
+      invariant every name: Name {
+        has_grown(
+          steps.get(name),
+          (old steps).get(name),
+          share_of(group, name, index + Int(route.stages[index].activities[..at].has(name))),
+        )
+      }
+
+      prove not route.stages[index].activities[..at].has(visit.activity)
+      prove route.has_at(index, visit.activity)
+      prove visit.round == route.rounds(visit.activity, index) + 1
+      edit step = steps.get_or_insert(visit.activity, Step {})
       if visit.round == 1 {
         step.cases += group.cases
         step.stages_before += index * group.cases
