@@ -1,5 +1,7 @@
 // The moves that a case made from one step straight to another. All that the workflow says about
 // order comes from these.
+part proofs/moves
+
 import ./names { Name }
 import ./routes { Route }
 import ./timeline { Timeline }
@@ -175,6 +177,17 @@ spec fn crosses_stages(move: Move, route: Route) -> Bool {
   1 <= move.stage < route.stages.size
     and route.stages[move.stage - 1].activities.has(move.from.activity)
     and route.stages[move.stage].activities.has(move.to.activity)
+}
+
+// Whether this is the first time that the route has either of the link's steps.
+pub spec fn Link.begins_at(self, route: Route, stage: Int) -> Bool {
+  @arrives_at(route, stage)
+    and route.rounds(@from, stage) == 1
+    and route.rounds(@to, stage + 1) == 1
+}
+
+pub spec fn Link.is_first_pass_of(self, route: Route) -> Bool {
+  any stage in 1..route.stages.size { @begins_at(route, stage) }
 }
 
 // Behind every move are two events of the case, of which the second is strictly later.

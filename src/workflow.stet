@@ -32,6 +32,14 @@ pub type Workflow {
 pub fn discover(groups: [Group]) -> Workflow {
   claim every name: Name { (result.steps.get(name) else Step {}).is_of(groups, name) }
 
+  claim every link: Link {
+    result.either_order.has(link) == is_either_order(groups, link)
+  }
+
+  claim every link, cases in result.either_order {
+    cases == cases_where(groups, it => link.is_first_pass_of(it.route))
+  }
+
   var workflow = Workflow { either_order: find_either_order(groups) }
   for done, group in groups {
     invariant every name: Name {
@@ -48,16 +56,65 @@ pub fn discover(groups: [Group]) -> Workflow {
 // Two steps happen in either order if some cases began with one and went straight to the other, and
 // some did the opposite.
 fn find_either_order(groups: [Group]) -> Map<Link, Int> {
+  claim every link: Link { result.has(link) == is_either_order(groups, link) }
+  claim every link, cases in result {
+    cases == cases_where(groups, it => link.is_first_pass_of(it.route))
+  }
+
   var first_passes = Map<Link, Int>()
-  for group in groups {
-    for move in moves.of(group.variation.route) {
-      if move.is_first_pass() { first_passes.get_or_insert(move.link(), 0) += group.cases }
+  for done, group in groups {
+    invariant every link: Link {
+      first_passes.has(link)
+        == groups[..done].any(each => link.is_first_pass_of(each.variation.route))
     }
+
+    invariant every link: Link {
+      (first_passes.get(link) else 0)
+        == cases_where(groups[..done], it => link.is_first_pass_of(it.route))
+    }
+
+    add_first_passes(edit first_passes, group)
   }
 
   Map.of_pairs(first_passes.filter_map((link, cases) => {
     if first_passes.has(link.reversed()) { (link, cases) } else { none }
   }))
+}
+
+spec fn is_either_order(groups: [Group], link: Link) -> Bool {
+  groups.any(group => link.is_first_pass_of(group.variation.route))
+    and groups.any(group => link.reversed().is_first_pass_of(group.variation.route))
+}
+
+fn add_first_passes(edit counts: Map<Link, Int>, group: Group) {
+  spec route = group.variation.route
+
+  claim every link: Link {
+    counts.get(link)
+      == if link.is_first_pass_of(route) {
+        some(((old counts).get(link) else 0) + group.cases)
+      } else {
+        (old counts).get(link)
+      }
+  }
+
+  all = moves.of(group.variation.route)
+  for done, move in all {
+    invariant every link: Link {
+      (counts.get(link) else 0)
+          == ((old counts).get(link) else 0) + group.cases * moves.first_passes(all[..done], link)
+        and counts.has(link)
+          == ((old counts).has(link) or moves.first_passes(all[..done], link) > 0)
+    }
+
+    if move.is_first_pass() { counts.get_or_insert(move.link(), 0) += group.cases }
+  }
+
+  prove every link: Link {
+    moves.first_passes(all, link) == Int(link.is_first_pass_of(route))
+  } by {
+    moves.passes_once(all, route, link)
+  }
 }
 
 // Every step of a tie counts alike, and a case has ended only if it's closed beyond doubt.
