@@ -190,6 +190,13 @@ pub spec fn Link.is_first_pass_of(self, route: Route) -> Bool {
   any stage in 1..route.stages.size { @begins_at(route, stage) }
 }
 
+// Whether the route has the link's second step strictly before it ever has the first.
+pub spec fn Link.is_backward_in(self, route: Route) -> Bool {
+  any stage in 0..route.stages.size {
+    route.has_at(stage, @to) and route.rounds(@from, stage + 1) == 0
+  }
+}
+
 // Behind every move are two events of the case, of which the second is strictly later.
 pub proof fn ties_prove_no_order(timeline: Timeline) {
   claim every move in of(routes.of(timeline)) {

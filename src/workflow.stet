@@ -1,4 +1,6 @@
 // Discovers a workflow from the variations that cases took.
+part proofs/workflow
+
 import ./moves { Link, Move }
 import ./names { Name }
 import ./routes { Route }
@@ -40,14 +42,22 @@ pub fn discover(groups: [Group]) -> Workflow {
     cases == cases_where(groups, it => link.is_first_pass_of(it.route))
   }
 
+  claim every key: (Relation, Link) {
+    is_usage(result.relations.get(key), groups, key, result.either_order.has(key.1))
+  }
+
   var workflow = Workflow { either_order: find_either_order(groups) }
   for done, group in groups {
     invariant every name: Name {
       (workflow.steps.get(name) else Step {}).is_of(groups[..done], name)
     }
 
+    invariant every key: (Relation, Link) {
+      is_usage(workflow.relations.get(key), groups[..done], key, workflow.either_order.has(key.1))
+    }
+
     add_steps(edit workflow.steps, group)
-    workflow.add_relations(group)
+    add_relations(edit workflow.relations, group, workflow.either_order)
   }
 
   workflow
@@ -128,28 +138,6 @@ spec fn Step.is_of(self, groups: [Group], name: Name) -> Bool {
     and @repeats == cases_where(groups, it => it.route.times_taken(name) >= 2)
 }
 
-// What a group's first `stages` stages add to a step's counts.
-spec fn share_of(group: Group, name: Name, stages: Int) -> Step {
-  Variation { route, status } = group.variation
-  is_last = stages == route.stages.size and route.has_last(name)
-  Step {
-    cases: if route.rounds(name, stages) >= 1 { group.cases } else { 0 },
-    starts: if stages > 0 and route.has_at(0, name) { group.cases } else { 0 },
-    ends: if is_last and status is :completed | :partial { group.cases } else { 0 },
-    stands: if is_last and status is :open | :unclear { group.cases } else { 0 },
-    repeats: if route.rounds(name, stages) >= 2 { group.cases } else { 0 },
-  }
-}
-
-spec fn has_grown(now: Step?, before: Step?, share: Step) -> Bool {
-  (step, earlier) = (now else Step {}, before else Step {})
-  step.cases == earlier.cases + share.cases
-    and step.starts == earlier.starts + share.starts
-    and step.ends == earlier.ends + share.ends
-    and step.stands == earlier.stands + share.stands
-    and step.repeats == earlier.repeats + share.repeats
-}
-
 fn add_steps(edit steps: Map<Name, Step>, group: Group) {
   spec route = group.variation.route
 
@@ -191,23 +179,113 @@ fn add_steps(edit steps: Map<Name, Step>, group: Group) {
   }
 }
 
-fn Workflow.add_relations(edit self, group: Group) {
-  var times = Map<(Relation, Link), Int>()
-  for link in tied_pairs(group.variation.route) { times.increment((:tied, link)) }
-  for move in moves.of(group.variation.route) {
-    if @classify(move) is some(relation) { times.increment((relation, move.link())) }
+// Whether a route shows the relation at this stage. Only `tied` is ever read from a single stage.
+spec fn shows(route: Route, stage: Int, key: (Relation, Link), is_parallel: Bool) -> Bool {
+  (relation, link) = key
+  is_rework = if is_parallel {
+    route.rounds(link.to, stage + 1) > route.rounds(link.from, stage)
+  } else {
+    link.from == link.to or link.is_backward_in(route)
   }
 
+  match relation {
+    :next => link.arrives_at(route, stage) and not is_parallel and not is_rework
+    :rework => link.arrives_at(route, stage) and is_rework
+    :tied => route.has_at(stage, link.from) and route.has_at(stage, link.to) and link.from < link.to
+  }
+}
+
+spec fn times_shown(route: Route, key: (Relation, Link), is_parallel: Bool) -> Int {
+  range_list(0, route.stages.size).count(stage => shows(route, stage, key, is_parallel))
+}
+
+spec fn is_usage(usage: Usage?, groups: [Group], key: (Relation, Link), is_parallel: Bool) -> Bool {
+  found = usage else Usage {}
+  (usage is not none)
+      == groups.any(group => times_shown(group.variation.route, key, is_parallel) > 0)
+    and found.cases == cases_where(groups, it => times_shown(it.route, key, is_parallel) > 0)
+    and found.times
+      == groups.sum(group => times_shown(group.variation.route, key, is_parallel) * group.cases)
+}
+
+fn add_relations(
+  edit relations: Map<(Relation, Link), Usage>,
+  group: Group,
+  either_order: Map<Link, Int>,
+) {
+  claim every key: (Relation, Link) {
+    has_used(
+      relations.get(key),
+      (old relations).get(key),
+      times_shown(group.variation.route, key, either_order.has(key.1)),
+      group.cases,
+    )
+  }
+
+  times = count_relations(group.variation.route, either_order)
   for key, count in times {
-    edit usage = @relations.get_or_insert(key, Usage {})
+    invariant every other: (Relation, Link) {
+      has_used(
+        relations.get(other),
+        (old relations).get(other),
+        if _rest.has(other) { 0 } else { times.get(other) else 0 },
+        group.cases,
+      )
+    }
+
+    edit usage = relations.get_or_insert(key, Usage {})
     usage.cases += group.cases
     usage.times += count * group.cases
   }
 }
 
+fn count_relations(route: Route, either_order: Map<Link, Int>) -> Map<(Relation, Link), Int> {
+  claim every _, count in result { count > 0 }
+  claim every key: (Relation, Link) {
+    (result.get(key) else 0) == times_shown(route, key, either_order.has(key.1))
+  }
+
+  var times = Map<(Relation, Link), Int>()
+  ties = tied_pairs(route)
+  for done, link in ties {
+    invariant every key: (Relation, Link) {
+      (times.get(key) else 0)
+        == if key.0 is :tied { ties[..done].count(tie => tie == key.1) } else { 0 }
+    }
+
+    times.increment((:tied, link))
+  }
+
+  all = moves.of(route)
+  for done, move in all {
+    invariant every key: (Relation, Link) {
+      (times.get(key) else 0)
+        == if key.0 is :tied {
+          ties.count(tie => tie == key.1)
+        } else {
+          classed(all[..done], key, either_order.has(key.1))
+        }
+    }
+
+    if classify(move, either_order.has(move.link())) is some(relation) {
+      times.increment((relation, move.link()))
+    }
+  }
+
+  prove every key: (Relation, Link) {
+    key.0 is :tied
+      or classed(all, key, either_order.has(key.1))
+        == times_shown(route, key, either_order.has(key.1))
+  } by {
+    classed_by_stage(all, route, key, either_order.has(key.1))
+  }
+
+  times
+}
+
 // Returns none for a move between parallel steps, unless it begins a new round of them.
-fn Workflow.classify(self, move: Move) -> Relation? {
-  if @either_order.has(move.link()) {
+fn classify(move: Move, is_parallel: Bool) -> Relation? {
+  if is_parallel {
     return if move.to.round > move.from.round { :rework } else { none }
   }
 
@@ -215,14 +293,45 @@ fn Workflow.classify(self, move: Move) -> Relation? {
 }
 
 fn tied_pairs(route: Route) -> List<Link> {
+  claim every link: Link {
+    result.count(pair => pair == link)
+      == route.stages.count(stage => is_tie(stage.activities, link))
+  }
+
   var pairs = List<Link>()
-  for stage in route.stages {
+  for done, stage in route.stages {
+    invariant every link: Link {
+      pairs.count(pair => pair == link)
+        == route.stages[..done].count(each => is_tie(each.activities, link))
+    }
+
+    spec earlier = pairs
     for index, from in stage.activities {
-      for to in stage.activities[index + 1..] { pairs.push(Link { from, to }) }
+      invariant every link: Link {
+        pairs.count(pair => pair == link)
+          == earlier.count(pair => pair == link)
+            + Int(is_tie(stage.activities, link) and stage.activities[..index].has(link.from))
+      }
+
+      spec before = pairs
+      later = stage.activities[index + 1..]
+      for at, to in later {
+        invariant every link: Link {
+          pairs.count(pair => pair == link)
+            == before.count(pair => pair == link)
+              + Int(link.from == from and later[..at].has(link.to))
+        }
+
+        pairs.push(Link { from, to })
+      }
     }
   }
 
   pairs
+}
+
+spec fn is_tie(names: [Name], link: Link) -> Bool {
+  names.has(link.from) and names.has(link.to) and link.from < link.to
 }
 
 // Returns the steps' names, from the one that tends to come earliest.

@@ -2,29 +2,42 @@
 part of moves
 
 // Counting a link's moves is the same as counting the stages that it arrives at.
-pub proof fn count_by_stage(
-  all: [Move],
-  route: Route,
-  link: Link,
-  test: fn(Int) -> Bool,
-  stages: Int,
-) {
-  require stages >= 0,
-    every stage: Int {
-      times_made(all, stage, link) == Int(link.arrives_at(route, stage))
-    }
+pub proof fn count_by_stage(all: [Move], route: Route, link: Link, test: fn(Int) -> Bool) {
+  require every stage: Int {
+    times_made(all, stage, link) == Int(link.arrives_at(route, stage))
+  }
 
-  require stages <= route.stages.size
+  claim all.count(
+    move => move.link() == link and 0 <= move.stage < route.stages.size and test(move.stage)
+  )
+    == range_list(0, route.stages.size)
+      .count(stage => link.arrives_at(route, stage) and test(stage))
 
-  claim all.count(move => move.link() == link and 0 <= move.stage < stages and test(move.stage))
-    == range_list(0, stages).count(stage => link.arrives_at(route, stage) and test(stage))
+  count_wanted(all, route, link, range_list(0, route.stages.size).map(test), route.stages.size)
+}
+
+proof fn count_wanted(all: [Move], route: Route, link: Link, wanted: [Bool], stages: Int) {
+  require 0 <= stages <= wanted.size <= route.stages.size
+  require every stage: Int {
+    times_made(all, stage, link) == Int(link.arrives_at(route, stage))
+  }
+
+  claim all.count(
+    move => move.link() == link and 0 <= move.stage < stages and wanted.get(move.stage) == true
+  )
+    == range_list(0, stages)
+      .count(stage => link.arrives_at(route, stage) and wanted.get(stage) == true)
 
   if stages > 0 {
-    count_by_stage(all, route, link, test, stages - 1)
-    prove all.count(move => move.link() == link and 0 <= move.stage < stages and test(move.stage))
+    count_wanted(all, route, link, wanted, stages - 1)
+    prove all.count(
+      move => move.link() == link and 0 <= move.stage < stages and wanted.get(move.stage) == true
+    )
       == all.count(
-        move => move.link() == link and 0 <= move.stage < stages - 1 and test(move.stage)
-      ) + if test(stages - 1) { times_made(all, stages - 1, link) } else { 0 }
+        move => move.link() == link
+          and 0 <= move.stage < stages - 1
+          and wanted.get(move.stage) == true
+      ) + if wanted[stages - 1] { times_made(all, stages - 1, link) } else { 0 }
   }
 }
 
@@ -46,7 +59,7 @@ pub proof fn passes_once(all: [Move], route: Route, link: Link) {
 
   claim first_passes(all, link) == Int(link.is_first_pass_of(route))
 
-  count_by_stage(all, route, link, stage => link.begins_at(route, stage), route.stages.size)
+  count_by_stage(all, route, link, stage => link.begins_at(route, stage))
   prove first_passes(all, link) == all.count(
     move => move.link() == link
       and 0 <= move.stage < route.stages.size

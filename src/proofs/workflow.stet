@@ -1,0 +1,63 @@
+// What the proofs of the workflow's counts need along the way.
+part of workflow
+
+// What a group's first `stages` stages add to a step's counts.
+spec fn share_of(group: Group, name: Name, stages: Int) -> Step {
+  Variation { route, status } = group.variation
+  is_last = stages == route.stages.size and route.has_last(name)
+  Step {
+    cases: if route.rounds(name, stages) >= 1 { group.cases } else { 0 },
+    starts: if stages > 0 and route.has_at(0, name) { group.cases } else { 0 },
+    ends: if is_last and status is :completed | :partial { group.cases } else { 0 },
+    stands: if is_last and status is :open | :unclear { group.cases } else { 0 },
+    repeats: if route.rounds(name, stages) >= 2 { group.cases } else { 0 },
+  }
+}
+
+spec fn has_grown(now: Step?, before: Step?, share: Step) -> Bool {
+  (step, earlier) = (now else Step {}, before else Step {})
+  step.cases == earlier.cases + share.cases
+    and step.starts == earlier.starts + share.starts
+    and step.ends == earlier.ends + share.ends
+    and step.stands == earlier.stands + share.stands
+    and step.repeats == earlier.repeats + share.repeats
+}
+
+spec fn has_used(now: Usage?, before: Usage?, times: Int, cases: Int) -> Bool {
+  if times == 0 { return now == before }
+  earlier = before else Usage {}
+  now is some(usage)
+    and usage.cases == earlier.cases + cases
+    and usage.times == earlier.times + times * cases
+}
+
+spec fn classed(all: [Move], key: (Relation, Link), is_parallel: Bool) -> Int {
+  all.count(move => move.link() == key.1 and classify(move, is_parallel) == key.0)
+}
+
+proof fn classed_by_stage(all: [Move], route: Route, key: (Relation, Link), is_parallel: Bool) {
+  require every stage: Int {
+    moves.times_made(all, stage, key.1) == Int(key.1.arrives_at(route, stage))
+  }
+
+  require every move in all {
+    move.link().arrives_at(route, move.stage)
+      and move.from.is_at(route, move.stage - 1)
+      and move.to.is_at(route, move.stage)
+  }
+
+  claim key.0 is :tied or classed(all, key, is_parallel) == times_shown(route, key, is_parallel)
+
+  if key.0 is not :tied {
+    moves.count_by_stage(all, route, key.1, stage => shows(route, stage, key, is_parallel))
+    prove every move in all {
+      (move.to.first_stage < move.from.first_stage) == move.link().is_backward_in(route)
+    }
+
+    prove classed(all, key, is_parallel) == all.count(
+      move => move.link() == key.1
+        and 0 <= move.stage < route.stages.size
+        and shows(route, move.stage, key, is_parallel)
+    )
+  }
+}
