@@ -29,7 +29,6 @@ pub fn fold(census: Census, threshold: Percent) -> Selection {
   }
 
   takers = count_takers(census)
-
   fewest = (census.cases * threshold.units).ceil_div(100_00)
   prove every entrance: Entrance {
     ((takers.get(entrance) else 0) >= fewest) == is_common(census, entrance, threshold)
@@ -52,7 +51,7 @@ fn is_usual(route: Route, takers: Map<Entrance, Int>, fewest: Int) -> Bool {
 
 spec fn Entrance.is_in(self, route: Route) -> Bool {
   from = @from else return route.has_at(0, @to)
-  any stage in 1..route.stages.size { Link { from, to: @to }.arrives_at(route, stage) }
+  Link { from, to: @to }.is_in(route)
 }
 
 spec fn takers_of(counts: [MapEntry<Variation, Int>], entrance: Entrance) -> Int {

@@ -179,6 +179,10 @@ spec fn crosses_stages(move: Move, route: Route) -> Bool {
     and route.stages[move.stage].activities.has(move.to.activity)
 }
 
+pub spec fn Link.is_in(self, route: Route) -> Bool {
+  any stage in 1..route.stages.size { @arrives_at(route, stage) }
+}
+
 // Whether this is the first time that the route has either of the link's steps.
 pub spec fn Link.begins_at(self, route: Route, stage: Int) -> Bool {
   @arrives_at(route, stage)

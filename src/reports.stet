@@ -63,11 +63,9 @@ fn list_variations(state: State, limit: Size) -> List<Text> {
 }
 
 fn show_workflow(state: State, threshold: Percent) -> List<Text> {
-  census = variations.count_all(state)
-  selection = folding.fold(census, threshold)
-  found = workflow.discover(selection.shown)
+  (found, left_out) = workflow.of(state, threshold)
   order = found.step_order()
-  var lines: List<Text> = [coverage_line(census.cases, selection.left_out)]
+  var lines: List<Text> = [coverage_line(state.cases.size(), left_out)]
   for name in order { lines.push(step_line(name, found.steps[name])) }
 
   // Links are listed in the order of their steps, so that they read from start to finish.

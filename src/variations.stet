@@ -17,6 +17,7 @@ pub data Selection { shown: List<Group>, left_out: Int }
 
 pub type Census { pub readonly counts: Map<Variation, Int> = Map(), pub readonly cases: Int = 0 }
   claim @cases == @counts.values().sum()
+  claim every _, count in @counts { count > 0 }
 
 pub fn variation_of(timeline: Timeline, roles: Roles) -> Variation {
   Variation { route: routes.of(timeline), status: status.of(timeline, roles) }

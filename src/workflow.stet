@@ -1,9 +1,12 @@
 // Discovers a workflow from the variations that cases took.
 part proofs/workflow
 
+import ./folding { Percent }
 import ./moves { Link, Move }
 import ./names { Name }
 import ./routes { Route }
+import ./state { State }
+import ./timeline { Timeline }
 import ./variations { Group, Variation, cases_where }
 
 // Each field but the last is a number of cases.
@@ -31,7 +34,47 @@ pub type Workflow {
   pub readonly either_order: Map<Link, Int>,
 }
 
-pub fn discover(groups: [Group]) -> Workflow {
+// Returns the workflow without its rare routes, and the number of cases that it leaves out.
+pub fn of(state: State, threshold: Percent) -> (Workflow, Int) {
+  // No order is taken from a tie. Behind each link that suggests one is a stored case, in which the
+  // second step came straight after the first, at a strictly later time.
+  claim every link: Link {
+    if result.0.suggests_order(link) {
+      any timeline in state.timelines() { went_straight(timeline, link) }
+    }
+  }
+
+  census = variations.count_all(state)
+  selection = folding.fold(census, threshold)
+  prove every group in selection.shown {
+    any timeline in state.timelines() {
+      variations.variation_of(timeline, state.roles()) == group.variation
+    }
+  } by {
+    prove (census.counts.get(group.variation) else 0) > 0
+  }
+
+  (discover(selection.shown), selection.left_out)
+}
+
+spec fn Workflow.suggests_order(self, link: Link) -> Bool {
+  @relations.has((:next, link)) or @relations.has((:rework, link)) or @either_order.has(link)
+}
+
+spec fn went_straight(timeline: Timeline, link: Link) -> Bool {
+  any i in 1..timeline.ticks.size {
+    timeline.ticks[i - 1].at < timeline.ticks[i].at
+      and timeline.ticks[i - 1].work.any(work => work.activity == link.from)
+      and timeline.ticks[i].work.any(work => work.activity == link.to)
+  }
+}
+
+fn discover(groups: [Group]) -> Workflow {
+  // No link is made up, and no move is left without one.
+  claim every link: Link {
+    result.suggests_order(link) == groups.any(group => link.is_in(group.variation.route))
+  }
+
   claim every name: Name { (result.steps.get(name) else Step {}).is_of(groups, name) }
 
   claim every link: Link {
@@ -58,6 +101,12 @@ pub fn discover(groups: [Group]) -> Workflow {
 
     add_steps(edit workflow.steps, group)
     add_relations(edit workflow.relations, group, workflow.either_order)
+  }
+
+  prove every link: Link {
+    workflow.suggests_order(link) == groups.any(group => link.is_in(group.variation.route))
+  } by {
+    links_follow_moves(workflow, groups, link)
   }
 
   workflow

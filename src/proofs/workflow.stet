@@ -61,3 +61,30 @@ proof fn classed_by_stage(all: [Move], route: Route, key: (Relation, Link), is_p
     )
   }
 }
+
+proof fn links_follow_moves(workflow: Workflow, groups: [Group], link: Link) {
+  spec is_parallel = workflow.either_order.has(link)
+
+  require workflow.either_order.has(link) == is_either_order(groups, link)
+  require is_usage(
+    workflow.relations.get((:next, link)),
+    groups,
+    (:next, link),
+    workflow.either_order.has(link),
+  )
+  require is_usage(
+    workflow.relations.get((:rework, link)),
+    groups,
+    (:rework, link),
+    workflow.either_order.has(link),
+  )
+
+  claim workflow.suggests_order(link) == groups.any(group => link.is_in(group.variation.route))
+
+  prove every group in groups {
+    (times_shown(group.variation.route, (:next, link), is_parallel) > 0
+        or times_shown(group.variation.route, (:rework, link), is_parallel) > 0
+        or (is_parallel and link.is_in(group.variation.route)))
+      == link.is_in(group.variation.route)
+  }
+}
