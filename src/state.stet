@@ -69,6 +69,12 @@ pub fn State.record(edit self, case: Name, event: Event, now: Moment) -> Recorde
   claim (old self).has_event(case, event) == (succeeds and result is :duplicate)
   claim if fails or result is :duplicate { identical(self, old self) }
 
+  // A new event is refused only if it's from the future, or a quota is used up.
+  claim fails
+    == (not (old self).has_event(case, event)
+      and (event.at > now + 5m or (old self).lacks_room(case, event)))
+  claim @has_same_marks(old self)
+
   var known = @cases.get(case)
   if known is some(timeline) and timeline.has(event) { return :duplicate }
   if event.at > now + max_clock_skew { fail Rejection.future }
@@ -85,6 +91,15 @@ pub fn State.record(edit self, case: Name, event: Event, now: Moment) -> Recorde
   :new
 }
 
+// The limits are written out, as README.md gives them.
+spec fn State.lacks_room(self, case: Name, event: Event) -> Bool {
+  @event_count >= 10_000_000
+    or (@activities.size() >= 1_000 and @activities.row(event.work.activity) is none)
+    or (@cases.row(case) is some(timeline)
+      and (timeline.ticks.sum(tick => tick.work.size) >= 1_000
+        or timeline.ticks.any(tick => tick.at == event.at and tick.work.size >= 50)))
+}
+
 fn is_full(timeline: Timeline, at: Moment) -> Bool {
   timeline.event_count() >= max_case_events or timeline.event_count_at(at) >= max_tied_events
 }
@@ -93,9 +108,12 @@ fn is_full(timeline: Timeline, at: Moment) -> Bool {
 pub fn State.forget(edit self, case: Name) {
   claim succeeds == (old @cases).has(case)
   claim not @cases.has(case) and @cases.differs_only_at(old @cases, case)
+  claim @has_same_marks(old self)
 
   timeline = @cases.get(case) else fail Rejection.no_such_case
   for work in timeline.ticks.flat_map(tick => tick.work) {
+    invariant @has_same_marks(old self)
+
     @change_activity(work.activity, activity => { activity.events -= 1 })
   }
 
@@ -104,12 +122,26 @@ pub fn State.forget(edit self, case: Name) {
 }
 
 pub fn State.mark(edit self, name: Name, role: Role) {
+  claim succeeds == ((old @activities).has(name) or (old @activities).size() < 1_000)
+  claim identical(@cases, old @cases)
+  claim every other: Name {
+    @mark_of(other) == if succeeds and other == name { role } else { (old self).mark_of(other) }
+  }
+
   @check_room_for_activity(name)
   @change_activity(name, activity => { activity.role = role })
 }
 
 pub fn State.roles(self) -> Roles {
+  claim every name: Name { result.of(name) == @mark_of(name) }
+
   Roles { marked: Map.of(@activities.all().to_list(), ((name, activity)) => (name, activity.role)) }
+}
+
+spec fn State.mark_of(self, name: Name) -> Role { @activities.row(name)?.role else :work }
+
+spec fn State.has_same_marks(self, other: State) -> Bool {
+  every name: Name { @mark_of(name) == other.mark_of(name) }
 }
 
 fn State.check_room_for_activity(self, name: Name) {
