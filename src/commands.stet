@@ -3,26 +3,44 @@ import error
 import server/rules
 import ./protocol { CaseEvent, Command }
 import ./rejection { Rejection }
-import ./state { database }
+import ./state { State, database }
 
 // Saves the events in one change, and returns a reply for each. One that's refused doesn't stop the
 // others.
 pub fn record(batch: [CaseEvent]) -> List<Text> {
-  database.change(rules.no_caller(), (state, tx) => {
-    var replies = List<Text>()
-    for item in batch {
-      recorded = state.record(item.case, item.event, tx.now) catch reason {
-        replies.push(reason.reply())
-        continue
-      }
-
-      replies.push("OK {recorded.name}")
-    }
-
-    replies
-  }) catch failure {
+  database.change(
+    rules.no_caller(),
+    (state, tx) => record_all(edit state, batch, tx.now),
+  ) catch failure {
     List.filled(batch.size, explain_failed_save(failure).reply())
   }
+}
+
+fn record_all(edit state: State, batch: [CaseEvent], now: Moment) -> List<Text> {
+  // Each event has its own reply, and is kept if that confirms it.
+  claim result.size == batch.size
+  claim every i, reply in result {
+    if reply.starts_with("OK") { state.has_event(batch[i].case, batch[i].event) }
+  }
+
+  claim state.has_events_of(old state)
+
+  var replies = List<Text>()
+  for done, item in batch {
+    invariant replies.size == done and state.has_events_of(old state)
+    invariant every i, reply in replies {
+      if reply.starts_with("OK") { state.has_event(batch[i].case, batch[i].event) }
+    }
+
+    recorded = state.record(item.case, item.event, now) catch reason {
+      replies.push(reason.reply())
+      continue
+    }
+
+    replies.push("OK {recorded.name}")
+  }
+
+  replies
 }
 
 pub fn run(command: Command) -> Text {

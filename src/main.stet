@@ -8,8 +8,14 @@ import tasks
 import server/listener
 import server/saved_state
 import ./access { Tokens }
-import ./state { database }
+import ./commands
+import ./state { State, database }
 import ./talk
+
+// Cases are forgotten and marks are changed only by a command, which handle_connection keeps for
+// staff.
+claim never uses State.forget except [commands.run]
+claim never uses State.mark except [commands.run]
 
 data Options is cli.Cli {
   listen: net.Address,  // where clients connect

@@ -33,6 +33,17 @@ pub State is saved_state.Stored {
     counts_match = added == after.event_count - before.event_count
       and added == after.activities.total_change(before.activities, activity => activity.events)
     tx.guard_rule("the counts of events match the cases", counts_match)
+
+    // No change drops an event from a case, short of forgetting the whole case.
+    if not tx.skips_proof {
+      proved require every case: Name {
+        every event: Event {
+          if before.has_event(case, event) and after.cases.has(case) {
+            after.has_event(case, event)
+          }
+        }
+      }
+    }
   }
 }
 
@@ -44,6 +55,14 @@ pub type Recorded = new | duplicate
 
 pub spec fn State.has_event(self, case: Name, event: Event) -> Bool {
   @cases.row(case) is some(timeline) and timeline.has(event)
+}
+
+pub spec fn State.has_events_of(self, earlier: State) -> Bool {
+  every case: Name {
+    every event: Event {
+      if earlier.has_event(case, event) { @has_event(case, event) }
+    }
+  }
 }
 
 // Every case, in alphabetical order of their numbers. The reports' claims are about this list.

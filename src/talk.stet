@@ -17,6 +17,11 @@ const max_reports_at_once = 2
 pub const options: listener.Options = listener.Options { idle_timeout: 10m, shutdown_timeout: 4s }
 
 pub fn handle_connection(edit connection: listener.Connection, tokens: Tokens) {
+  // Only staff can read a report, mark or forget, and nobody can send events without signing in.
+  claim before reports.run(_, _, _) { Tokens.sign_in returned :staff }
+  claim before commands.run(_) { Tokens.sign_in returned :staff }
+  claim before commands.record(_) { Tokens.sign_in returned _ }
+
   connection.mark_idle()
   greeting = connection.read_line(max_line_size)
   caller = tokens.sign_in(connection.socket, greeting) catch reason {
