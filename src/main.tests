@@ -1,7 +1,7 @@
 // These tests run the real main on a simulated network, disk and clock. The clock starts just after
 // 2027-03-01T09:00:00Z.
 import tasks
-import server/scenarios { power_loss, set_disk_fault, start, write_bytes }
+import server/scenarios { power_loss, set_disk_fault, start, wait, write_bytes }
 
 with scenarios
 
@@ -68,9 +68,13 @@ test "a bad event is told why, and the connection carries on" {
 
 test "a line that isn't a command, or is too long, closes the connection" {
   with_server(() => {
-    for (line, reason) in [("HELLO", "unknown"), ("x".repeat(2_000)[..], "too_long")] {
-      expect send(reason, as_system) == "OK system"
-      reply = write_bytes(reason, "{line}\n{receipt}\n", 5s)
+    for (line, reason) in [
+      ("HELLO", "unknown"),
+      ("", "unknown"),
+      ("x".repeat(2_000)[..], "too_long"),
+    ] {
+      expect send("client-{line.size}", as_system) == "OK system"
+      reply = write_bytes("client-{line.size}", "{line}\n{receipt}\n", 5s)
       expect reply.bytes().starts_with("ERR {reason} ") and reply.is_closed()
     }
 
@@ -100,6 +104,97 @@ test "whatever fails, a confirmed event is kept" {
     first = simulate(() => send("system", receipt))
     second = visit("later", receipt)
     expect second == "OK duplicate" or (second == "OK new" and first != "OK new")
+  })
+}
+
+test "whatever fails, a batch's confirmed events are kept, and none counts twice" {
+  with_server(() => {
+    batch =
+      "{receipt}\nEVENT 1 check oslo 2026-01-05T09:00:00Z\nEVENT 2 check oslo 2026-01-05T09:00:00Z"
+    first = simulate(() => send("system", batch)).lines()
+    second = visit("later", batch).lines()
+    for i in 0..3 {
+      expect second[i] == "OK duplicate" or (second[i] == "OK new" and first.get(i) != "OK new")
+    }
+
+    expect send("later", "ACTIVITIES") == """
+      OK 2
+      activity name=check role=work events=2
+      activity name=receive role=work events=1
+      """
+  })
+}
+
+// A system stops sending an event once it's called a duplicate, so that has to mean it's on disk.
+test "a duplicate isn't confirmed while the first copy is still being saved" {
+  with_server(() => {
+    expect send("other", as_system) == "OK system"
+    set_disk_fault(:slow(5s))
+    for connection in ["system", "other"] {
+      expect write_bytes(connection, "{receipt}\n", 1s).bytes().is_empty()
+    }
+
+    expect write_bytes("system", "", 20s).bytes() == "OK new\n".bytes
+    expect write_bytes("other", "", 20s).bytes() == "OK duplicate\n".bytes
+  })
+}
+
+test "whatever fails, a case is forgotten whole or not at all, and for good once that's confirmed" {
+  with_server(() => {
+    expect send("system", "{receipt}\nEVENT 1 receive bodø 2026-01-06T09:00:00Z")
+      == "OK new\nOK new"
+    reply = simulate(() => send("staff", "FORGET 1"))
+    left = visit("later", "ACTIVITIES")
+    expect left == "OK 0"
+      or (left == "OK 1\nactivity name=receive role=work events=2" and reply != "OK")
+    expect send("later", "CASE 1")
+      .starts_with(if left == "OK 0" { "ERR no_such_case " } else { "OK 3\n" })
+  })
+}
+
+test "a case that's forgotten while an event and a mark arrive keeps the mark, and at most that event" {
+  with_server(() => {
+    expect send("system", receipt) == "OK new"
+    requests = ["FORGET 1", "EVENT 1 receive bodø 2026-01-06T09:00:00Z", "MARK receive opens"]
+    replies = simulate(only: [], () => tasks.map_index(3, i => visit("client-{i}", requests[i])))
+    expect replies == ["OK", "OK new", "OK"]
+
+    case = send("staff", "CASE 1")
+    is_kept = not case.starts_with("ERR no_such_case ")
+    if is_kept {
+      expect case == """
+        OK 2
+        case number=1 status=open route=receive
+        event at=2026-01-06T09:00:00.000Z activity=receive office=bodø
+        """
+    }
+
+    expect send("staff", "ACTIVITIES")
+      == "OK 1\nactivity name=receive role=opens events={Int(is_kept)}"
+  })
+}
+
+test "times tie if they're in the same microsecond, however they're written" {
+  with_server(() => {
+    for event in [
+      "b oslo 2026-01-05T09:00:00.0000011Z",
+      "a oslo 2026-01-05T10:00:00.0000014+01:00",
+      "A oslo 2026-01-05T09:00:00.000002Z",
+    ] {
+      expect send("system", "EVENT 1 {event}") == "OK new"
+    }
+
+    expect send("staff", "VARIATIONS").ends_with(" route=a+b>A")
+  })
+}
+
+test "a connection is closed after ten minutes of silence" {
+  with_server(() => {
+    wait(9m)
+    expect send("staff", "ACTIVITIES") == "OK 0"
+    wait(2m)
+    expect write_bytes("system", "", 1s).is_closed()
+    expect send("staff", "ACTIVITIES") == "OK 0"
   })
 }
 
