@@ -104,8 +104,5 @@ fn percentile(sorted: [Duration], percent: Int) -> Duration {
   proved require sorted.size > 0 and sorted.is_sorted() and 0 < percent <= 100
   claim is_percentile(result, sorted, percent)
 
-  index = (sorted.size * percent).ceil_div(100) - 1
-  prove sorted[..index + 1].count(time => time <= sorted[index]) == index + 1
-  prove sorted[index..].count(time => time < sorted[index]) == 0
-  sorted[index]
+  sorted[(sorted.size * percent).ceil_div(100) - 1]
 }

@@ -177,7 +177,6 @@ fn coverage_of<P: Key + Copy + Owned>(
     stops = stops_of(row.value(), roles, now, place_of)
     prove all[done] == seen_of(stops, listed)
     coverage.add(stops, listed)
-    prove all[..done + 1] == all[..done] + [all[done]]
   }
 
   coverage

@@ -131,8 +131,6 @@ pub fn State.forget(edit self, case: Name) {
 
   timeline = @cases.get(case) else fail Rejection.no_such_case
   for work in timeline.ticks.flat_map(tick => tick.work) {
-    invariant @has_same_marks(old self)
-
     @change_activity(work.activity, activity => { activity.events -= 1 })
   }
 

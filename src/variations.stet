@@ -104,9 +104,6 @@ pub fn Census.select(self, keep: pure fn(Variation) -> Bool) -> Selection {
         + _rest.entry_list().sum(entry => entry.value)
       == @cases
     invariant every group in shown { not _rest.has(group.variation) }
-    invariant every i in 0..shown.size {
-      every j in 0..i { shown[i].variation != shown[j].variation }
-    }
 
     if keep(variation) { shown.push(Group { variation, cases }) } else { left_out += cases }
   }

@@ -80,6 +80,7 @@ fn parties_of(timeline: Timeline, roles: Roles) -> List<Party> {
       (parties[i] is :applicant) == is_unanswered(timeline.ticks, roles, i)
     }
 
+    invariant turn is not :nobody
     invariant (turn is :applicant) == is_unanswered(timeline.ticks, roles, at - 1)
     invariant if turn is :agency { is_all_settled(timeline.ticks, roles, at - 1) }
 

@@ -348,12 +348,7 @@ fn tied_pairs(route: Route) -> List<Link> {
   }
 
   var pairs = List<Link>()
-  for done, stage in route.stages {
-    invariant every link: Link {
-      pairs.count(pair => pair == link)
-        == route.stages[..done].count(each => is_tie(each.activities, link))
-    }
-
+  for stage in route.stages {
     spec earlier = pairs
     for index, from in stage.activities {
       invariant every link: Link {

@@ -53,12 +53,6 @@ proof fn classed_by_stage(all: [Move], route: Route, key: (Relation, Link), is_p
     prove every move in all {
       (move.to.first_stage < move.from.first_stage) == move.link().is_backward_in(route)
     }
-
-    prove classed(all, key, is_parallel) == all.count(
-      move => move.link() == key.1
-        and 0 <= move.stage < route.stages.size
-        and shows(route, move.stage, key, is_parallel)
-    )
   }
 }
 
