@@ -242,6 +242,15 @@ test "nothing is done for a client without the right token" {
   })
 }
 
+test "the server doesn't start if a system's token would also sign in as staff" {
+  with_server(() => {
+    scenarios.send_sigterm()
+    since = scenarios.checkpoint()
+    start(["STAFF_TOKENS=kari:token-for-the-systems"])
+    expect since.exit_codes() == [2]
+  })
+}
+
 test "staff can mark an activity, before or after it's seen, and a system can't" {
   with_server(() => {
     expect send("system", receipt) == "OK new"

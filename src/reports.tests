@@ -242,3 +242,12 @@ test "one case's equal handoffs are listed in the order that they happened" {
   expect ask(state_of([(1, "a@oslo b@bodø c@alta")]), "HANDOFFS 1")
     .ends_with("\nhandoff from=oslo to=bodø cases=1 waits=1 time=1d mean=1d")
 }
+
+test "ten of each are listed unless the request says how many" {
+  stories = List.filled_by(11, i => "receive step-{i}@office-{i}")
+  state = state_of(stories.map(story => (1, story[..])))
+  for request in ["VARIATIONS", "DELAYS", "HANDOFFS"] {
+    expect ask(state, request) == ask(state, "{request} 10")
+    expect ask(state, request) != ask(state, "{request} 11")
+  }
+}
