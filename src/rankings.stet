@@ -15,6 +15,13 @@ fn stops_of<P: Key + Copy + Owned>(
   now: Moment,
   place_of: pure fn(Wait) -> P?,
 ) -> List<Stop<P>> {
+  spec counted = waits.of(timeline, roles, now).filter(wait => place_of(wait) is not none)
+
+  claim result.size == counted.size
+  claim every i, stop in result {
+    place_of(counted[i]) == stop.place and stop.length == counted[i].length
+  }
+
   waits.of(timeline, roles, now)
     .filter_map(wait => Stop { place: try place_of(wait), length: wait.length })
 }

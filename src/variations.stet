@@ -20,6 +20,8 @@ pub type Census { pub readonly counts: Map<Variation, Int> = Map(), pub readonly
   claim every _, count in @counts { count > 0 }
 
 pub fn variation_of(timeline: Timeline, roles: Roles) -> Variation {
+  claim result.route == routes.of(timeline) and result.status == status.of(timeline, roles)
+
   Variation { route: routes.of(timeline), status: status.of(timeline, roles) }
 }
 
@@ -43,6 +45,10 @@ pub fn count_all(state: State) -> Census {
     (result.counts.get(variation) else 0) == takers(state.timelines(), state.roles(), variation)
   }
 
+  claim every variation, _ in result.counts {
+    state.timelines().any(timeline => variation_of(timeline, state.roles()) == variation)
+  }
+
   roles = state.roles()
   var census = Census {}
   for row in state.cases.all() {
@@ -57,6 +63,8 @@ pub fn count_all(state: State) -> Census {
 
     census.add(variation_of(row.value(), roles))
   }
+
+  prove every variation, _ in census.counts { takers(state.timelines(), roles, variation) > 0 }
 
   census
 }

@@ -54,6 +54,15 @@ pub fn of(state: State, threshold: Percent) -> (Workflow, Int) {
     prove (census.counts.get(group.variation) else 0) > 0
   }
 
+  // Naming the route's stages as the case's timestamps keeps this proof short.
+  prove every link: Link {
+    every timeline in state.timelines() {
+      if link.is_in(variations.variation_of(timeline, state.roles()).route) {
+        went_straight(timeline, link)
+      }
+    }
+  }
+
   (discover(selection.shown), selection.left_out)
 }
 
