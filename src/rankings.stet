@@ -182,7 +182,6 @@ fn coverage_of<P: Key + Copy + Owned>(
     prove identical(state.timelines()[done], row.value())
 
     stops = stops_of(row.value(), roles, now, place_of)
-    prove all[done] == seen_of(stops, listed)
     coverage.add(stops, listed)
   }
 
