@@ -68,18 +68,33 @@ A name is up to 100 bytes of letters, digits and `_ - . / :`. A time is in RFC 3
 DELAYS and HANDOFFS begin by counting the cases whose waits are all listed (`shown`), partly listed, not listed (`left_out`), or that had none (`unaffected`). Their totals always cover every case.
 
 ## What's proved, and what's tested
-Proved, taking the store's word for what its tables do:
-- Recording an event adds just that event. One that's sent again or refused changes nothing.
-- Every move from one step to another comes from two events of which the second is strictly later.
-- A case is completed exactly as described above, and each of its events that isn't a closing is then strictly before the last closing. Only such a case adds a completion time, which runs from its first event to its last.
-- Counting a case adds one to its variation and to no other, and the variations add up to the number of cases.
-- In VARIATIONS and WORKFLOW, the cases shown and left out add up to all cases, and so do the counts at the top of DELAYS and HANDOFFS, and those in DURATIONS.
-- A case's waits add up to its whole time. A wait is the applicant's exactly when a request is unanswered, and is never the agency's unless every request has been followed by an answer or a closing.
-- A handoff is never the applicant's time, and never rests on a tie between offices.
+The proofs take the store's word for what its tables do, and cover the calls that return.
 
-Checked on every change: the saved counts of events match the cases.
+**Proved about events**
+- Recording an event adds just that event. One that's sent again or refused changes nothing, and a new one is refused only if it's from the future or a quota is used up.
+- In a change that's saved, each event that gets `OK` is in the data. No change drops an event, unless it removes the whole case, which only FORGET does.
+- Two cases with the same events are stored alike, whatever order those arrived in.
+- MARK sets that one activity's role, which the reports then use. EVENT and FORGET leave every role alone.
+- A connection can send events only after it has signed in, and use any other command only if that was as staff.
 
-The rest is only tested. Generated cases are compared with a plain model for which variations are commonest, what's folded away, which links are parallel or rework, and the totals of waits. Simulations test that confirmed events survive crashes and disk faults, and that clients can act at once. Examples test parsing, sign-in, quotas, marks, percentiles, rankings and the text of the replies.
+**Proved about the reports' numbers**
+- A case is completed, partial, unclear or open exactly as described above. In a completed one, each event that isn't a closing is strictly before the last closing.
+- DURATIONS: the completion times are those of just the completed cases, from first event to last, and the ages are those of just the open ones. The other two counts are exact, and so are the shortest, median, p90 and longest.
+- VARIATIONS: each count is the number of cases that took that variation, and they add up to all cases. The n commonest are shown, commonest first, and the cases in the rest are counted as left out.
+- WORKFLOW: a case is left out exactly when it took a rare link, and those shown and left out add up to all cases. For the cases shown, each count on a `step`, `either`, `next`, `rework` or `tied` line is as described above, and no move is left without a link.
+- A tie proves no order: behind every `next`, `either` and `rework` link is a stored case in which the second step came straight after the first, at a strictly later time.
+- A case has one wait from each timestamp to the next, and one more if it's open, and they add up to its whole time. A wait is the applicant's exactly when a request is unanswered, nobody's exactly when the case is closed, and never the agency's unless every request has been followed by an answer or a closing.
+- A wait is a handoff exactly as described above, so never the applicant's time, and never on the strength of a tie between offices.
+- DELAYS and HANDOFFS: given the line that each wait belongs to, each line has the right cases, waits and time. The n that took longest are listed, longest first, and each of the four counts at the top is the right one.
+
+**Where the proofs stop.** They begin at a parsed request, and end at a report's numbers. These are only tested:
+- Whole reports are compared with a plain model, line by line and in order, on generated events, marks and forgotten cases (src/model.tests). That covers handing each proved part's answer to the next, the text of the lines, which line a wait belongs to, means, the order of steps and links, how equal variations, delays and handoffs are ranked, when a wait is `unknown` and not the agency's, ACTIVITIES and CASE.
+- Simulations test that confirmed events and FORGET survive crashes and disk faults, and that clients can act at once (src/main.tests).
+- Examples test parsing, checking a token, the default limits and when a connection is closed.
+
+**Checked on every change,** and not proved: the saved totals of events match the cases.
+
+**Not tested:** the replies `ERR busy`, to too many connections, reports or guesses at a token.
 
 ## Size
 The server holds up to ten million events of 1,000 activities. A case may have 1,000 events, and 50 at one timestamp. With a million cases of ten events, it used about 350 MB, restarted in 3 seconds, and made each report in 1 to 6 seconds while it went on answering systems. Large ties are the slow input: with 400 cases of twenty 50-way ties, `WORKFLOW 0` took 48 seconds. slow/largest.sh runs both.
