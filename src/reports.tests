@@ -140,6 +140,20 @@ test "one stray case doesn't make two steps parallel" {
   expect ask(state, "WORKFLOW 0").contains("either a=a b=b a_first=99 b_first=1")
 }
 
+// Collection began while the last two kinds of case were under way.
+test "a case that's first seen in the middle of a loop doesn't make the loop's steps parallel" {
+  state = state_of([
+    (80, "receive draft review decide"),
+    (15, "receive draft review draft review decide"),
+    (4, "review decide"),
+    (1, "review draft review{each(" decide", "")}"),
+  ])
+  report = ask(state, "WORKFLOW")
+  expect report.starts_with("cases total=100 shown=100 left_out=0\n")
+  expect not report.contains("either")
+  expect report.contains("\nnext from=draft to=review cases=95 times=110\n")
+}
+
 expect protocol.parse("WORKFLOW {each("-1", "100.01", "0.001", "5%")}") == :invalid(:bad_percent)
 
 test "only completed cases count toward the time that a case takes" {
