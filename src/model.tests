@@ -161,7 +161,8 @@ fn Case.gaps_from(self, a: Activity, b: Activity) -> List<(Int, Int)> {
 }
 
 fn Case.began_with(self, a: Activity, b: Activity) -> Bool {
-  @gaps_from(a, b).any(gap => gap == (@days_of(a)[0], @days_of(b)[0]))
+  is_opening_missing = @marks.has(:opens) and not @marks_on(@first_day()).has(:opens)
+  not is_opening_missing and @gaps_from(a, b).any(gap => gap == (@days_of(a)[0], @days_of(b)[0]))
 }
 
 fn Case.round(self, activity: Activity, day: Int) -> Int {

@@ -4,6 +4,7 @@ part proofs/workflow
 import ./folding { Percent }
 import ./moves { Link, Move }
 import ./names { Name }
+import ./roles { Roles }
 import ./routes { Route }
 import ./state { State }
 import ./timeline { Timeline }
@@ -44,6 +45,13 @@ pub fn of(state: State, threshold: Percent) -> (Workflow, Int) {
     }
   }
 
+  // Steps are called parallel only if each order was taken by a case that we have from its start.
+  claim every link, _ in result.0.either_order {
+    any timeline in state.timelines() {
+      has_its_start(timeline, state.roles()) and link.is_first_pass_of(routes.of(timeline))
+    }
+  }
+
   census = variations.count_all(state)
   selection = folding.fold(census, threshold)
   prove every group in selection.shown {
@@ -76,6 +84,12 @@ spec fn went_straight(timeline: Timeline, link: Link) -> Bool {
       and timeline.ticks[i - 1].work.any(work => work.activity == link.from)
       and timeline.ticks[i].work.any(work => work.activity == link.to)
   }
+}
+
+// Until staff have marked an activity that opens a case, nothing shows that a start is missing.
+spec fn has_its_start(timeline: Timeline, roles: Roles) -> Bool {
+  timeline.ticks[0].work.any(work => roles.of(work.activity) is :opens)
+    or every name: Name { roles.of(name) is not :opens }
 }
 
 fn discover(groups: [Group]) -> Workflow {
