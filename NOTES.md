@@ -6,6 +6,10 @@ SPEC.md is a short brief. These are the gaps that matter most, and what the prog
 - **How do we know that a case is finished, or that the applicant has the next move?** An event
   doesn't say. So staff mark each activity as one that opens a case, asks the applicant, is the
   applicant's answer, or closes a case. Marks apply to past events too.
+- **What can a case show if its opening is missing,** as when it was under way before collection
+  began? It's no evidence that steps are parallel. It's otherwise in the workflow as far as we have
+  it, so if it's first seen inside a loop, its `next` and `rework` links there can be the wrong way
+  round. The alternative is to leave such cases out of WORKFLOW, and count them as left out.
 - **Is a case finished if it was closed at the same timestamp as other work?** That would assume an
   order. It's reported as unclear, and isn't a completion.
 - **Whose time is it when the agency works on while a request to the applicant is unanswered?** The

@@ -57,7 +57,7 @@ A name is up to 100 bytes of letters, digits and `_ - . / :`. A time is in RFC 3
 **The workflow** leaves out each case that took a rare link, which is a first step or a move from one step to the next that less than `percent` of all cases took. The other lines count only the cases that are shown.
 - `step`: how many cases took it, started with it, ended with it, stand at it now, and repeated it.
 - `next`: cases went straight from one step to the other. If steps share a timestamp, each is linked to the steps before and after, and never to the others.
-- `either`: the first time that they took these steps, some cases went straight from a to b, and others from b to a. These are the parallel steps.
+- `either`: the first time that they took these steps, some cases went straight from a to b, and others from b to a. These are the parallel steps. Once any activity is marked `opens`, this counts only cases that were opened at their first timestamp, since the others may be first seen inside a loop.
 - `rework`: cases repeated a step, or went back to one that they first took earlier. Between parallel steps, only a move that begins a new round of them counts.
 - `tied`: the steps shared a timestamp, which shows neither an order nor that they're parallel.
 
@@ -83,6 +83,7 @@ The proofs take the store's word for what its tables do, and cover the calls tha
 - VARIATIONS: each count is the number of cases that took that variation, and they add up to all cases. The n commonest are shown, commonest first, and the cases in the rest are counted as left out.
 - WORKFLOW: a case is left out exactly when it took a rare link, and those shown and left out add up to all cases. For the cases shown, each count on a `step`, `either`, `next`, `rework` or `tied` line is as described above, and no move is left without a link.
 - A tie proves no order: behind every `next`, `either` and `rework` link is a stored case in which the second step came straight after the first, at a strictly later time.
+- Once any activity is marked `opens`, each order on an `either` line was taken by a stored case that has its opening.
 - A case has one wait from each timestamp to the next, and one more if it's open, and they add up to its whole time. A wait is the applicant's exactly when a request is unanswered, nobody's exactly when the case is closed, and never the agency's unless every request has been followed by an answer or a closing.
 - A wait is a handoff exactly as described above, so never the applicant's time, and never on the strength of a tie between offices.
 - DELAYS and HANDOFFS: given the line that each wait belongs to, each line has the right cases, waits and time. The n that took longest are listed, longest first, and each of the four counts at the top is the right one.

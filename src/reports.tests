@@ -87,27 +87,31 @@ test "each step of a tie starts or ends the case, and only a closed case has end
 }
 
 test "going back and forth is rework, and not either order" {
-  expect workflow_lines([(3, "draft review draft review")], ["either", "next", "rework"]) == """
+  stories: [(Int, Str)] = [(3, "receive draft review draft review")]
+  expect workflow_lines(stories, ["either", "next", "rework"]) == """
+    next from=receive to=draft cases=3 times=3
     next from=draft to=review cases=3 times=6
     rework from=review to=draft cases=3 times=3
     """
 }
 
 test "ties don't make steps parallel, however they're sent" {
-  stories: [(Int, Str)] = [(5, "a+b"), (5, "b+a"), (1, "a b")]
+  stories: [(Int, Str)] = [(5, "receive a+b"), (5, "receive b+a"), (1, "receive a b")]
   expect workflow_lines(stories, ["either", "next", "rework", "tied"]) == """
+    next from=receive to=a cases=11 times=11
+    next from=receive to=b cases=10 times=10
     next from=a to=b cases=1 times=1
     tied a=a b=b cases=10 times=10
     """
 }
 
 test "redoing parallel steps in the other order is one loop" {
-  expect workflow_lines([(1, "a b review b a review"), (1, "b a review")], ["rework"])
-    == "rework from=review to=b cases=1 times=1"
+  stories: [(Int, Str)] = [(1, "receive a b review b a review"), (1, "receive b a review")]
+  expect workflow_lines(stories, ["rework"]) == "rework from=review to=b cases=1 times=1"
 }
 
 test "a loop between parallel steps is still rework" {
-  expect workflow_lines([(1, "a b a"), (1, "b a")], ["rework"])
+  expect workflow_lines([(1, "receive a b a"), (1, "receive b a")], ["rework"])
     == "rework from=b to=a cases=1 times=1"
 }
 
@@ -135,7 +139,7 @@ test "rare routes are folded away, and their cases are counted" {
 }
 
 test "one stray case doesn't make two steps parallel" {
-  state = state_of([(99, "a b"), (1, "b a")])
+  state = state_of([(99, "receive a b"), (1, "receive b a")])
   expect not ask(state, "WORKFLOW").contains("either")
   expect ask(state, "WORKFLOW 0").contains("either a=a b=b a_first=99 b_first=1")
 }
@@ -152,6 +156,13 @@ test "a case that's first seen in the middle of a loop doesn't make the loop's s
   expect report.starts_with("cases total=100 shown=100 left_out=0\n")
   expect not report.contains("either")
   expect report.contains("\nnext from=draft to=review cases=95 times=110\n")
+}
+
+test "any case can show parallel steps until an activity is marked as opening one" {
+  var state = state_of([(2, "a b"), (1, "b a")])
+  expect not ask(state, "WORKFLOW").contains("either")
+  state.mark("receive", :work)
+  expect ask(state, "WORKFLOW").contains("either a=a b=b a_first=2 b_first=1")
 }
 
 expect protocol.parse("WORKFLOW {each("-1", "100.01", "0.001", "5%")}") == :invalid(:bad_percent)

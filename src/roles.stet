@@ -13,6 +13,12 @@ pub data Roles { marked: Map<Name, Role> = Map() }
 
 pub fn Roles.of(self, activity: Name) -> Role { @marked.get(activity) else :work }
 
+pub fn Roles.is_used(self, role: Role) -> Bool {
+  claim role is :work or result == any name: Name { @of(name) == role }
+
+  @marked.any((_, marked) => marked == role)
+}
+
 pub fn Roles.any_has(self, tick: Tick, role: Role) -> Bool {
   tick.work.any(work => @of(work.activity) == role)
 }

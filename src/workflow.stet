@@ -62,16 +62,11 @@ pub fn of(state: State, threshold: Percent) -> (Workflow, Int) {
     prove (census.counts.get(group.variation) else 0) > 0
   }
 
-  // Naming the route's stages as the case's timestamps keeps this proof short.
-  prove every link: Link {
-    every timeline in state.timelines() {
-      if link.is_in(variations.variation_of(timeline, state.roles()).route) {
-        went_straight(timeline, link)
-      }
-    }
+  prove every timeline in state.timelines() { route_stands_for(timeline, state.roles()) } by {
+    route_matches_case(timeline, state.roles())
   }
 
-  (discover(selection.shown), selection.left_out)
+  (discover(selection.shown, state.roles()), selection.left_out)
 }
 
 spec fn Workflow.suggests_order(self, link: Link) -> Bool {
@@ -92,7 +87,7 @@ spec fn has_its_start(timeline: Timeline, roles: Roles) -> Bool {
     or every name: Name { roles.of(name) is not :opens }
 }
 
-fn discover(groups: [Group]) -> Workflow {
+fn discover(groups: [Group], roles: Roles) -> Workflow {
   // No link is made up, and no move is left without one.
   claim every link: Link {
     result.suggests_order(link) == groups.any(group => link.is_in(group.variation.route))
@@ -101,18 +96,18 @@ fn discover(groups: [Group]) -> Workflow {
   claim every name: Name { (result.steps.get(name) else Step {}).is_of(groups, name) }
 
   claim every link: Link {
-    result.either_order.has(link) == is_either_order(groups, link)
+    result.either_order.has(link) == is_either_order(groups, link, roles)
   }
 
   claim every link, cases in result.either_order {
-    cases == cases_where(groups, it => link.is_first_pass_of(it.route))
+    cases == cases_where(groups, it => took_first(it.route, link, roles))
   }
 
   claim every key: (Relation, Link) {
     is_usage(result.relations.get(key), groups, key, result.either_order.has(key.1))
   }
 
-  var workflow = Workflow { either_order: find_either_order(groups) }
+  var workflow = Workflow { either_order: find_either_order(groups, roles) }
   for done, group in groups {
     invariant every name: Name {
       (workflow.steps.get(name) else Step {}).is_of(groups[..done], name)
@@ -129,7 +124,7 @@ fn discover(groups: [Group]) -> Workflow {
   prove every link: Link {
     workflow.suggests_order(link) == groups.any(group => link.is_in(group.variation.route))
   } by {
-    links_follow_moves(workflow, groups, link)
+    links_follow_moves(workflow, groups, link, roles)
   }
 
   workflow
@@ -137,24 +132,28 @@ fn discover(groups: [Group]) -> Workflow {
 
 // Two steps happen in either order if some cases began with one and went straight to the other, and
 // some did the opposite.
-fn find_either_order(groups: [Group]) -> Map<Link, Int> {
-  claim every link: Link { result.has(link) == is_either_order(groups, link) }
+fn find_either_order(groups: [Group], roles: Roles) -> Map<Link, Int> {
+  claim every link: Link { result.has(link) == is_either_order(groups, link, roles) }
   claim every link, cases in result {
-    cases == cases_where(groups, it => link.is_first_pass_of(it.route))
+    cases == cases_where(groups, it => took_first(it.route, link, roles))
   }
 
+  needs_opening = roles.is_used(:opens)
   var first_passes = Map<Link, Int>()
   for done, group in groups {
     invariant every link: Link {
       first_passes.has(link)
-        == groups[..done].any(each => link.is_first_pass_of(each.variation.route))
+        == groups[..done].any(each => took_first(each.variation.route, link, roles))
     }
 
     invariant every link: Link {
       (first_passes.get(link) else 0)
-        == cases_where(groups[..done], it => link.is_first_pass_of(it.route))
+        == cases_where(groups[..done], it => took_first(it.route, link, roles))
     }
 
+    // A case whose opening is missing may be first seen inside a loop, where going back would look
+    // like taking the steps in the other order.
+    if needs_opening and not is_opened(group.variation.route, roles) { continue }
     add_first_passes(edit first_passes, group)
   }
 
@@ -163,9 +162,17 @@ fn find_either_order(groups: [Group]) -> Map<Link, Int> {
   }))
 }
 
-spec fn is_either_order(groups: [Group], link: Link) -> Bool {
-  groups.any(group => link.is_first_pass_of(group.variation.route))
-    and groups.any(group => link.reversed().is_first_pass_of(group.variation.route))
+fn is_opened(route: Route, roles: Roles) -> Bool {
+  route.stages[0].activities.any(name => roles.of(name) is :opens)
+}
+
+spec fn took_first(route: Route, link: Link, roles: Roles) -> Bool {
+  (not roles.is_used(:opens) or is_opened(route, roles)) and link.is_first_pass_of(route)
+}
+
+spec fn is_either_order(groups: [Group], link: Link, roles: Roles) -> Bool {
+  groups.any(group => took_first(group.variation.route, link, roles))
+    and groups.any(group => took_first(group.variation.route, link.reversed(), roles))
 }
 
 fn add_first_passes(edit counts: Map<Link, Int>, group: Group) {
