@@ -29,7 +29,8 @@ SPEC.md is a short brief. These are the gaps that matter most, and what the prog
 
 ## Other rules
 - Two events are the same if their case, activity, office and instant are. Times are kept to the
-  microsecond, so events that are closer than that can tie.
+  microsecond, so events that are closer than that can tie. All of a leap second is kept as
+  23:59:59.999999 UTC.
 - An event that's more than five minutes ahead of the server's clock is refused, so that a planned
   closing can't complete an open case.
 - Capitals matter in names. A composed and a decomposed å are the same letter.

@@ -57,8 +57,15 @@ fn is_command(word: Str) -> Bool {
 }
 
 fn parse_name(word: Str) -> Name { names.parse(word) else fail Rejection.bad_name }
-fn parse_time(word: Str) -> Moment { time.parse(word) else fail Rejection.bad_time }
 fn parse_role(word: Str) -> Role { Role.from_name(word) else fail Rejection.bad_role }
+
+// time.parse reads a leap second as the second after it, which would put its events after later
+// ones. So all of it is read as the last microsecond before it.
+fn parse_time(word: Str) -> Moment {
+  at = time.parse(word) else fail Rejection.bad_time
+  is_leap_second = word.bytes["2016-12-31T23:59:".size..].starts_with("60")
+  if is_leap_second { at - 1us * (at.micros().floor_mod(1_000_000) + 1) } else { at }
+}
 
 fn parse_percent(word: Str) -> Percent {
   folding.read_percent(word) else fail Rejection.bad_percent
