@@ -91,6 +91,15 @@ test "an event that can't be saved isn't confirmed" {
   })
 }
 
+test "a confirmed event is a duplicate, even beside one that there's no room for" {
+  with_server(() => {
+    expect send("system", receipt) == "OK new"
+    set_disk_fault(:full)
+    expect send("system", "{receipt}\nEVENT 2 receive oslo 2026-01-05T09:00:00Z")
+      == "OK duplicate\nERR full the server has no room for this"
+  })
+}
+
 test "when several systems send the same event at once, it's new to only one" {
   with_server(() => {
     replies = simulate(only: [], () => tasks.map_index(3, i => visit("client-{i}", receipt)))
