@@ -100,6 +100,20 @@ test "a confirmed event is a duplicate, even beside one that there's no room for
   })
 }
 
+test "on a full disk, just the saved events are confirmed, whatever they arrive with" {
+  cases = List.filled_by(3, _ => each(1..=3))
+  with_server(() => {
+    expect send("system", receipt) == "OK new"
+    set_disk_fault(:full)
+    expect send("system", "EVENT 4 receive oslo 2026-01-05T09:00:00Z").starts_with("ERR full ")
+
+    lines = cases.map(case => "EVENT {case} receive oslo 2026-01-05T09:00:00Z")
+    replies = send("system", lines.join("\n")).lines()
+    expect replies.map(line => line.words().list()[..2].join(" "))
+      == cases.map<Text>(case => if case == 1 { "OK duplicate" } else { "ERR full" })
+  })
+}
+
 test "when several systems send the same event at once, it's new to only one" {
   with_server(() => {
     replies = simulate(only: [], () => tasks.map_index(3, i => visit("client-{i}", receipt)))
