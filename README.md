@@ -30,7 +30,7 @@ A connection begins with `AUTH system TOKEN` or `AUTH staff TOKEN`. A system may
 
 | Request | What it does |
 |-|-|
-| `EVENT case activity office time` | Replies `OK new` once the event is on disk, or `OK duplicate`. After `ERR down` or no reply, send it again |
+| `EVENT case activity office time` | Replies `OK new` once the event is on disk, or `OK duplicate`. After `ERR down` or no reply, send it again, and after `ERR full` once there's room |
 | `MARK activity role` | Says what an activity means, in past events too |
 | `FORGET case` | Removes a case and its events |
 | `ACTIVITIES` | Lists the activities, with their roles |

@@ -12,7 +12,17 @@ pub fn record(batch: [CaseEvent]) -> List<Text> {
     rules.no_caller(),
     (state, tx) => record_all(edit state, batch, tx.now),
   ) catch failure {
-    List.filled(batch.size, explain_failed_save(failure).reply())
+    reason = explain_failed_save(failure)
+
+    // The whole change was refused, but an event that's on disk already needs no room.
+    saved = database.state()
+    batch.map(item => {
+      if reason is :full and saved.is_duplicate(item.case, item.event) {
+        "OK duplicate"
+      } else {
+        reason.reply()
+      }
+    })
   }
 }
 

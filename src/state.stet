@@ -75,6 +75,12 @@ pub spec fn State.has_walked(self, done: Int, left: SpecMap<Name, Timeline>) -> 
     and every i, entry in @cases.entries() { left.has(entry.0) == (i >= done) }
 }
 
+pub fn State.is_duplicate(self, case: Name, event: Event) -> Bool {
+  claim result == @has_event(case, event)
+
+  @cases.get(case) is some(timeline) and timeline.has(event)
+}
+
 pub fn State.record(edit self, case: Name, event: Event, now: Moment) -> Recorded {
   // An event that's accepted is kept, and no other event is lost or made up.
   claim if succeeds { @has_event(case, event) }
