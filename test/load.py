@@ -19,6 +19,11 @@ def usual_case(rng):
     return [[step] for step in ["receive", "sort", *checks, "assess", *extra, "sign", "decide"]]
 
 
+def wandering_case(rng):
+    """Ten events, on a route that no other case takes."""
+    return [["receive"], *([f"step-{rng.randrange(30)}"] for _ in range(8)), ["decide"]]
+
+
 def tangled_case(rng):
     """The most events and ties that a case may have, on a route that no other case takes."""
     ties = [[f"step-{n}" for n in rng.sample(range(996), 50)] for _ in range(20)]
@@ -59,10 +64,10 @@ class Client:
             assert reply == "OK new\n", reply
 
 
-def start_server(data):
+def start_server(data, **settings):
     tokens = {f"{kind.upper()}_TOKENS": f"test:{token}" for kind, token in TOKENS.items()}
     command = [os.environ["PROGRAM"], "--listen", f"127.0.0.1:{PORT}", "--data", data]
-    server = subprocess.Popen(command, env=os.environ | tokens, stdout=subprocess.PIPE)
+    server = subprocess.Popen(command, env=os.environ | tokens | settings, stdout=subprocess.PIPE)
     assert server.stdout.readline().startswith(b"listening"), "the server didn't start"
     return server
 
@@ -132,9 +137,28 @@ def run(shape, cases):
             server.kill()
 
 
-SHAPES = {"usual": usual_case, "tangled": tangled_case}
+def run_short_of_memory(cases):
+    """The cases fit in memory, but a list of their variations doesn't."""
+    with tempfile.TemporaryDirectory() as data:
+        server = start_server(data, STET_MEMORY="64M")
+        try:
+            send_cases(wandering_case, range(cases))
+            staff = Client("staff")
+            for request in ["VARIATIONS", "WORKFLOW"]:
+                reply = staff.send(request)
+                assert reply.startswith("ERR full "), f"{request} gave {reply!r}"
+
+            send_cases(wandering_case, [cases])
+            assert staff.report("DURATIONS")[1].startswith(f"open cases={cases + 1} ")
+        finally:
+            server.kill()
+            server.wait()
+
+
+SHAPES = {"usual": usual_case, "wandering": wandering_case, "tangled": tangled_case}
 if len(sys.argv) > 1:
     run(SHAPES[sys.argv[1]], int(sys.argv[2]))
 else:
     run(usual_case, 20_000)
     run(tangled_case, 10)
+    run_short_of_memory(50_000)
