@@ -98,4 +98,6 @@ The proofs take the store's word for what its tables do, and cover the calls tha
 **Not tested:** the replies `ERR busy`, to too many connections, reports or guesses at a token.
 
 ## Size
-The server holds up to ten million events of 1,000 activities. A case may have 1,000 events, and 50 at one timestamp. With a million cases of ten events, it used about 350 MB, restarted in 3 seconds, and made each report in 1 to 6 seconds while it went on answering systems. Large ties are the slow input: with 400 cases of twenty 50-way ties, `WORKFLOW 0` took 48 seconds. slow/largest.sh runs both.
+The server holds up to ten million events of 1,000 activities. A case may have 1,000 events, and 50 at one timestamp. With a million cases of ten events, it used about 350 MB, restarted in 3 seconds, and made each report in 1 to 6 seconds while it went on answering systems. If those cases all take different routes, VARIATIONS and WORKFLOW need 1.9 GB. A report that doesn't fit in memory, or in `STET_MEMORY` if that's set, gets `ERR full`.
+
+Large ties are the slow input: with 400 cases of twenty 50-way ties, `WORKFLOW 0` took 48 seconds. slow/largest.sh runs all three.

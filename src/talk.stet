@@ -1,6 +1,7 @@
 // Handles one connection: it reads each request, and sends the replies in the same order.
 import cores
 import net
+import tasks
 import server/listener
 import server/slots
 import ./access { Tokens }
@@ -66,15 +67,26 @@ fn read_batch(edit connection: listener.Connection, take first: CaseEvent) -> Li
 }
 
 fn answer(query: Query) -> Text {
-  // A report on every case may need as much memory as the cases do, so those take turns.
+  // A report on every case may need far more memory than the cases do, so those take turns.
   reply = if query is :activities | :case(_) {
     compute_reply(query)
   } else {
-    slots.run_when_free("reports", () => max_reports_at_once, 2m, () => compute_reply(query))
+    slots.run_when_free("reports", () => max_reports_at_once, 2m, () => reply_if_it_fits(query))
       else none
   }
 
   reply else "{Rejection.busy.reply()}\n"
+}
+
+// A report that runs out of memory would otherwise end its connection without a reply.
+fn reply_if_it_fits(query: Query) -> Text? {
+  tasks.isolated(() => compute_reply(query)) catch tasks.StopReport(stop) {
+    match stop.reason {
+      :memory => "{Rejection.full.reply()}\n"
+      :canceled | :shutdown => none
+      :panic | :cpu => panic("a report was stopped: {stop}")
+    }
+  }
 }
 
 // Works on the state as it is now, while other clients go on changing it.
