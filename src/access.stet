@@ -32,6 +32,13 @@ pub fn Tokens.from_env() -> Tokens {
 
 // Checks a connection's first line, which has to be `AUTH system TOKEN` or `AUTH staff TOKEN`.
 pub fn Tokens.sign_in(self, socket: net.Conn, line: [u8]) -> Caller {
+  // Nobody gets in unless their token was found among those of their own kind.
+  claim if succeeds {
+    any auth_throttle.verify_token_text(_, _, among) returned :valid(_) {
+      identical(among, if result is :staff { @staff } else { @systems })
+    }
+  }
+
   text = line.utf8_lossy()
   ["AUTH", kind, token] = text.words().list() else fail Rejection.sign_in
   caller = Caller.from_name(kind) else fail Rejection.sign_in

@@ -1,5 +1,6 @@
 // These tests run the real main on a simulated network, disk and clock. The clock starts just after
 // 2027-03-01T09:00:00Z.
+import fake_net
 import tasks
 import server/scenarios { power_loss, set_disk_fault, start, wait, write_bytes }
 
@@ -263,6 +264,27 @@ test "nothing is done for a client without the right token" {
 
     expect send("system", receipt) == "OK new"
   })
+}
+
+test "a stranger who keeps guessing is turned away, and doesn't lock out a real token" {
+  with_server(() => {
+    replies = List.filled_by(40, i => send_from_outside("AUTH staff guess-{i}\nACTIVITIES"))
+    expect replies[0] == "ERR bad_token the token isn't valid\n"
+    expect replies.has("ERR busy try again later\n")
+    expect replies.all(reply => reply.starts_with("ERR ") and reply.count("\n") == 1)
+    expect send_from_outside("{as_staff}\nACTIVITIES") == "OK staff\nOK 0\n"
+  })
+}
+
+// Sends lines from a public address, since only those are limited, and returns all the replies.
+fn send_from_outside(lines: Str) -> Text {
+  fake_net.at(fake_net.nth_address(1))
+  :ok(socket) = Net.connect("127.0.0.1", 8090) else panic("the server isn't listening")
+  expect Net.write(socket, "{lines}\n") is :sent
+  Net.shutdown(socket)
+  var replies = List<u8>()
+  while Net.read(socket, edit replies, 1_024) is :ok(_) {}
+  replies.utf8_lossy()
 }
 
 test "the server doesn't start if a system's token would also sign in as staff" {
