@@ -1,9 +1,11 @@
 // The commands that write. Each returns its reply only once its change is on disk.
 import error
 import server/rules
+import ./names { Name }
 import ./protocol { CaseEvent, Command }
 import ./rejection { Rejection }
 import ./state { State, database }
+import ./timeline { Event }
 
 // Saves the events in one change, and returns a reply for each. One that's refused doesn't stop the
 // others.
@@ -35,11 +37,30 @@ fn record_all(edit state: State, batch: [CaseEvent], now: Moment) -> List<Text> 
 
   claim state.has_events_of(old state)
 
+  // Every event is tried, and no other is made up.
+  claim State.record.calls.size == batch.size
+  claim every case: Name {
+    every event: Event {
+      if state.has_event(case, event) {
+        (old state).has_event(case, event) or batch.has(CaseEvent { case, event })
+      }
+    }
+  }
+
   var replies = List<Text>()
   for done, item in batch {
     invariant replies.size == done and state.has_events_of(old state)
     invariant every i, reply in replies {
       if reply.starts_with("OK") { state.has_event(batch[i].case, batch[i].event) }
+    }
+
+    invariant State.record.calls.size == done
+    invariant every case: Name {
+      every event: Event {
+        if state.has_event(case, event) {
+          (old state).has_event(case, event) or batch.has(CaseEvent { case, event })
+        }
+      }
     }
 
     recorded = state.record(item.case, item.event, now) catch reason {
@@ -54,6 +75,10 @@ fn record_all(edit state: State, batch: [CaseEvent], now: Moment) -> List<Text> 
 }
 
 pub fn run(command: Command) -> Text {
+  // Nothing is forgotten or marked but what the command names.
+  claim before State.forget(_, case) { command == :forget(case) }
+  claim before State.mark(_, activity, role) { command == :mark(activity, role) }
+
   database.change(rules.no_caller(), (state, tx) => match command {
     :mark(activity, role) => state.mark(activity, role)
     :forget(case) => {

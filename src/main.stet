@@ -17,6 +17,10 @@ import ./talk
 claim never uses State.forget except [commands.run]
 claim never uses State.mark except [commands.run]
 
+// There's no way to the data but through the functions that handle_connection's claims are about.
+claim never uses saved_state.Database.change except [commands.record, commands.run]
+claim never uses saved_state.Database.state except [commands.record, talk.compute_reply]
+
 data Options is cli.Cli {
   listen: net.Address,  // where clients connect
   data: cli.File?,      // the folder that holds the events (data by default)

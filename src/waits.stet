@@ -63,9 +63,12 @@ fn parties_of(timeline: Timeline, roles: Roles) -> List<Party> {
     (result[i] is :applicant) == is_unanswered(timeline.ticks, roles, i)
   }
 
-  // The agency isn't blamed for time in which a request may still have been with the applicant.
+  // The agency is blamed for all of the time, and only the time, in which the case was surely open
+  // and no request can still have been with the applicant.
   claim every i in 0..result.size {
-    if result[i] is :agency { is_all_settled(timeline.ticks, roles, i) }
+    (result[i] is :agency)
+      == (is_all_settled(timeline.ticks, roles, i)
+        and timeline.ticks[i].work.all(work => roles.of(work.activity) is not :closes))
   }
 
   // Time is nobody's only while the case is closed.
@@ -82,7 +85,7 @@ fn parties_of(timeline: Timeline, roles: Roles) -> List<Party> {
 
     invariant turn is not :nobody
     invariant (turn is :applicant) == is_unanswered(timeline.ticks, roles, at - 1)
-    invariant if turn is :agency { is_all_settled(timeline.ticks, roles, at - 1) }
+    invariant (turn is :agency) == is_all_settled(timeline.ticks, roles, at - 1)
 
     is_asked = roles.any_has(tick, :asks)
     is_closing = roles.any_has(tick, :closes)
