@@ -10,10 +10,11 @@ import ./timeline { Event }
 // Saves the events in one change, and returns a reply for each. One that's refused doesn't stop the
 // others.
 pub fn record(batch: [CaseEvent]) -> List<Text> {
-  database.change(
-    rules.no_caller(),
-    (state, tx) => record_all(edit state, batch, tx.now),
-  ) catch failure {
+  database.change(rules.no_caller(), (state, tx) => {
+    claim state.has_events_of(old state)
+
+    record_all(edit state, batch, tx.now)
+  }) catch failure {
     reason = explain_failed_save(failure)
 
     // The whole change was refused, but an event that's on disk already needs no room.
@@ -79,11 +80,19 @@ pub fn run(command: Command) -> Text {
   claim before State.forget(_, case) { command == :forget(case) }
   claim before State.mark(_, activity, role) { command == :mark(activity, role) }
 
-  database.change(rules.no_caller(), (state, tx) => match command {
-    :mark(activity, role) => state.mark(activity, role)
-    :forget(case) => {
-      tx.allow_when_full()  // This is how staff make room.
-      state.forget(case)
+  database.change(rules.no_caller(), (state, tx) => {
+    // No case changes but the one that's forgotten.
+    claim match command {
+      :mark(_, _) => identical(state.cases, (old state).cases)
+      :forget(case) => state.cases.differs_only_at((old state).cases, case)
+    }
+
+    match command {
+      :mark(activity, role) => state.mark(activity, role)
+      :forget(case) => {
+        tx.allow_when_full()  // This is how staff make room.
+        state.forget(case)
+      }
     }
   }) catch e {
     return match e {
