@@ -3,7 +3,7 @@
 
 Usage: load.py [SHAPE CASES]. PROGRAM and PORT say what to run, and where.
 """
-import os, random, socket, subprocess, sys, tempfile, time
+import os, random, resource, socket, subprocess, sys, tempfile, time
 from concurrent.futures import ThreadPoolExecutor
 
 PORT = int(os.environ["PORT"])
@@ -43,10 +43,14 @@ def event_lines(shape, case):
 
 
 class Client:
-    def __init__(self, kind):
+    def __init__(self, kind=None):
         self.socket = socket.create_connection(("127.0.0.1", PORT), timeout=900)
         self.replies = self.socket.makefile("r", encoding="utf-8")
-        assert self.send(f"AUTH {kind} {TOKENS[kind]}") == f"OK {kind}"
+        if kind:
+            assert self.sign_in(kind) == f"OK {kind}"
+
+    def sign_in(self, kind):
+        return self.send(f"AUTH {kind} {TOKENS[kind]}")
 
     def send(self, line):
         self.socket.sendall(f"{line}\n".encode())
@@ -64,10 +68,11 @@ class Client:
             assert reply == "OK new\n", reply
 
 
-def start_server(data, **settings):
+def start_server(data, prepare=None, **settings):
     tokens = {f"{kind.upper()}_TOKENS": f"test:{token}" for kind, token in TOKENS.items()}
     command = [os.environ["PROGRAM"], "--listen", f"127.0.0.1:{PORT}", "--data", data]
-    server = subprocess.Popen(command, env=os.environ | tokens | settings, stdout=subprocess.PIPE)
+    environment = os.environ | tokens | settings
+    server = subprocess.Popen(command, env=environment, stdout=subprocess.PIPE, preexec_fn=prepare)
     assert server.stdout.readline().startswith(b"listening"), "the server didn't start"
     return server
 
@@ -155,6 +160,24 @@ def run_short_of_memory(cases):
             server.wait()
 
 
+def run_short_of_connections(files):
+    """A client that there's no room for is told so, and those that had signed in carry on."""
+    with tempfile.TemporaryDirectory() as data:
+        server = start_server(data, lambda: resource.setrlimit(resource.RLIMIT_NOFILE, (files, files)))
+        try:
+            clients = []
+            for _ in range(files):
+                clients.append(Client())
+                reply = clients[-1].sign_in("staff")
+                if reply != "OK staff":
+                    break
+            assert reply == "ERR busy try again later", reply
+            assert all(client.report("ACTIVITIES") == [] for client in clients[:-1])
+        finally:
+            server.kill()
+            server.wait()
+
+
 SHAPES = {"usual": usual_case, "wandering": wandering_case, "tangled": tangled_case}
 if len(sys.argv) > 1:
     run(SHAPES[sys.argv[1]], int(sys.argv[2]))
@@ -162,3 +185,4 @@ else:
     run(usual_case, 20_000)
     run(tangled_case, 10)
     run_short_of_memory(50_000)
+    run_short_of_connections(256)
