@@ -46,3 +46,8 @@ test "times keep their order, and tie only in a microsecond or a leap second" (
       == (first < second, first > second)
   }
 }
+
+test "a time that's cut short is refused" {
+  at = "2016-12-31T23:59:60.5Z"
+  expect parse("EVENT 1 check oslo {at[..each(1..at.size)]}") == :invalid(:bad_time)
+}
