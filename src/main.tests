@@ -164,10 +164,22 @@ test "a duplicate isn't confirmed while the first copy is still being saved" {
 }
 
 test "whatever fails, a case is forgotten whole or not at all, and for good once that's confirmed" {
+  expect_forgotten_whole(() => simulate(() => send("staff", "FORGET 1")))
+}
+
+test "a case is forgotten whole if its client is cut off while the disk is slow" {
+  faults = "random_fault(step, 1), random_fault(step, 2), random_fault(step, 5), order(4127211872), dice(783872023335)"
+  expect_forgotten_whole(() => simulate(replay: faults, () => send("staff", "FORGET 1")))
+}
+
+fn expect_forgotten_whole(forget: fn() -> Text) {
   with_server(() => {
     expect send("system", "{receipt}\nEVENT 1 receive bodø 2026-01-06T09:00:00Z")
       == "OK new\nOK new"
-    reply = simulate(() => send("staff", "FORGET 1"))
+    reply = forget()
+
+    // One that wasn't confirmed may still be on its way to disk, and land between the two reads.
+    if reply != "OK" { wait(10s) }
     left = visit("later", "ACTIVITIES")
     expect left == "OK 0"
       or (left == "OK 1\nactivity name=receive role=work events=2" and reply != "OK")
