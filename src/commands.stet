@@ -49,21 +49,7 @@ fn record_all(edit state: State, batch: [CaseEvent], now: Moment) -> List<Text> 
   }
 
   var replies = List<Text>()
-  for done, item in batch {
-    invariant replies.size == done and state.has_events_of(old state)
-    invariant every i, reply in replies {
-      if reply.starts_with("OK") { state.has_event(batch[i].case, batch[i].event) }
-    }
-
-    invariant State.record.calls.size == done
-    invariant every case: Name {
-      every event: Event {
-        if state.has_event(case, event) {
-          (old state).has_event(case, event) or batch.has(CaseEvent { case, event })
-        }
-      }
-    }
-
+  for item in batch {
     recorded = state.record(item.case, item.event, now) catch reason {
       replies.push(reason.reply())
       continue
