@@ -3,7 +3,7 @@
 
 Usage: load.py [SHAPE CASES]. PROGRAM and PORT say what to run, and where.
 """
-import os, random, resource, socket, subprocess, sys, tempfile, time
+import os, random, resource, select, socket, subprocess, sys, tempfile, time
 from concurrent.futures import ThreadPoolExecutor
 
 PORT = int(os.environ["PORT"])
@@ -142,6 +142,24 @@ def run(shape, cases):
             server.kill()
 
 
+def run_behind_slow_workflows(cases):
+    """Tangled cases make WORKFLOW slow, and the other reports don't wait for it."""
+    with tempfile.TemporaryDirectory() as data:
+        server = start_server(data)
+        try:
+            send_cases(tangled_case, range(cases))
+            slow = [Client("staff").socket for _ in range(2)]
+            for connection in slow:
+                connection.sendall(b"WORKFLOW 0\n")
+            time.sleep(0.2)
+
+            Client("staff").report("DURATIONS")
+            assert not select.select(slow, [], [], 0)[0], "DURATIONS waited for a workflow"
+        finally:
+            server.kill()
+            server.wait()
+
+
 def run_short_of_memory(cases):
     """The cases fit in memory, but a list of their variations doesn't."""
     with tempfile.TemporaryDirectory() as data:
@@ -184,5 +202,6 @@ if len(sys.argv) > 1:
 else:
     run(usual_case, 20_000)
     run(tangled_case, 10)
+    run_behind_slow_workflows(100)
     run_short_of_memory(50_000)
     run_short_of_connections(256)
