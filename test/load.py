@@ -148,13 +148,15 @@ def run_behind_slow_workflows(cases):
         server = start_server(data)
         try:
             send_cases(tangled_case, range(cases))
-            slow = [Client("staff").socket for _ in range(2)]
+            slow = [Client("staff").socket for _ in range(5)]
             for connection in slow:
                 connection.sendall(b"WORKFLOW 0\n")
             time.sleep(0.2)
 
-            Client("staff").report("DURATIONS")
-            assert not select.select(slow, [], [], 0)[0], "DURATIONS waited for a workflow"
+            staff = Client("staff")
+            for request in ["ACTIVITIES", "CASE 0", "VARIATIONS", "DURATIONS", "DELAYS", "HANDOFFS"]:
+                staff.report(request)
+                assert not select.select(slow, [], [], 0)[0], f"{request} waited for a workflow"
         finally:
             server.kill()
             server.wait()
