@@ -43,8 +43,8 @@ SPEC.md is a short brief. These are the gaps that matter most, and what the prog
 - The median and p90 are times that a case really took: the shortest that 50% or 90% don't exceed.
   Reports drop fractions of a second.
 - A case that's `unclear` has no wait that's still going on.
-- A report shows the data as it was when the report began. Two reports on all cases run at once, and
-  another waits up to two minutes for its turn before it gets `ERR busy`.
+- A report shows the data as it was when the report began. One WORKFLOW and one other report on all
+  cases run at once, and another waits up to two minutes for its turn before it gets `ERR busy`.
 - A forgotten case begins again if more of its events arrive.
 - The server closes a connection after a failed sign-in, a line that isn't a command (even an empty
   one), a line of over 1,024 bytes, or ten minutes of silence.

@@ -13,7 +13,6 @@ import ./state { database }
 
 const max_line_size = 1_024
 const max_batch_size = 200
-const max_reports_at_once = 2
 
 pub const options: listener.Options = listener.Options { idle_timeout: 10m, shutdown_timeout: 4s }
 
@@ -67,15 +66,19 @@ fn read_batch(edit connection: listener.Connection, take first: CaseEvent) -> Li
 }
 
 fn answer(query: Query) -> Text {
-  // A report on every case may need far more memory than the cases do, so those take turns.
-  reply = if query is :activities | :case(_) {
-    compute_reply(query)
-  } else {
-    slots.run_when_free("reports", () => max_reports_at_once, 2m, () => reply_if_it_fits(query))
-      else none
+  // A report on every case may need far more memory than the cases do, so those take turns. Only a
+  // workflow can take minutes, so it has a line of its own.
+  reply = match query {
+    :activities | :case(_) => compute_reply(query)
+    :workflow(_) => reply_in_turn("workflows", query)
+    :variations(_) | :durations | :delays(_) | :handoffs(_) => reply_in_turn("reports", query)
   }
 
   reply else "{Rejection.busy.reply()}\n"
+}
+
+fn reply_in_turn(line: Str, query: Query) -> Text? {
+  slots.run_when_free(line, () => 1, 2m, () => reply_if_it_fits(query)) else none
 }
 
 // A report that runs out of memory would otherwise end its connection without a reply.
