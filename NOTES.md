@@ -15,8 +15,22 @@ SPEC.md is a short brief. These are the gaps that matter most, and what the prog
 - **Whose time is it when the agency works on while a request to the applicant is unanswered?** The
   applicant's, until an answer or a closing. One answer ends the wait, however often they were asked.
 - **Do all systems give times equally exactly?** We assume so. If one sends only dates, as midnight,
-  its events seem to come before that day's events from the others.
+  its events seem to come before that day's events from the others. So an appeal on the day of a
+  decision would leave the case completed. The alternative is to tie it with all of that day.
+- **Can a time be too old?** No. A system that sends the year 1 for a missing date adds 2,000 years
+  to the totals of DELAYS, until that case is forgotten. The alternative is an earliest date.
+- **Is rejoining a route rework?** Yes, if the case has taken that step before. So after an appeal,
+  a new review that leads to a second decision shows as rework from review to decision. The
+  alternative is to count only the move that begins the loop.
+- **What if a quota refuses an event?** Only its sender is told. If it would have reopened a case,
+  that case stays completed. One faulty system can use up the activities or the events for all, and
+  no command lists case numbers, so staff need the sender's help to forget those cases.
+- **How long may WORKFLOW take?** There's no limit, and it goes on after its client has left. Large
+  ties can make it take over twenty minutes, in which other requests for it get `ERR busy`. The
+  alternatives are a time limit, or fewer than 50 events at one timestamp.
 - **Are case numbers really anonymous?** We trust the senders. The server can't tell.
+- **Does FORGET have to erase?** We assume not. The case leaves the reports at once, but stays in
+  the data folder until the store next rewrites its log. The alternative is to rewrite it each time.
 
 ## Rules that must always hold
 1. Events with the same timestamp never prove an order, and nor does the order in which they arrive.

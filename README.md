@@ -21,7 +21,7 @@ Among the replies are these lines. Health and income are checked in either order
     waited on=applicant cases=520 waits=708 time=9632d1h mean=13d14h30m35s
     handoff from=bodø to=sentral cases=619 waits=619 time=15207d12h mean=24d13h37m42s
 
-For real use, make each token from 16 random bytes. Each variable takes `name:token` pairs, separated by commas. There's no TLS, so keep the server on a trusted network or behind a tunnel.
+For real use, make each token from 16 random bytes. Each variable takes `name:token` pairs, separated by commas. There's no TLS, and guesses at a token aren't limited from a private address, so keep the server on a trusted network or behind a tunnel.
 
 ## The protocol
 A request is a line of UTF-8 words. The reply is `OK …` or `ERR reason explanation`, and a report is `OK n` followed by n lines. You can send many requests without waiting, as long as you read the replies meanwhile.
@@ -72,10 +72,10 @@ The proofs take the store's word for what its tables do, and cover the calls tha
 
 **Proved about events**
 - Recording an event adds just that event. One that's sent again or refused changes nothing, and a new one is refused only if it's from the future or a quota is used up.
-- In a change that's saved, each event that gets `OK` is in the data. No change drops an event, unless it removes the whole case, which only FORGET does.
+- In a change that's saved, each event that gets `OK` is in the data, and none is added that wasn't in the batch. No change drops an event, unless it removes the whole case, which only FORGET does, to just the case that it names.
 - Two cases with the same events are stored alike, whatever order those arrived in.
 - MARK sets that one activity's role, which the reports then use. EVENT and FORGET leave every role alone.
-- A connection can send events only after it has signed in, and use any other command only if that was as staff.
+- A connection can send events only after it has signed in, and use any other command only if that was as staff. Signing in succeeds only if the token check passed, against the tokens of that kind.
 
 **Proved about the reports' numbers**
 - A case is completed, partial, unclear or open exactly as described above. In a completed one, each event that isn't a closing is strictly before the last closing.
@@ -84,20 +84,19 @@ The proofs take the store's word for what its tables do, and cover the calls tha
 - WORKFLOW: a case is left out exactly when it took a rare link, and those shown and left out add up to all cases. For the cases shown, each count on a `step`, `either`, `next`, `rework` or `tied` line is as described above, and no move is left without a link.
 - A tie proves no order: behind every `next`, `either` and `rework` link is a stored case in which the second step came straight after the first, at a strictly later time.
 - Once any activity is marked `opens`, each order on an `either` line was taken by a stored case that has its opening.
-- A case has one wait from each timestamp to the next, and one more if it's open, and they add up to its whole time. A wait is the applicant's exactly when a request is unanswered, nobody's exactly when the case is closed, and never the agency's unless every request has been followed by an answer or a closing.
+- A case has one wait from each timestamp to the next, and one more if it's open, and they add up to its whole time. A wait is the applicant's exactly when a request is unanswered, nobody's exactly when the case is closed, the agency's exactly when nothing at its start closes the case and every request has been followed by an answer or a closing, and otherwise `unknown`.
 - A wait is a handoff exactly as described above, so never the applicant's time, and never on the strength of a tie between offices.
 - DELAYS and HANDOFFS: given the line that each wait belongs to, each line has the right cases, waits and time. The n that took longest are listed, longest first, and each of the four counts at the top is the right one.
 
 **Where the proofs stop.** They begin at a parsed request, and end at a report's numbers. These are only tested:
-- Whole reports are compared with a plain model, line by line and in order, on generated events, marks and forgotten cases (src/model.tests). That covers handing each proved part's answer to the next, the text of the lines, which line a wait belongs to, means, the order of steps and links, how equal variations, delays and handoffs are ranked, when a wait is `unknown` and not the agency's, ACTIVITIES and CASE.
+- Whole reports are compared with a plain model, line by line and in order, on generated events, marks and forgotten cases (src/model.tests). That covers handing each proved part's answer to the next, the text of the lines, which line a wait belongs to, means, the order of steps and links, how equal variations, delays and handoffs are ranked, ACTIVITIES and CASE.
 - Simulations test that confirmed events and FORGET survive crashes and disk faults, and that clients can act at once (src/main.tests).
-- Examples test parsing, checking a token, the default limits and when a connection is closed.
+- Examples test parsing, gathering events into a batch and wording their replies, checking a token, the default limits and when a connection is closed. Generated times test that parsing keeps their order.
+- Examples test the replies when disk, memory or connections run out, when a report has to wait, and when a stranger keeps guessing at a token (src/main.tests, src/talk.tests and test/load.py).
 
 **Checked on every change,** and not proved: the saved totals of events match the cases.
-
-**Not tested:** the replies `ERR busy`, to too many connections, reports or guesses at a token.
 
 ## Size
 The server holds up to ten million events of 1,000 activities. A case may have 1,000 events, and 50 at one timestamp. With a million cases of ten events, it used about 350 MB, restarted in 3 seconds, and made each report in 1 to 6 seconds while it went on answering systems. If those cases all take different routes, VARIATIONS and WORKFLOW need 1.9 GB. A report that doesn't fit in memory, or in `STET_MEMORY` if that's set, gets `ERR full`.
 
-Large ties are the slow input: with 400 cases of twenty 50-way ties, `WORKFLOW 0` took 48 seconds. slow/largest.sh runs all three.
+Large ties are the slow input: with 400 cases of twenty 50-way ties, `WORKFLOW 0` took 48 seconds. slow/largest.sh runs all three. With the quota full of such cases, `WORKFLOW` took 23 minutes on a busy machine, and the other reports under 5 seconds.
