@@ -90,6 +90,10 @@ fn parties_of(timeline: Timeline, roles: Roles) -> List<Party> {
     is_asked = roles.any_has(tick, :asks)
     is_closing = roles.any_has(tick, :closes)
     turn = next_turn(turn, is_asked, is_settled: is_closing or roles.any_has(tick, :answers))
+
+    // Settling the turn before the list grows keeps this proof short.
+    prove (turn is :applicant) == is_unanswered(timeline.ticks, roles, at)
+    prove (turn is :agency) == is_all_settled(timeline.ticks, roles, at)
     parties.push(
       if roles.all_have(tick, :closes) { :nobody } else if is_closing { :unknown } else { turn }
     )
