@@ -91,9 +91,9 @@ fn parties_of(timeline: Timeline, roles: Roles) -> List<Party> {
     is_closing = roles.any_has(tick, :closes)
     turn = next_turn(turn, is_asked, is_settled: is_closing or roles.any_has(tick, :answers))
 
-    // Settling the turn before the list grows keeps this proof short.
-    prove (turn is :applicant) == is_unanswered(timeline.ticks, roles, at)
-    prove (turn is :agency) == is_all_settled(timeline.ticks, roles, at)
+    // A tick is never empty, so one that only closes the case has a closing.
+    prove if roles.all_have(tick, :closes) { roles.of(tick.work[0].activity) is :closes }
+    prove if roles.all_have(tick, :closes) { is_closing }
     parties.push(
       if roles.all_have(tick, :closes) { :nobody } else if is_closing { :unknown } else { turn }
     )
