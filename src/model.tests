@@ -48,7 +48,7 @@ fn state_after(actions: [Action]) -> State {
     match action {
       :send(sent) => {
         work = Work { activity: sent.activity.name, office: sent.office.name }
-        event = Event { at: Moment.epoch() + sent.day * 24h, work }
+        event = Event { at: samples.first_day + sent.day * 24h, work }
         _ = state.record("{sent.case}", event, samples.now)
       }
       :mark(activity, mark) => {
@@ -107,7 +107,7 @@ fn Agency.activity_lines(self) -> List<Text> {
 fn Case.lines(self) -> List<Text> {
   var lines: List<Text> = ["case number={@number} {@variation()}"]
   for sent in @events.sorted_by(sent => (Int(sent.day), sent.activity.name, sent.office.name)) {
-    at = "1970-01-0{sent.day + 1}T00:00:00.000Z"
+    at = "2026-01-0{sent.day + 1}T00:00:00.000Z"
     lines.push("event at={at} activity={sent.activity.name} office={sent.office.name}")
   }
 

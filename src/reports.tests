@@ -11,10 +11,10 @@ test "a case is shown in order of time, with its status" {
   expect ask(state, "CASE 2") fails Rejection.no_such_case
   expect ask(state, "CASE 1") == """
     case number=1 status=completed route=receive>income+medical>decide
-    event at=1970-01-01T00:00:00.000Z activity=receive office=oslo
-    event at=1970-01-02T00:00:00.000Z activity=income office=oslo
-    event at=1970-01-02T00:00:00.000Z activity=medical office=bodø
-    event at=1970-01-03T00:00:00.000Z activity=decide office=oslo
+    event at=2026-01-01T00:00:00.000Z activity=receive office=oslo
+    event at=2026-01-02T00:00:00.000Z activity=income office=oslo
+    event at=2026-01-02T00:00:00.000Z activity=medical office=bodø
+    event at=2026-01-03T00:00:00.000Z activity=decide office=oslo
     """
 }
 

@@ -4,7 +4,8 @@ import ./roles { Role, Roles }
 import ./state { State }
 import ./timeline { Event, Timeline, Work }
 
-pub const now = Moment.epoch() + 100 * 24h
+pub const first_day = Moment.from_seconds(1_767_225_600)  // 2026-01-01
+pub const now = first_day + 100 * 24h
 
 pub const marks: List<(Name, Role)> = [
   ("receive", :opens),
@@ -24,7 +25,7 @@ pub fn events_of(story: Str) -> List<Event> {
     for part in word.split('+') {
       (activity, office) = part.cut('@')
       work = Work { activity, office: office else "oslo" }
-      events.push(Event { at: Moment.epoch() + day * 24h, work })
+      events.push(Event { at: first_day + day * 24h, work })
     }
   }
 

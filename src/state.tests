@@ -1,9 +1,8 @@
+import ./samples { first_day, now }
 import ./timeline { Work }
 
-const now = Moment.epoch() + 24h
-
 fn event_at(second: Int, activity: Name = "check", office: Name = "oslo") -> Event {
-  Event { at: Moment.from_seconds(second), work: Work { activity, office } }
+  Event { at: first_day + second * 1s, work: Work { activity, office } }
 }
 
 test "a case has room for 1,000 events, and a full one still knows a duplicate" {
