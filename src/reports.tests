@@ -158,6 +158,58 @@ test "a case that's first seen in the middle of a loop doesn't make the loop's s
   expect report.contains("\nnext from=draft to=review cases=95 times=110\n")
 }
 
+// The last five cases were under way before collection began.
+fn state_as_collection_begins() -> State {
+  state_of([(95, "receive draft review decide"), (5, "- - review draft review decide")])
+}
+
+test "cases that were already under way are left out, and don't turn a loop backwards" {
+  expect ask(state_as_collection_begins(), each("WORKFLOW", "WORKFLOW 0")) == """
+    cases total=100 shown=95 left_out=5 no_opening=5
+    step name=receive cases=95 starts=95 ends=0 stands=0 repeats=0
+    step name=draft cases=95 starts=0 ends=0 stands=0 repeats=0
+    step name=review cases=95 starts=0 ends=0 stands=0 repeats=0
+    step name=decide cases=95 starts=0 ends=95 stands=0 repeats=0
+    next from=receive to=draft cases=95 times=95
+    next from=draft to=review cases=95 times=95
+    next from=review to=decide cases=95 times=95
+    """
+}
+
+test "a case joins the workflow when its opening arrives, and all do if no opening is marked" {
+  var state = state_as_collection_begins()
+  for event in samples.events_of("receive draft") { _ = state.record("96", event, samples.now) }
+  whole = ask(state, "WORKFLOW 0").lines()
+  expect whole[0] == "cases total=100 shown=96 left_out=4 no_opening=4"
+  expect whole.has("next from=draft to=review cases=96 times=97")
+  expect whole.has("rework from=review to=draft cases=1 times=1")
+  expect ask(state, "WORKFLOW").lines()[0] == "cases total=100 shown=95 left_out=5 no_opening=4"
+
+  state.mark("receive", :work)
+  unmarked = ask(state, "WORKFLOW").lines()
+  expect unmarked[0] == "cases total=100 shown=100 left_out=0 no_opening=0"
+  expect unmarked.has("either a=draft b=review a_first=96 b_first=4")
+}
+
+test "cases with no opening don't make a link rare, and stay in the other reports" {
+  state = state_of([(9, "receive draft decide"), (1, "receive decide"), (10, "draft")])
+  expect ask(state, "WORKFLOW 10").lines()[0] == "cases total=20 shown=10 left_out=10 no_opening=10"
+  expect ask(state, "WORKFLOW 10.01").lines()[0]
+    == "cases total=20 shown=9 left_out=11 no_opening=10"
+  expect ask(state, "VARIATIONS").lines()[0] == "cases total=20 shown=20 left_out=0"
+  expect ask(state, "DURATIONS").contains("\nopen cases=10 ")
+}
+
+test "a case with an event before its opening is left out, and one with an event beside it isn't" {
+  expect ask(state_of([(1, "call receive decide")]), "WORKFLOW")
+    == "cases total=1 shown=0 left_out=1 no_opening=1"
+
+  lines =
+    ask(state_of([(1, "call receive decide"), (1, "draft+receive decide")]), "WORKFLOW").lines()
+  expect lines[0] == "cases total=2 shown=1 left_out=1 no_opening=1"
+  expect lines.has("tied a=draft b=receive cases=1 times=1")
+}
+
 test "any case can show parallel steps until an activity is marked as opening one" {
   var state = state_of([(2, "a b"), (1, "b a")])
   expect not ask(state, "WORKFLOW").contains("either")
