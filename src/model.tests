@@ -160,9 +160,12 @@ fn Case.gaps_from(self, a: Activity, b: Activity) -> List<(Int, Int)> {
   @gaps().filter(((before, after)) => @did(a, before) and @did(b, after))
 }
 
+fn Case.lacks_opening(self) -> Bool {
+  @marks.has(:opens) and not @marks_on(@first_day()).has(:opens)
+}
+
 fn Case.began_with(self, a: Activity, b: Activity) -> Bool {
-  is_opening_missing = @marks.has(:opens) and not @marks_on(@first_day()).has(:opens)
-  not is_opening_missing and @gaps_from(a, b).any(gap => gap == (@days_of(a)[0], @days_of(b)[0]))
+  not @lacks_opening() and @gaps_from(a, b).any(gap => gap == (@days_of(a)[0], @days_of(b)[0]))
 }
 
 fn Case.round(self, activity: Activity, day: Int) -> Int {
@@ -451,6 +454,28 @@ fn busy_history(seed: Int) -> List<Action> {
 
 test "every report matches the model, in a busy agency" {
   expect_same_reports(busy_history(seed: each(0..60)))
+}
+
+// Compares WORKFLOW with what it would be if the server had never had the cases with no opening.
+fn expect_only_counted(actions: [Action]) {
+  cases = agency_after(actions).cases()
+  forgets = cases.filter(case => case.lacks_opening()).map(case => Action.forget(case.number))
+  (all, rest) = (state_after(actions), state_after(actions + forgets))
+  for percent in [0, 10, 30, 50, 100] {
+    (lines, without) = (report(all, "WORKFLOW {percent}"), report(rest, "WORKFLOW {percent}"))
+    expect lines[1..] == without[1..]
+
+    shown = without[0].words().list()[2].trim_prefix("shown=").to_int() else panic("no count")
+    expect lines[0] == "{coverage_line(cases.size, shown)} no_opening={forgets.size}"
+  }
+}
+
+test "a case with no opening changes nothing in WORKFLOW but its first line" (history: History) {
+  expect_only_counted(history.all_actions())
+}
+
+test "a case with no opening changes nothing in WORKFLOW but its first line, in a busy agency" {
+  expect_only_counted(busy_history(seed: each(0..60)))
 }
 
 test "no report depends on the order that events arrive in, or on repeats" (log: List<Sent>) {

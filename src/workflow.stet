@@ -37,11 +37,14 @@ pub type Workflow {
 
 // Returns the workflow without its rare routes, and the number of cases that it leaves out.
 pub fn of(state: State, threshold: Percent) -> (Workflow, Int) {
-  // No order is taken from a tie. Behind each link that suggests one is a stored case, in which the
-  // second step came straight after the first, at a strictly later time.
+  // No order is taken from a tie, or from a case whose start is missing. Behind each link that
+  // suggests one is a stored case that we have from its start, in which the second step came
+  // straight after the first, at a strictly later time.
   claim every link: Link {
     if result.0.suggests_order(link) {
-      any timeline in state.timelines() { went_straight(timeline, link) }
+      any timeline in state.timelines() {
+        has_its_start(timeline, state.roles()) and went_straight(timeline, link)
+      }
     }
   }
 
@@ -49,6 +52,16 @@ pub fn of(state: State, threshold: Percent) -> (Workflow, Int) {
   claim every link, _ in result.0.either_order {
     any timeline in state.timelines() {
       has_its_start(timeline, state.roles()) and link.is_first_pass_of(routes.of(timeline))
+    }
+  }
+
+  // What's rare and what's shown go by all the cases that we have from their start, and no others.
+  claim before folding.fold(counted, _) {
+    every variation: Variation {
+      (counted.counts.get(variation) else 0) == state.timelines().count(timeline => {
+        has_its_start(timeline, state.roles())
+          and variations.variation_of(timeline, state.roles()) == variation
+      })
     }
   }
 
