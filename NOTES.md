@@ -6,10 +6,6 @@ SPEC.md is a short brief. These are the gaps that matter most, and what the prog
 - **How do we know that a case is finished, or that the applicant has the next move?** An event
   doesn't say. So staff mark each activity as one that opens a case, asks the applicant, is the
   applicant's answer, or closes a case. Marks apply to past events too.
-- **What can a case show if its opening is missing,** as when it was under way before collection
-  began? It's no evidence that steps are parallel. It's otherwise in the workflow as far as we have
-  it, so if it's first seen inside a loop, its `next` and `rework` links there can be the wrong way
-  round. The alternative is to leave such cases out of WORKFLOW, and count them as left out.
 - **Is a case finished if it was closed at the same timestamp as other work?** That would assume an
   order. It's reported as unclear, and isn't a completion.
 - **Whose time is it when the agency works on while a request to the applicant is unanswered?** The
@@ -40,6 +36,8 @@ SPEC.md is a short brief. These are the gaps that matter most, and what the prog
 5. Each stretch of a case's time is counted once, and an applicant is never blamed for time when
    nothing had been asked of them.
 6. An event that the server has confirmed is never lost, and sending it again never counts it twice.
+7. Once an opening is marked, a case that lacks one changes nothing in WORKFLOW but its first line,
+   which says exactly how many cases are left out, and why.
 
 ## Other rules
 - Two events are the same if their case, activity, office and instant are. Times are kept to the

@@ -14,7 +14,7 @@ In another terminal, load 2,000 made-up cases and ask about them:
 
 Among the replies are these lines. Health and income are checked in either order, a quarter of the cases go back to assessment, and Bodø's cases take longest to reach the central office.
 
-    cases total=2000 shown=1983 left_out=17
+    cases total=2000 shown=1983 left_out=17 no_opening=0
     either a=helse b=inntekt a_first=779 b_first=698
     rework from=svar to=vurdering cases=502 times=684
     variation cases=513 status=completed route=søknad>helse>inntekt>vurdering>vedtak
@@ -54,10 +54,14 @@ A name is up to 100 bytes of letters, digits and `_ - . / :`. A time is in RFC 3
 
 **A variation** is a route, such as `søknad>helse+inntekt>vedtak`. Steps that share a timestamp are joined by `+`, in alphabetical order.
 
-**The workflow** leaves out each case that took a rare link, which is a first step or a move from one step to the next that less than `percent` of all cases took. The other lines count only the cases that are shown.
+**The workflow** begins with a line such as `cases total=100 shown=93 left_out=7 no_opening=5`. It leaves out two kinds of case, and `left_out` counts both.
+- Once any activity is marked `opens`, it leaves out every case that wasn't opened at its first timestamp, whatever its status and even in `WORKFLOW 0`. `no_opening` counts these. Such a case may be first seen inside a loop, which would be drawn backwards. The price is that a case with any event before its opening is left out too.
+- Of the remaining cases, it leaves out each that took a rare link, which is a first step or a move from one step to the next that less than `percent` of the remaining cases took.
+
+The other lines count only the cases that are shown.
 - `step`: how many cases took it, started with it, ended with it, stand at it now, and repeated it.
 - `next`: cases went straight from one step to the other. If steps share a timestamp, each is linked to the steps before and after, and never to the others.
-- `either`: the first time that they took these steps, some cases went straight from a to b, and others from b to a. These are the parallel steps. Once any activity is marked `opens`, this counts only cases that were opened at their first timestamp, since the others may be first seen inside a loop.
+- `either`: the first time that they took these steps, some cases went straight from a to b, and others from b to a. These are the parallel steps.
 - `rework`: cases repeated a step, or went back to one that they first took earlier. Between parallel steps, only a move that begins a new round of them counts.
 - `tied`: the steps shared a timestamp, which shows neither an order nor that they're parallel.
 
@@ -81,15 +85,16 @@ The proofs take the store's word for what its tables do, and cover the calls tha
 - A case is completed, partial, unclear or open exactly as described above. In a completed one, each event that isn't a closing is strictly before the last closing.
 - DURATIONS: the completion times are those of just the completed cases, from first event to last, and the ages are those of just the open ones. The other two counts are exact, and so are the shortest, median, p90 and longest.
 - VARIATIONS: each count is the number of cases that took that variation, and they add up to all cases. The n commonest are shown, commonest first, and the cases in the rest are counted as left out.
-- WORKFLOW: a case is left out exactly when it took a rare link, and those shown and left out add up to all cases. For the cases shown, each count on a `step`, `either`, `next`, `rework` or `tied` line is as described above, and no move is left without a link.
+- WORKFLOW: `no_opening` is exactly the number of cases that lack their opening, as described above. Any other case is left out exactly when it took a link that's rare among those others, and those shown and left out add up to all cases. For the cases shown, each count on a `step`, `either`, `next`, `rework` or `tied` line is as described above, and no move is left without a link.
 - A tie proves no order: behind every `next`, `either` and `rework` link is a stored case in which the second step came straight after the first, at a strictly later time.
-- Once any activity is marked `opens`, each order on an `either` line was taken by a stored case that has its opening.
+- Once any activity is marked `opens`, each `next` and `rework` link, and each order on an `either` line, was taken by a stored case that has its opening.
 - A case has one wait from each timestamp to the next, and one more if it's open, and they add up to its whole time. A wait is the applicant's exactly when a request is unanswered, nobody's exactly when the case is closed, the agency's exactly when nothing at its start closes the case and every request has been followed by an answer or a closing, and otherwise `unknown`.
 - A wait is a handoff exactly as described above, so never the applicant's time, and never on the strength of a tie between offices.
 - DELAYS and HANDOFFS: given the line that each wait belongs to, each line has the right cases, waits and time. The n that took longest are listed, longest first, and each of the four counts at the top is the right one.
 
 **Where the proofs stop.** They begin at a parsed request, and end at a report's numbers. These are only tested:
 - Whole reports are compared with a plain model, line by line and in order, on generated events, marks and forgotten cases (src/model.tests). That covers handing each proved part's answer to the next, the text of the lines, which line a wait belongs to, means, the order of steps and links, how equal variations, delays and handoffs are ranked, ACTIVITIES and CASE.
+- On the same histories, forgetting the cases that have no opening changes only WORKFLOW's first line.
 - Simulations test that confirmed events and FORGET survive crashes and disk faults, and that clients can act at once (src/main.tests).
 - Examples test parsing, gathering events into a batch and wording their replies, checking a token, the default limits and when a connection is closed. Generated times test that parsing keeps their order.
 - Examples test the replies when disk, memory or connections run out, when a report has to wait, and when a stranger keeps guessing at a token (src/main.tests, src/talk.tests and test/load.py).

@@ -16,10 +16,13 @@ pub fn read_percent(word: Str) -> Percent? { Percent.of(try Hundredths.read(word
 // A way of reaching a step: from another step, or with none before it.
 data Entrance { from: Name?, to: Name }
 
-// A link is rare if less than `threshold` of all cases took it.
+// A link is rare if less than `threshold` of the census's cases took it.
 pub fn fold(census: Census, threshold: Percent) -> Selection {
   claim result.shown.sum(group => group.cases) + result.left_out == census.cases
   claim every group in result.shown { census.counts.get(group.variation) == group.cases }
+  claim every i in 0..result.shown.size {
+    every j in 0..i { result.shown[i].variation != result.shown[j].variation }
+  }
 
   // A case is left out exactly when it took a rare link.
   claim every variation, _ in census.counts {

@@ -165,7 +165,7 @@ fn Case.lacks_opening(self) -> Bool {
 }
 
 fn Case.began_with(self, a: Activity, b: Activity) -> Bool {
-  not @lacks_opening() and @gaps_from(a, b).any(gap => gap == (@days_of(a)[0], @days_of(b)[0]))
+  @gaps_from(a, b).any(gap => gap == (@days_of(a)[0], @days_of(b)[0]))
 }
 
 fn Case.round(self, activity: Activity, day: Int) -> Int {
@@ -256,7 +256,8 @@ fn coverage_line(total: Int, shown: Int) -> Text {
 }
 
 fn workflow_of(cases: [Case], percent: Int) -> List<Text> {
-  kept = cases.filter(case => not has_rare_link(case, cases, percent))
+  remaining = cases.filter(case => not case.lacks_opening())
+  kept = remaining.filter(case => not has_rare_link(case, remaining, percent))
   steps = steps_in(kept)
   var links = List<Text>()
   for i, a in steps {
@@ -265,7 +266,8 @@ fn workflow_of(cases: [Case], percent: Int) -> List<Text> {
     }
   }
 
-  var lines: List<Text> = [coverage_line(cases.size, shown: kept.size)]
+  no_opening = cases.count(case => case.lacks_opening())
+  var lines: List<Text> = ["{coverage_line(cases.size, shown: kept.size)} no_opening={no_opening}"]
   lines += steps.map(step => step_line(step, kept))
   for kind in ["either", "next", "rework", "tied"] {
     lines += links.filter(line => line.starts_with(kind))
@@ -429,6 +431,19 @@ test "every report matches the model, after any marks and forgotten cases" (hist
   expect_same_reports(history.all_actions())
 }
 
+// Most generated cases have no opening, so it takes this to get them all into the workflow.
+fn without_openings(actions: [Action]) -> List<Action> {
+  actions.map(action => if action is :mark(activity, :opens) {
+    Action.mark(activity, :work)
+  } else {
+    action
+  })
+}
+
+test "every report matches the model, while no opening is marked" (history: History) {
+  expect_same_reports(without_openings(history.all_actions()))
+}
+
 // Up to 24 cases, of which some are long and some share a route.
 fn busy_history(seed: Int) -> List<Action> {
   var rng = random.new(seed), actions = copy usual_marks, events = List<Sent>()
@@ -456,6 +471,10 @@ test "every report matches the model, in a busy agency" {
   expect_same_reports(busy_history(seed: each(0..60)))
 }
 
+test "every report matches the model, in a busy agency that has marked no opening" {
+  expect_same_reports(without_openings(busy_history(seed: each(0..60))))
+}
+
 // Compares WORKFLOW with what it would be if the server had never had the cases with no opening.
 fn expect_only_counted(actions: [Action]) {
   cases = agency_after(actions).cases()
@@ -479,8 +498,9 @@ test "a case with no opening changes nothing in WORKFLOW but its first line, in 
 }
 
 test "no report depends on the order that events arrive in, or on repeats" (log: List<Sent>) {
-  once = state_after(History { log, actions: [] }.all_actions())
-  twice = state_after(History { log: log.reversed() + log, actions: [] }.all_actions())
+  actions: List<Action> = [:mark(:receive, each(Mark.opens, Mark.work))]
+  once = state_after(History { log, actions }.all_actions())
+  twice = state_after(History { log: log.reversed() + log, actions }.all_actions())
   for request in ["ACTIVITIES", "VARIATIONS 2", "WORKFLOW", "DURATIONS", "DELAYS 2", "HANDOFFS 1"] {
     expect report(once, request) == report(twice, request)
   }

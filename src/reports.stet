@@ -65,7 +65,8 @@ fn list_variations(state: State, limit: Size) -> List<Text> {
 fn show_workflow(state: State, threshold: Percent) -> List<Text> {
   (found, left_out) = workflow.of(state, threshold)
   order = found.step_order()
-  var lines: List<Text> = [coverage_line(state.cases.size(), left_out)]
+  coverage = coverage_line(state.cases.size(), left_out.no_opening + left_out.rare)
+  var lines: List<Text> = ["{coverage} no_opening={left_out.no_opening}"]
   for name in order { lines.push(step_line(name, found.steps[name])) }
 
   // Links are listed in the order of their steps, so that they read from start to finish.

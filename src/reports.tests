@@ -53,7 +53,7 @@ test "a workflow has its steps, parallel steps, links, loops and ties" {
     (1, "receive income ask answer income ask answer income medical"),
   ])
   expect ask(state, "WORKFLOW") == """
-    cases total=8 shown=8 left_out=0
+    cases total=8 shown=8 left_out=0 no_opening=0
     step name=receive cases=8 starts=8 ends=0 stands=0 repeats=0
     step name=income cases=8 starts=0 ends=0 stands=0 repeats=1
     step name=ask cases=1 starts=0 ends=0 stands=0 repeats=1
@@ -73,13 +73,15 @@ test "a workflow has its steps, parallel steps, links, loops and ties" {
 }
 
 test "each step of a tie starts or ends the case, and only a closed case has ended" {
-  stories: [(Int, Str)] = [
+  var state = state_of([
     (1, "receive+check decide"),
     (2, "check decide"),
     (4, "receive decide+check"),
     (8, "receive check"),
-  ]
-  expect workflow_lines(stories, ["step"]) == """
+  ])
+  state.mark("receive", :work)  // so that the cases with no opening are shown too
+  steps = ask(state, "WORKFLOW 0").lines().filter(line => line.starts_with("step "))
+  expect steps.join("\n") == """
     step name=receive cases=13 starts=13 ends=0 stands=0 repeats=0
     step name=check cases=15 starts=3 ends=0 stands=12 repeats=0
     step name=decide cases=7 starts=0 ends=3 stands=4 repeats=0
@@ -121,10 +123,10 @@ test "rare routes are folded away, and their cases are counted" {
     (1, "receive check decide"),
     (1, "receive check check decide"),
     (1, "receive lose"),
-    (1, "decide"),
+    (1, "receive+decide"),
   ])
   expect ask(state, "WORKFLOW") == """
-    cases total=100 shown=97 left_out=3
+    cases total=100 shown=97 left_out=3 no_opening=0
     step name=receive cases=97 starts=97 ends=0 stands=0 repeats=0
     step name=check cases=1 starts=0 ends=0 stands=0 repeats=0
     step name=decide cases=97 starts=0 ends=97 stands=0 repeats=0
@@ -132,10 +134,11 @@ test "rare routes are folded away, and their cases are counted" {
     next from=receive to=decide cases=96 times=96
     next from=check to=decide cases=1 times=1
     """
-  expect ask(state, "WORKFLOW 1").starts_with("cases total=100 shown=100 left_out=0\n")
-  expect ask(state, "WORKFLOW 2.01").starts_with("cases total=100 shown=96 left_out=4\n")
-  expect ask(state, "WORKFLOW 100") == "cases total=100 shown=0 left_out=100"
-  expect ask(State.new(), "WORKFLOW") == "cases total=0 shown=0 left_out=0"
+  expect ask(state, "WORKFLOW 1").starts_with("cases total=100 shown=100 left_out=0 no_opening=0\n")
+  expect ask(state, "WORKFLOW 2.01")
+    .starts_with("cases total=100 shown=96 left_out=4 no_opening=0\n")
+  expect ask(state, "WORKFLOW 100") == "cases total=100 shown=0 left_out=100 no_opening=0"
+  expect ask(State.new(), "WORKFLOW") == "cases total=0 shown=0 left_out=0 no_opening=0"
 }
 
 test "one stray case doesn't make two steps parallel" {
@@ -153,7 +156,7 @@ test "a case that's first seen in the middle of a loop doesn't make the loop's s
     (1, "review draft review{each(" decide", "")}"),
   ])
   report = ask(state, "WORKFLOW")
-  expect report.starts_with("cases total=100 shown=100 left_out=0\n")
+  expect report.starts_with("cases total=100 shown=95 left_out=5 no_opening=5\n")
   expect not report.contains("either")
   expect report.contains("\nnext from=draft to=review cases=95 times=110\n")
 }

@@ -49,28 +49,47 @@ pub fn count_all(state: State) -> Census {
     state.timelines().any(timeline => variation_of(timeline, state.roles()) == variation)
   }
 
-  roles = state.roles()
-  var census = Census {}
-  for row in state.cases.all() {
-    invariant state.has_walked(census.cases, _rest.rows_left())
-    invariant every variation: Variation {
-      (census.counts.get(variation) else 0)
-        == takers(state.timelines()[..census.cases], roles, variation)
-    }
-
-    prove state.cases.entries()[census.cases].0 == row.key()
-    prove identical(state.timelines()[census.cases], row.value())
-
-    census.add(variation_of(row.value(), roles))
-  }
-
-  prove every variation, _ in census.counts { takers(state.timelines(), roles, variation) > 0 }
-
-  census
+  count_where(state, _ => true)
 }
 
 spec fn takers(timelines: [Timeline], roles: Roles, variation: Variation) -> Int {
   timelines.count(timeline => variation_of(timeline, roles) == variation)
+}
+
+// Counts just the cases that `keep` accepts, so that the others take no memory.
+pub fn count_where(state: State, keep: pure fn(Timeline) -> Bool) -> Census {
+  spec kept = state.timelines().filter(keep)
+
+  claim result.cases == kept.size
+  claim every variation: Variation {
+    (result.counts.get(variation) else 0) == takers(kept, state.roles(), variation)
+  }
+
+  claim every variation, _ in result.counts {
+    kept.any(timeline => variation_of(timeline, state.roles()) == variation)
+  }
+
+  roles = state.roles()
+  var census = Census {}
+  spec var done = 0
+  for row in state.cases.all() {
+    invariant state.has_walked(done, _rest.rows_left())
+    invariant census.cases == state.timelines()[..done].count(keep)
+    invariant every variation: Variation {
+      (census.counts.get(variation) else 0)
+        == takers(state.timelines()[..done].filter(keep), roles, variation)
+    }
+
+    prove state.cases.entries()[done].0 == row.key()
+    prove identical(state.timelines()[done], row.value())
+
+    if keep(row.value()) { census.add(variation_of(row.value(), roles)) }
+    spec done += 1
+  }
+
+  prove every variation, _ in census.counts { takers(kept, roles, variation) > 0 }
+
+  census
 }
 
 pub fn Census.commonest(self, limit: Size) -> Selection {

@@ -35,8 +35,11 @@ pub type Workflow {
   pub readonly either_order: Map<Link, Int>,
 }
 
-// Returns the workflow without its rare routes, and the number of cases that it leaves out.
-pub fn of(state: State, threshold: Percent) -> (Workflow, Int) {
+// The cases that a workflow leaves out. One that has no opening is never counted as rare.
+pub data LeftOut { no_opening: Int, rare: Int }
+
+// Returns the workflow of the cases that we have from their start, without its rare routes.
+pub fn of(state: State, threshold: Percent) -> (Workflow, LeftOut) {
   // No order is taken from a tie, or from a case whose start is missing. Behind each link that
   // suggests one is a stored case that we have from its start, in which the second step came
   // straight after the first, at a strictly later time.
@@ -65,21 +68,39 @@ pub fn of(state: State, threshold: Percent) -> (Workflow, Int) {
     }
   }
 
-  census = variations.count_all(state)
+  // Each case whose start is missing is counted as such, and each of the others is shown or rare.
+  claim result.1.no_opening
+    == state.timelines().count(timeline => not has_its_start(timeline, state.roles()))
+  claim any folding.fold(_, percent) returned selection {
+    percent == threshold
+      and result.1.rare == selection.left_out
+      and selection.shown.sum(group => group.cases) + result.1.rare + result.1.no_opening
+        == state.cases.size()
+  }
+
+  // A case whose opening is missing may be first seen inside a loop, where going back would look
+  // like going on.
+  roles = state.roles()
+  needs_opening = roles.is_used(:opens)
+  census = variations.count_where(
+    state,
+    timeline => not needs_opening or roles.any_has(timeline.first(), :opens),
+  )
   selection = folding.fold(census, threshold)
   prove every group in selection.shown {
     any timeline in state.timelines() {
-      variations.variation_of(timeline, state.roles()) == group.variation
+      has_its_start(timeline, roles) and variations.variation_of(timeline, roles) == group.variation
     }
   } by {
     prove (census.counts.get(group.variation) else 0) > 0
   }
 
-  prove every timeline in state.timelines() { route_stands_for(timeline, state.roles()) } by {
-    route_matches_case(timeline, state.roles())
+  prove every timeline in state.timelines() { route_stands_for(timeline, roles) } by {
+    route_matches_case(timeline, roles)
   }
 
-  (discover(selection.shown, state.roles()), selection.left_out)
+  left_out = LeftOut { no_opening: state.cases.size() - census.cases, rare: selection.left_out }
+  (discover(selection.shown), left_out)
 }
 
 spec fn Workflow.suggests_order(self, link: Link) -> Bool {
@@ -100,7 +121,7 @@ spec fn has_its_start(timeline: Timeline, roles: Roles) -> Bool {
     or every name: Name { roles.of(name) is not :opens }
 }
 
-fn discover(groups: [Group], roles: Roles) -> Workflow {
+fn discover(groups: [Group]) -> Workflow {
   // No link is made up, and no move is left without one.
   claim every link: Link {
     result.suggests_order(link) == groups.any(group => link.is_in(group.variation.route))
@@ -109,18 +130,18 @@ fn discover(groups: [Group], roles: Roles) -> Workflow {
   claim every name: Name { (result.steps.get(name) else Step {}).is_of(groups, name) }
 
   claim every link: Link {
-    result.either_order.has(link) == is_either_order(groups, link, roles)
+    result.either_order.has(link) == is_either_order(groups, link)
   }
 
   claim every link, cases in result.either_order {
-    cases == cases_where(groups, it => took_first(it.route, link, roles))
+    cases == cases_where(groups, it => link.is_first_pass_of(it.route))
   }
 
   claim every key: (Relation, Link) {
     is_usage(result.relations.get(key), groups, key, result.either_order.has(key.1))
   }
 
-  var workflow = Workflow { either_order: find_either_order(groups, roles) }
+  var workflow = Workflow { either_order: find_either_order(groups) }
   for done, group in groups {
     invariant every name: Name {
       (workflow.steps.get(name) else Step {}).is_of(groups[..done], name)
@@ -137,7 +158,7 @@ fn discover(groups: [Group], roles: Roles) -> Workflow {
   prove every link: Link {
     workflow.suggests_order(link) == groups.any(group => link.is_in(group.variation.route))
   } by {
-    links_follow_moves(workflow, groups, link, roles)
+    links_follow_moves(workflow, groups, link)
   }
 
   workflow
@@ -145,28 +166,24 @@ fn discover(groups: [Group], roles: Roles) -> Workflow {
 
 // Two steps happen in either order if some cases began with one and went straight to the other, and
 // some did the opposite.
-fn find_either_order(groups: [Group], roles: Roles) -> Map<Link, Int> {
-  claim every link: Link { result.has(link) == is_either_order(groups, link, roles) }
+fn find_either_order(groups: [Group]) -> Map<Link, Int> {
+  claim every link: Link { result.has(link) == is_either_order(groups, link) }
   claim every link, cases in result {
-    cases == cases_where(groups, it => took_first(it.route, link, roles))
+    cases == cases_where(groups, it => link.is_first_pass_of(it.route))
   }
 
-  needs_opening = roles.is_used(:opens)
   var first_passes = Map<Link, Int>()
   for done, group in groups {
     invariant every link: Link {
       first_passes.has(link)
-        == groups[..done].any(each => took_first(each.variation.route, link, roles))
+        == groups[..done].any(each => link.is_first_pass_of(each.variation.route))
     }
 
     invariant every link: Link {
       (first_passes.get(link) else 0)
-        == cases_where(groups[..done], it => took_first(it.route, link, roles))
+        == cases_where(groups[..done], it => link.is_first_pass_of(it.route))
     }
 
-    // A case whose opening is missing may be first seen inside a loop, where going back would look
-    // like taking the steps in the other order.
-    if needs_opening and not is_opened(group.variation.route, roles) { continue }
     add_first_passes(edit first_passes, group)
   }
 
@@ -175,17 +192,9 @@ fn find_either_order(groups: [Group], roles: Roles) -> Map<Link, Int> {
   }))
 }
 
-fn is_opened(route: Route, roles: Roles) -> Bool {
-  route.stages[0].activities.any(name => roles.of(name) is :opens)
-}
-
-spec fn took_first(route: Route, link: Link, roles: Roles) -> Bool {
-  (not roles.is_used(:opens) or is_opened(route, roles)) and link.is_first_pass_of(route)
-}
-
-spec fn is_either_order(groups: [Group], link: Link, roles: Roles) -> Bool {
-  groups.any(group => took_first(group.variation.route, link, roles))
-    and groups.any(group => took_first(group.variation.route, link.reversed(), roles))
+spec fn is_either_order(groups: [Group], link: Link) -> Bool {
+  groups.any(group => link.is_first_pass_of(group.variation.route))
+    and groups.any(group => link.reversed().is_first_pass_of(group.variation.route))
 }
 
 fn add_first_passes(edit counts: Map<Link, Int>, group: Group) {

@@ -56,10 +56,10 @@ proof fn classed_by_stage(all: [Move], route: Route, key: (Relation, Link), is_p
   }
 }
 
-proof fn links_follow_moves(workflow: Workflow, groups: [Group], link: Link, roles: Roles) {
+proof fn links_follow_moves(workflow: Workflow, groups: [Group], link: Link) {
   spec is_parallel = workflow.either_order.has(link)
 
-  require workflow.either_order.has(link) == is_either_order(groups, link, roles)
+  require workflow.either_order.has(link) == is_either_order(groups, link)
   require is_usage(
     workflow.relations.get((:next, link)),
     groups,
@@ -86,11 +86,9 @@ proof fn links_follow_moves(workflow: Workflow, groups: [Group], link: Link, rol
 // What the workflow reads from a case's route is true of the case's own events.
 spec fn route_stands_for(timeline: Timeline, roles: Roles) -> Bool {
   route = variations.variation_of(timeline, roles).route
-  route == routes.of(timeline)
-    and (not roles.is_used(:opens) or is_opened(route, roles)) == has_its_start(timeline, roles)
-    and every link: Link {
-      if link.is_in(route) { went_straight(timeline, link) }
-    }
+  route == routes.of(timeline) and every link: Link {
+    if link.is_in(route) { went_straight(timeline, link) }
+  }
 }
 
 proof fn route_matches_case(timeline: Timeline, roles: Roles) {
