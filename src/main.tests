@@ -9,15 +9,18 @@ with scenarios
 const as_system = "AUTH system token-for-the-systems"
 const as_staff = "AUTH staff token-for-the-staff"
 
-// Starts the server, with the connections "system" and "staff" signed in.
-fn with_server(scenario: fn()) {
+fn with_server(scenario: fn()) { with_server_on([], scenario) }
+
+// Starts the server on a disk with these files, with the connections "system" and "staff" signed
+// in.
+fn with_server_on(files: [(Str, [u8])], scenario: fn()) {
   settings: [Str] = [
     "--listen",
     "127.0.0.1:8090",
     "SYSTEM_TOKENS=intake:token-for-the-systems",
     "STAFF_TOKENS=kari:token-for-the-staff",
   ]
-  scenarios.run(main, settings: settings, () => {
+  scenarios.run(main, settings: settings, files: files, () => {
     expect send("system", as_system) == "OK system"
     expect send("staff", as_staff) == "OK staff"
     scenario()
@@ -64,6 +67,63 @@ test "a bad event is told why, and the connection carries on" {
     }
 
     expect send("system", "EVENT 1 receive oslo 2027-03-01T09:04:00Z") == "OK new"
+  })
+}
+
+const too_old = "ERR too_old the time is before 1971"
+
+test "an event from before 1971 is refused, and those around it are handled as usual" {
+  exchanges = [
+    ("EVENT a lost oslo 0001-01-01T00:00:00Z", too_old),
+    ("EVENT b receive oslo 1971-01-01T00:00:00Z", "OK new"),
+    ("EVENT b lost oslo 1970-12-31T23:59:59.999999Z", too_old),
+    ("EVENT b lost oslo 1971-01-01T00:30:00+01:00", too_old),
+    ("EVENT b draft oslo 1970-12-31T23:30:00-01:00", "OK new"),
+  ]
+  with_server(() => {
+    expect send("staff", "MARK receive opens\nMARK decide closes") == "OK\nOK"
+    replies = send("system", exchanges.map(exchange => exchange.0).join("\n"))
+    expect replies == exchanges.map(exchange => exchange.1).join("\n")
+
+    expect send("staff", "CASE a").starts_with("ERR no_such_case ")
+    expect send("staff", "CASE b") == """
+      OK 3
+      case number=b status=open route=receive>draft
+      event at=1971-01-01T00:00:00.000Z activity=receive office=oslo
+      event at=1971-01-01T00:30:00.000Z activity=draft office=oslo
+      """
+    expect not send("staff", "ACTIVITIES").contains("lost")
+  })
+}
+
+// A build that had no earliest date saved this, after `MARK receive opens`, `MARK decide closes`
+// and `old_receipt`. The zeros that padded the end of its log are cut off.
+const old_data: [(Str, [u8])] = [
+  ("data/state.0", old_state_0),
+  ("data/state.1", old_state_1),
+  ("data/state.end", old_state_end),
+]
+
+const old_state_0: [u8] = embed "../test/old_data/state.0"
+const old_state_1: [u8] = embed "../test/old_data/state.1"
+const old_state_end: [u8] = embed "../test/old_data/state.end"
+
+const old_receipt = "EVENT a receive oslo 1970-01-01T00:00:00Z"
+
+test "an event from before 1971 that's already stored stays, until its case is forgotten" {
+  with_server_on(old_data, () => {
+    expect send("staff", "CASE a") == """
+      OK 2
+      case number=a status=open route=receive
+      event at=1970-01-01T00:00:00.000Z activity=receive office=oslo
+      """
+    expect send("system", old_receipt) == "OK duplicate"
+
+    expect send("system", "EVENT a decide oslo 1971-01-01T00:00:00Z") == "OK new"
+    expect send("staff", "DURATIONS").contains("\ncompleted cases=1 shortest=365d ")
+
+    expect send("staff", "FORGET a") == "OK"
+    expect send("system", old_receipt) == too_old
   })
 }
 

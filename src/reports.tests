@@ -274,6 +274,15 @@ test "delays are split between applicant and agency, and waits that go on are ke
     == "cases total=0 shown=0 partly_shown=0 left_out=0 unaffected=0"
 }
 
+test "an event with a missing date doesn't swamp the delays" {
+  var state = state_of([(1_000, "receive draft review decide")])
+  at = each("0001-01-01T00:00:00Z", "1900-01-01T00:00:00Z", "1970-01-01T00:00:00Z")
+  :event(sent) = protocol.parse("EVENT 1 call oslo {at}") else panic("that isn't an event")
+  _ = state.record(sent.case, sent.event, samples.now) catch _ {}
+  expect ask(state, "DELAYS").lines()[1]
+    == "waited on=agency cases=1000 waits=3000 time=3000d mean=1d"
+}
+
 test "time between offices leaves out the applicant's, and any that a tie makes unclear" {
   state = state_of([
     (2, "receive - - check@bodø+file@bodø check@bodø decide"),
