@@ -71,6 +71,7 @@ test "a bad event is told why, and the connection carries on" {
 }
 
 const too_old = "ERR too_old the time is before 1971"
+const no_room = "ERR full the server has no room for this"
 
 test "an event from before 1971 is refused, and those around it are handled as usual" {
   exchanges = [
@@ -124,6 +125,54 @@ test "an event from before 1971 that's already stored stays, until its case is f
 
     expect send("staff", "FORGET a") == "OK"
     expect send("system", old_receipt) == too_old
+  })
+}
+
+test "only a new event from before 1971 is too old, whatever it arrives with and on a full disk too" {
+  is_full = each(false, true)
+  kinds = [
+    (old_receipt, "OK duplicate"),
+    ("EVENT a check oslo 1970-01-01T00:00:00Z", too_old),
+    (receipt, "OK duplicate"),
+    ("EVENT # check oslo 2026-01-05T09:00:00Z", if is_full { no_room } else { "OK new" }),
+  ]
+  batch = List.filled_by(3, _ => kinds[each(0..4)])
+  with_server_on(old_data, () => {
+    expect send("system", receipt) == "OK new"
+    if is_full {
+      set_disk_fault(:full)
+      expect send("system", "EVENT 2 check oslo 2026-01-05T09:00:00Z") == no_room
+    }
+
+    lines = List.filled_by(3, i => batch[i].0.replace("#", "new-{i}"))
+    expect send("system", lines.join("\n")) == batch.map(kind => kind.1).join("\n")
+  })
+}
+
+test "whatever fails, an event from before 1971 is refused, and those around it count once" {
+  with_server_on(old_data, () => {
+    batch = "{receipt}\nEVENT 1 lost oslo 1900-01-01T00:00:00Z\n{old_receipt}"
+    first = simulate(() => send("system", batch)).lines()
+    expect (first.get(1) else too_old) == too_old and first.get(2) != too_old
+
+    second = visit("later", batch).lines()
+    expect second[0] == "OK duplicate" or (second[0] == "OK new" and first.get(0) != "OK new")
+    expect second[1..] == [too_old, "OK duplicate"]
+    expect send("later", "ACTIVITIES") == """
+      OK 2
+      activity name=decide role=closes events=0
+      activity name=receive role=opens events=2
+      """
+  })
+}
+
+test "an event from before 1971 that's sent again while its case is forgotten doesn't come back" {
+  with_server_on(old_data, () => {
+    requests = ["FORGET a", old_receipt, old_receipt]
+    replies = simulate(only: [], () => tasks.map_index(3, i => visit("client-{i}", requests[i])))
+    expect replies[0] == "OK"
+    expect replies[1..].all(reply => reply == "OK duplicate" or reply == too_old)
+    expect send("staff", "CASE a").starts_with("ERR no_such_case ")
   })
 }
 

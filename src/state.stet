@@ -44,6 +44,17 @@ pub State is saved_state.Stored {
         }
       }
     }
+
+    // No change adds an event from before 1971, though older data may have some.
+    if not tx.skips_proof {
+      proved require every case: Name {
+        every event: Event {
+          if after.has_event(case, event) and is_before_1971(event) {
+            before.has_event(case, event)
+          }
+        }
+      }
+    }
   }
 }
 
@@ -56,6 +67,9 @@ pub type Recorded = new | duplicate
 pub spec fn State.has_event(self, case: Name, event: Event) -> Bool {
   @cases.row(case) is some(timeline) and timeline.has(event)
 }
+
+// 1970 had 365 days.
+spec fn is_before_1971(event: Event) -> Bool { event.at.micros() < 365 * 86_400 * 1_000_000 }
 
 pub spec fn State.has_events_of(self, earlier: State) -> Bool {
   every case: Name {
@@ -94,10 +108,10 @@ pub fn State.record(edit self, case: Name, event: Event, now: Moment) -> Recorde
   claim (old self).has_event(case, event) == (succeeds and result is :duplicate)
   claim if fails or result is :duplicate { identical(self, old self) }
 
-  // A new event is refused only if it's from the future, or a quota is used up.
+  // A new event is refused only if it's from before 1971 or from the future, or a quota is used up.
   claim fails
     == (not (old self).has_event(case, event)
-      and (event.at > now + 5m or (old self).lacks_room(case, event)))
+      and (is_before_1971(event) or event.at > now + 5m or (old self).lacks_room(case, event)))
   claim @has_same_marks(old self)
 
   var known = @cases.get(case)
