@@ -13,8 +13,6 @@ SPEC.md is a short brief. These are the gaps that matter most, and what the prog
 - **Do all systems give times equally exactly?** We assume so. If one sends only dates, as midnight,
   its events seem to come before that day's events from the others. So an appeal on the day of a
   decision would leave the case completed. The alternative is to tie it with all of that day.
-- **Can a time be too old?** No. A system that sends the year 1 for a missing date adds 2,000 years
-  to the totals of DELAYS, until that case is forgotten. The alternative is an earliest date.
 - **Is rejoining a route rework?** Yes, if the case has taken that step before. So after an appeal,
   a new review that leads to a second decision shows as rework from review to decision. The
   alternative is to count only the move that begins the loop.
@@ -38,6 +36,7 @@ SPEC.md is a short brief. These are the gaps that matter most, and what the prog
 6. An event that the server has confirmed is never lost, and sending it again never counts it twice.
 7. Once an opening is marked, a case that lacks one changes nothing in WORKFLOW but its first line,
    which says exactly how many cases are left out, and why.
+8. No new event from before 1971 is stored.
 
 ## Other rules
 - Two events are the same if their case, activity, office and instant are. Times are kept to the
@@ -45,6 +44,8 @@ SPEC.md is a short brief. These are the gaps that matter most, and what the prog
   23:59:59.999999 UTC.
 - An event that's more than five minutes ahead of the server's clock is refused, so that a planned
   closing can't complete an open case.
+- A new event from before 1971 gets `ERR too_old` even if the disk or memory is full, or its batch
+  can't be saved.
 - Capitals matter in names. A composed and a decomposed å are the same letter.
 - An activity that several offices did at one timestamp is one step, and isn't rework.
 - Cases that took parallel steps in different orders are in different variations.

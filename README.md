@@ -43,6 +43,8 @@ A connection begins with `AUTH system TOKEN` or `AUTH staff TOKEN`. A system may
 
 A name is up to 100 bytes of letters, digits and `_ - . / :`. A time is in RFC 3339, such as `2026-03-01T09:30:00+01:00`.
 
+**A new event from before `1971-01-01T00:00:00Z` gets `ERR too_old`,** even if a quota is used up too, since systems send such times when they have no date. A wrong date after that can't be told from a true one. An older event that's already stored stays in the reports, and gets `OK duplicate`, until its case is forgotten.
+
 **Mark the activities first,** or every case is open and all of its time is the agency's. The roles are `opens`, `asks` (the applicant for something), `answers` (or the agency stops waiting for that), `closes`, and the default, `work`. Anything after a closing reopens the case, so mark a last step such as archiving `closes` too.
 
 ## Reading the reports
@@ -75,7 +77,8 @@ DELAYS and HANDOFFS begin by counting the cases whose waits are all listed (`sho
 The proofs take the store's word for what its tables do, and cover the calls that return.
 
 **Proved about events**
-- Recording an event adds just that event. One that's sent again or refused changes nothing, and a new one is refused only if it's from the future or a quota is used up.
+- Recording an event adds just that event. One that's sent again or refused changes nothing, and a new one is refused only if it's from before 1971 or from the future, or a quota is used up. It's refused as too old exactly when it's new and from before 1971.
+- No change adds an event from before 1971.
 - In a change that's saved, each event that gets `OK` is in the data, and none is added that wasn't in the batch. No change drops an event, unless it removes the whole case, which only FORGET does, to just the case that it names.
 - Two cases with the same events are stored alike, whatever order those arrived in.
 - MARK sets that one activity's role, which the reports then use. EVENT and FORGET leave every role alone.
@@ -96,6 +99,7 @@ The proofs take the store's word for what its tables do, and cover the calls tha
 - Whole reports are compared with a plain model, line by line and in order, on generated events, marks and forgotten cases (src/model.tests). That covers handing each proved part's answer to the next, the text of the lines, which line a wait belongs to, means, the order of steps and links, how equal variations, delays and handoffs are ranked, ACTIVITIES and CASE.
 - On the same histories, forgetting the cases that have no opening changes only WORKFLOW's first line.
 - Simulations test that confirmed events and FORGET survive crashes and disk faults, and that clients can act at once (src/main.tests).
+- Examples test `ERR too_old` in every short batch, on a full disk too, and on data that was saved before there was an earliest time (test/old_data).
 - Examples test parsing, gathering events into a batch and wording their replies, checking a token, the default limits and when a connection is closed. Generated times test that parsing keeps their order.
 - Examples test the replies when disk, memory or connections run out, when a report has to wait, and when a stranger keeps guessing at a token (src/main.tests, src/talk.tests and test/load.py).
 

@@ -17,11 +17,14 @@ pub fn record(batch: [CaseEvent]) -> List<Text> {
   }) catch failure {
     reason = explain_failed_save(failure)
 
-    // The whole change was refused, but an event that's on disk already needs no room.
+    // The whole change was refused, but an event that's on disk already needs no room, and one
+    // that's too old would never be saved.
     saved = database.state()
     batch.map(item => {
       if reason is :full and saved.is_duplicate(item.case, item.event) {
         "OK duplicate"
+      } else if saved.is_too_old(item.case, item.event) {
+        Rejection.too_old.reply()
       } else {
         reason.reply()
       }

@@ -60,6 +60,9 @@ test "a bad event is told why, and the connection carries on" {
       ("EVENT 1 a+b oslo 2026-01-05T09:00:00Z", "bad_name"),
       ("EVENT 1 receive oslo 2026-02-30T09:00:00Z", "bad_time"),
       ("EVENT 1 receive oslo 2026-01-05T09:00:00", "bad_time"),
+      ("EVENT 1 receive oslo 0000-01-01T00:00:00Z", "too_old"),
+      ("EVENT 1 receive oslo 1970-12-31T23:59:60Z", "too_old"),
+      ("EVENT 1 receive oslo 1970-12-31T23:59:59.9999999Z", "too_old"),
       ("EVENT 1 receive oslo 2027-03-01T09:06:00Z", "future"),
       ("EVENT 1 receive oslo 9999-12-31T23:59:59Z", "future"),
     ] {

@@ -12,6 +12,7 @@ pub table Rejection | explanation: Str {
   bad_percent       | "a percentage is from 0 to 100, with up to two decimals"
   forbidden         | "only staff may do that"
   future            | "the time is over five minutes ahead of the server's clock"
+  too_old           | "the time is before 1971"
   no_such_case      | "no event has that case number"
   case_full         | "the case has too many events, in all or at that timestamp"
   many_activities   | "there are too many different activities"

@@ -9,6 +9,10 @@ import ./timeline { Event, Timeline }
 // How far a sender's clock may be ahead of ours. Anything later hasn't happened yet.
 const max_clock_skew = 5m
 
+// The start of 1971. A system that has no date tends to send the first day of the year 1, 1900 or
+// 1970.
+const earliest = Moment.epoch() + 365 * 24h
+
 // These quotas bound the time and the memory that a report takes.
 const max_events = 10_000_000
 const max_activities = 1_000
@@ -95,6 +99,14 @@ pub fn State.is_duplicate(self, case: Name, event: Event) -> Bool {
   @cases.get(case) is some(timeline) and timeline.has(event)
 }
 
+// An event that was stored before there was an earliest time stays, and is a duplicate if it's sent
+// again.
+pub fn State.is_too_old(self, case: Name, event: Event) -> Bool {
+  claim result == (is_before_1971(event) and not @has_event(case, event))
+
+  event.at < earliest and not @is_duplicate(case, event)
+}
+
 pub fn State.record(edit self, case: Name, event: Event, now: Moment) -> Recorded {
   // An event that's accepted is kept, and no other event is lost or made up.
   claim if succeeds { @has_event(case, event) }
@@ -113,6 +125,12 @@ pub fn State.record(edit self, case: Name, event: Event, now: Moment) -> Recorde
     == (not (old self).has_event(case, event)
       and (is_before_1971(event) or event.at > now + 5m or (old self).lacks_room(case, event)))
   claim @has_same_marks(old self)
+
+  // One from before 1971 is told so, even if a quota is used up too.
+  claim (fails Rejection.too_old)
+    == (not (old self).has_event(case, event) and is_before_1971(event))
+
+  if @is_too_old(case, event) { fail Rejection.too_old }
 
   var known = @cases.get(case)
   if known is some(timeline) and timeline.has(event) { return :duplicate }

@@ -46,6 +46,21 @@ test "there's room for ten million events" {
   expect state.record("2", event_at(0), now) == :new
 }
 
+test "an event from before 1971 is too old, whichever quota is used up too" {
+  var state = State.new()
+  quota = each(Rejection.full, Rejection.case_full, Rejection.many_activities)
+  if quota is :full { state.event_count = 9_999_000 }
+  for i in 0..1_000 {
+    activity: Name = if quota is :many_activities { "step-{i}" } else { "step" }
+    _ = state.record(if quota is :case_full { "1" } else { "{i}" }, event_at(i, activity), now)
+  }
+
+  recent = event_at(1_000)
+  _ = state.record("1", recent, now) catch reason { expect reason == quota }
+  expect not state.is_duplicate("1", recent)
+  expect state.record("1", Event { ..recent, at: Moment.epoch() }, now) fails Rejection.too_old
+}
+
 test "a change that puts the counts wrong is refused" {
   var after = State.new(), tx = saved_state.fake_tx("", now)
   after.cases.put("1", Timeline(event_at(0)))
