@@ -1,30 +1,7 @@
 # Notes
 
 ## Open questions
-SPEC.md is a short brief. These are the gaps that matter most, and what the program does for now.
-
-- **How do we know that a case is finished, or that the applicant has the next move?** An event
-  doesn't say. So staff mark each activity as one that opens a case, asks the applicant, is the
-  applicant's answer, or closes a case. Marks apply to past events too.
-- **Is a case finished if it was closed at the same timestamp as other work?** That would assume an
-  order. It's reported as unclear, and isn't a completion.
-- **Whose time is it when the agency works on while a request to the applicant is unanswered?** The
-  applicant's, until an answer or a closing. One answer ends the wait, however often they were asked.
-- **Do all systems give times equally exactly?** We assume so. If one sends only dates, as midnight,
-  its events seem to come before that day's events from the others. So an appeal on the day of a
-  decision would leave the case completed. The alternative is to tie it with all of that day.
-- **Is rejoining a route rework?** Yes, if the case has taken that step before. So after an appeal,
-  a new review that leads to a second decision shows as rework from review to decision. The
-  alternative is to count only the move that begins the loop.
-- **What if a quota refuses an event?** Only its sender is told. If it would have reopened a case,
-  that case stays completed. One faulty system can use up the activities or the events for all, and
-  no command lists case numbers, so staff need the sender's help to forget those cases.
-- **How long may WORKFLOW take?** There's no limit, and it goes on after its client has left. Large
-  ties can make it take over twenty minutes, in which other requests for it get `ERR busy`. The
-  alternatives are a time limit, or fewer than 50 events at one timestamp.
-- **Are case numbers really anonymous?** We trust the senders. The server can't tell.
-- **Does FORGET have to erase?** We assume not. The case leaves the reports at once, but stays in
-  the data folder until the store next rewrites its log. The alternative is to rewrite it each time.
+None.
 
 ## Rules that must always hold
 1. Events with the same timestamp never prove an order, and nor does the order in which they arrive.
@@ -39,6 +16,21 @@ SPEC.md is a short brief. These are the gaps that matter most, and what the prog
 8. No new event from before 1971 is stored.
 
 ## Other rules
+- An event doesn't say whether a case is finished or who has the next move. Staff's marks do, and
+  they apply to past events too.
+- A case that was closed at the same timestamp as other work is `unclear`, and isn't a completion.
+- While a request is unanswered, the time is the applicant's, even if the agency works on. An answer
+  or a closing ends that wait, however often they were asked.
+- All systems' times are taken as equally exact. A date that's sent as midnight comes before that
+  day's other events, and doesn't tie with them.
+- Rejoining a route is rework if the case has taken that step before. So after an appeal, a new
+  review that leads to a second decision shows as rework from review to decision.
+- All systems share the quotas. Only its sender is told of a refused event, and the case stays as it
+  was. No command lists case numbers, so staff need the sender's help to forget a faulty system's.
+- WORKFLOW has no time limit, and goes on after its client has left.
+- The senders are trusted to keep case numbers anonymous.
+- FORGET takes a case out of the reports at once, but it stays in the data folder until the store
+  next rewrites its log.
 - Two events are the same if their case, activity, office and instant are. Times are kept to the
   microsecond, so events that are closer than that can tie. All of a leap second is kept as
   23:59:59.999999 UTC.

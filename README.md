@@ -73,6 +73,12 @@ The other lines count only the cases that are shown.
 
 DELAYS and HANDOFFS begin by counting the cases whose waits are all listed (`shown`), partly listed, not listed (`left_out`), or that had none (`unaffected`). Their totals always cover every case.
 
+## Limits
+- An appealed case can be left `completed`. If a system sends only dates, as midnight, an appeal on the day of the decision seems to come before it. And if the appeal's event is refused, only its sender is told.
+- All systems share the quotas (see Size), so one faulty system can use them up for the rest.
+- FORGET doesn't erase the case from disk at once. It stays in the data folder until the store next rewrites its log.
+- WORKFLOW has no time limit, and goes on after its client has left. Meanwhile, another WORKFLOW waits for up to two minutes, and then gets `ERR busy`.
+
 ## What's proved, and what's tested
 The proofs take the store's word for what its tables do, and cover the calls that return.
 
