@@ -52,7 +52,7 @@ pub fn count_all(state: State) -> Census {
   count_where(state, _ => true)
 }
 
-spec fn takers(timelines: [Timeline], roles: Roles, variation: Variation) -> Int {
+pub spec fn takers(timelines: [Timeline], roles: Roles, variation: Variation) -> Int {
   timelines.count(timeline => variation_of(timeline, roles) == variation)
 }
 

@@ -40,6 +40,8 @@ pub data LeftOut { no_opening: Int, rare: Int }
 
 // Returns the workflow of the cases that we have from their start, without its rare routes.
 pub fn of(state: State, threshold: Percent) -> (Workflow, LeftOut) {
+  spec whole = state.timelines().filter(timeline => has_its_start(timeline, state.roles()))
+
   // No order is taken from a tie, or from a case whose start is missing. Behind each link that
   // suggests one is a stored case that we have from its start, in which the second step came
   // straight after the first, at a strictly later time.
@@ -61,16 +63,12 @@ pub fn of(state: State, threshold: Percent) -> (Workflow, LeftOut) {
   // What's rare and what's shown go by all the cases that we have from their start, and no others.
   claim before folding.fold(counted, _) {
     every variation: Variation {
-      (counted.counts.get(variation) else 0) == state.timelines().count(timeline => {
-        has_its_start(timeline, state.roles())
-          and variations.variation_of(timeline, state.roles()) == variation
-      })
+      (counted.counts.get(variation) else 0) == variations.takers(whole, state.roles(), variation)
     }
   }
 
   // Each case whose start is missing is counted as such, and each of the others is shown or rare.
-  claim result.1.no_opening
-    == state.timelines().count(timeline => not has_its_start(timeline, state.roles()))
+  claim result.1.no_opening == state.cases.size() - whole.size
   claim any folding.fold(_, percent) returned selection {
     percent == threshold
       and result.1.rare == selection.left_out
