@@ -83,7 +83,8 @@ pub fn count_where(state: State, keep: pure fn(Timeline) -> Bool) -> Census {
     prove state.cases.entries()[done].0 == row.key()
     prove identical(state.timelines()[done], row.value())
 
-    if keep(row.value()) { census.add(variation_of(row.value(), roles)) }
+    timeline = row.value()  // This is the slow part, so it's done only once.
+    if keep(timeline) { census.add(variation_of(timeline, roles)) }
     spec done += 1
   }
 
