@@ -33,6 +33,8 @@ pub fn fold(census: Census, threshold: Percent) -> Selection {
 
   takers = count_takers(census)
   fewest = (census.cases * threshold.units).ceil_div(100_00)
+
+  // Cases are whole, so rounding up makes the same links rare as the exact percentage does.
   prove every entrance: Entrance {
     ((takers.get(entrance) else 0) >= fewest) == is_common(census, entrance, threshold)
   }
