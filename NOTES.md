@@ -14,13 +14,24 @@ None.
 7. Once an opening is marked, a case that lacks one changes nothing in WORKFLOW but its first line,
    which says exactly how many cases are left out, and why.
 8. No new event from before 1971 is stored.
+9. An answer about one topic never settles a request about another, and while no topic is marked,
+   any answer settles every earlier request.
+10. Each finished wait that DELAYS gives to the applicant is in exactly one `alone` or `shared` line
+    of REQUESTS, and no other wait is.
+11. A round that's waiting, closed or unclear never counts as a quick answer.
 
 ## Other rules
 - An event doesn't say whether a case is finished or who has the next move. Staff's marks do, and
   they apply to past events too.
 - A case that was closed at the same timestamp as other work is `unclear`, and isn't a completion.
-- While a request is unanswered, the time is the applicant's, even if the agency works on. An answer
-  or a closing ends that wait, however often they were asked.
+- While any request is out, the time is the applicant's, even if the agency works on. One answer
+  settles all the earlier requests that it fits, however often they were made.
+- A MARK with several faults is told of the first from the left. A topic that isn't a name gets
+  `ERR bad_name` after any role.
+- REQUESTS lists a topic even if only an answer is marked with it, so a misspelt one shows. It lists
+  `*` if an activity is marked `asks` with no topic, even one that has no events.
+- A round that a closing ends is `closed` if the answers at that timestamp are about other topics.
+- A round that had a request in doubt is `unclear`, and not `waiting`, while it goes on.
 - All systems' times are taken as equally exact. A date that's sent as midnight comes before that
   day's other events, and doesn't tie with them.
 - Rejoining a route is rework if the case has taken that step before. So after an appeal, a new
