@@ -67,17 +67,17 @@ fn record_all(edit state: State, batch: [CaseEvent], now: Moment) -> List<Text> 
 pub fn run(command: Command) -> Text {
   // Nothing is forgotten or marked but what the command names.
   claim before State.forget(_, case) { command == :forget(case) }
-  claim before State.mark(_, activity, role) { command == :mark(activity, role) }
+  claim before State.mark(_, activity, role, topic) { command == :mark(activity, role, topic) }
 
   database.change(rules.no_caller(), (state, tx) => {
     // No case changes but the one that's forgotten.
     claim match command {
-      :mark(_, _) => identical(state.cases, (old state).cases)
+      :mark(_, _, _) => identical(state.cases, (old state).cases)
       :forget(case) => state.cases.differs_only_at((old state).cases, case)
     }
 
     match command {
-      :mark(activity, role) => state.mark(activity, role)
+      :mark(activity, role, topic) => state.mark(activity, role, topic)
       :forget(case) => {
         tx.allow_when_full()  // This is how staff make room.
         state.forget(case)

@@ -440,6 +440,57 @@ test "staff can mark an activity, before or after it's seen, and a system can't"
   })
 }
 
+test "a mark replaces both role and topic, unless it's refused, and survives a restart" {
+  with_server(() => {
+    expect send("system", "MARK be_lege asks lege").starts_with("ERR forbidden ")
+    for mark in [
+      "be_lege asks inntekt",
+      "be_lege asks lege",
+      "svar answers lege",
+      "svar answers",
+      "typo asks lege",
+      "typo work",
+      "ål_inn answers a\u{30a}l",
+    ] {
+      expect send("staff", "MARK {mark}") == "OK"
+    }
+
+    for role in ["work", "opens", "closes"] {
+      expect send("staff", "MARK be_lege {role} lege")
+        == "ERR bad_topic only asks and answers take a topic"
+    }
+
+    for (mark, reason) in [
+      ("be_lege asks *", "bad_name"),
+      ("be_lege closes *", "bad_name"),
+      ("be_lege asks {"x".repeat(101)}"[..], "bad_name"),
+      ("be_lege begs lege", "bad_role"),
+      ("be_lege asks lege inntekt", "arguments"),
+    ] {
+      expect send("staff", "MARK {mark}").starts_with("ERR {reason} ")
+    }
+
+    power_loss()
+    start([])
+    expect visit("later", "ACTIVITIES") == """
+      OK 3
+      activity name=be_lege role=asks events=0 topic=lege
+      activity name=svar role=answers events=0
+      activity name=ål_inn role=answers events=0 topic=ål
+      """
+  })
+}
+
+test "whatever fails, a role and its topic change together, and for good once that's confirmed" {
+  with_server(() => {
+    expect send("staff", "MARK brev asks lege") == "OK"
+    reply = simulate(() => send("staff", "MARK brev answers inntekt"))
+    listed = visit("later", "ACTIVITIES")
+    expect listed == "OK 1\nactivity name=brev role=answers events=0 topic=inntekt"
+      or (listed == "OK 1\nactivity name=brev role=asks events=0 topic=lege" and reply != "OK")
+  })
+}
+
 test "a forgotten case leaves nothing behind" {
   with_server(() => {
     expect send("system", receipt) == "OK new"

@@ -3,7 +3,6 @@
 import random
 import ./protocol
 import ./reports
-import ./roles { Role }
 import ./samples
 import ./state { State }
 import ./timeline { Event, Work }
@@ -14,10 +13,11 @@ type Day = Int where 0 <= it <= 5
 type Activity = answer | ask | check | decide | receive
 type Office = north | south
 type Mark = work | opens | asks | answers | closes
+type Subject = income | medical | rent
 
 data Sent { case: CaseNumber, day: Day, activity: Activity, office: Office }
 
-type Action = send(Sent) | mark(Activity, Mark) | forget(CaseNumber)
+type Action = send(Sent) | mark(Activity, Mark, Subject?) | forget(CaseNumber)
 
 // A history begins with the usual marks and a log of events, so that its actions have something to
 // change.
@@ -26,10 +26,10 @@ data History { log: List<Sent>, actions: List<Action> }
 const today = 100
 
 const usual_marks: List<Action> = [
-  :mark(:receive, :opens),
-  :mark(:ask, :asks),
-  :mark(:answer, :answers),
-  :mark(:decide, :closes),
+  :mark(:receive, :opens, none),
+  :mark(:ask, :asks, none),
+  :mark(:answer, :answers, none),
+  :mark(:decide, :closes, none),
 ]
 
 // Only four case numbers are used, so that even a short history has cases of several events.
@@ -38,7 +38,7 @@ fn History.all_actions(self) -> List<Action> {
   actions.map(action => match action {
     :send(sent) => Action.send(Sent { ..sent, case: 8 + sent.case % 4 })
     :forget(case) => :forget(8 + case % 4)
-    :mark(_, _) => action
+    :mark(_, _, _) => action
   })
 }
 
@@ -51,8 +51,11 @@ fn state_after(actions: [Action]) -> State {
         event = Event { at: samples.first_day + sent.day * 24h, work }
         _ = state.record("{sent.case}", event, samples.now)
       }
-      :mark(activity, mark) => {
-        state.mark(activity.name, Role.from_name(mark.name) else panic("that isn't a role"))
+      :mark(activity, mark, subject) => {
+        line = "MARK {activity.name} {mark.name} {subject?.name else ""}"
+        if protocol.parse(line) is :command(:mark(name, role, topic)) {
+          state.mark(name, role, topic)
+        }
       }
       :forget(case) => if state.cases.has("{case}") { state.forget("{case}") }
     }
@@ -71,12 +74,16 @@ fn report(state: State, request: Str) -> List<Text> {
 data Agency {
   events: List<Sent> = [],
   marks: List<Mark> = List.filled(Activity.all.size, Mark.work),
+  topics: List<Subject?> = List.filled(Activity.all.size, none),
 }
 
 fn Agency.apply(edit self, action: Action) {
   match action {
     :send(sent) => @events.push_unique(sent)
-    :mark(activity, mark) => @marks[Int(activity)] = mark
+    :mark(activity, mark, topic) => if topic is none or mark is :asks | :answers {
+      @marks[Int(activity)] = mark
+      @topics[Int(activity)] = topic
+    }
     :forget(case) => @events.retain(sent => sent.case != case)
   }
 }
@@ -100,7 +107,8 @@ fn Agency.activity_lines(self) -> List<Text> {
   Activity.all.filter_map(activity => {
     (mark, events) = (@marks[Int(activity)], @events.count(sent => sent.activity == activity))
     if mark is :work and events == 0 { return none }
-    "activity name={activity.name} role={mark.name} events={events}"
+    ending = if @topics[Int(activity)] is some(topic) { " topic={topic.name}" } else { "" }
+    "activity name={activity.name} role={mark.name} events={events}{ending}"
   })
 }
 
@@ -433,8 +441,8 @@ test "every report matches the model, after any marks and forgotten cases" (hist
 
 // Most generated cases have no opening, so it takes this to get them all into the workflow.
 fn without_openings(actions: [Action]) -> List<Action> {
-  actions.map(action => if action is :mark(activity, :opens) {
-    Action.mark(activity, :work)
+  actions.map(action => if action is :mark(activity, :opens, _) {
+    Action.mark(activity, :work, none)
   } else {
     action
   })
@@ -459,7 +467,7 @@ fn busy_history(seed: Int) -> List<Action> {
     for sent in events { actions.push(:send(Sent { ..sent, case })) }
     match rng.below(8) {
       0 => actions.push(:forget(8 + rng.below(case - 7)))
-      1 => actions.push(:mark(Activity.all[rng.below(5)], Mark.all[rng.below(5)]))
+      1 => actions.push(:mark(Activity.all[rng.below(5)], Mark.all[rng.below(5)], none))
       else => {}
     }
   }
@@ -498,7 +506,7 @@ test "a case with no opening changes nothing in WORKFLOW but its first line, in 
 }
 
 test "no report depends on the order that events arrive in, or on repeats" (log: List<Sent>) {
-  actions: List<Action> = [:mark(:receive, each(Mark.opens, Mark.work))]
+  actions: List<Action> = [:mark(:receive, each(Mark.opens, Mark.work), none)]
   once = state_after(History { log, actions }.all_actions())
   twice = state_after(History { log: log.reversed() + log, actions }.all_actions())
   for request in ["ACTIVITIES", "VARIATIONS 2", "WORKFLOW", "DURATIONS", "DELAYS 2", "HANDOFFS 1"] {

@@ -3,7 +3,7 @@ import time
 import ./folding { Percent }
 import ./names { Name }
 import ./rejection { Rejection }
-import ./roles { Role }
+import ./roles { Role, Topic }
 import ./timeline { Event, Work }
 
 const default_limit = 10
@@ -12,7 +12,7 @@ const default_threshold: Percent = 2
 pub data CaseEvent { case: Name, event: Event }
 
 pub type Request = event(CaseEvent) | command(Command) | query(Query) | invalid(Rejection)
-pub type Command = mark(activity: Name, role: Role) | forget(case: Name)
+pub type Command = mark(activity: Name, role: Role, topic: Topic) | forget(case: Name)
 
 pub type Query =
   | activities
@@ -33,7 +33,8 @@ fn parse_words(words: [Str]) -> Request {
       work = Work { activity: parse_name(activity), office: parse_name(office) }
       :event(CaseEvent { case: parse_name(case), event: Event { at: parse_time(at), work } })
     }
-    ["MARK", activity, role] => :command(:mark(parse_name(activity), parse_role(role)))
+    ["MARK", activity, role] => :command(:mark(parse_name(activity), parse_role(role), none))
+    ["MARK", activity, role, topic] => :command(parse_mark_with_topic(activity, role, topic))
     ["FORGET", case] => :command(:forget(parse_name(case)))
     ["ACTIVITIES"] => :query(:activities)
     ["CASE", case] => :query(:case(parse_name(case)))
@@ -54,6 +55,12 @@ fn parse_words(words: [Str]) -> Request {
 fn is_command(word: Str) -> Bool {
   word is "EVENT" | "MARK" | "FORGET" | "ACTIVITIES" | "CASE" | "VARIATIONS" | "WORKFLOW"
     | "DURATIONS" | "DELAYS" | "HANDOFFS"
+}
+
+fn parse_mark_with_topic(activity: Str, role_word: Str, topic_word: Str) -> Command {
+  (name, role, topic) = (parse_name(activity), parse_role(role_word), parse_name(topic_word))
+  if role is not :asks | :answers { fail Rejection.bad_topic }
+  :mark(name, role, topic)
 }
 
 fn parse_name(word: Str) -> Name { names.parse(word) else fail Rejection.bad_name }

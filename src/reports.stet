@@ -28,7 +28,9 @@ pub fn run(state: State, query: Query, now: Moment) -> List<Text> {
 
 fn list_activities(state: State) -> List<Text> {
   state.activities.all().map(row => {
-    "activity name={row.key()} role={row.value().role.name} events={row.value().events}"
+    activity = row.value()
+    line = "activity name={row.key()} role={activity.role.name} events={activity.events}"
+    if activity.topic is some(topic) { "{line} topic={topic}" } else { line }
   })
 }
 

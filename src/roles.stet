@@ -9,6 +9,9 @@ pub type Role =
   | answers  // The applicant answers, or the agency stops waiting for that.
   | closes   // A case ends with this.
 
+// What a request asks for, or an answer supplies. It's none if staff haven't said.
+pub type Topic = Name?
+
 pub data Roles { marked: Map<Name, Role> = Map() }
 
 pub fn Roles.of(self, activity: Name) -> Role { @marked.get(activity) else :work }

@@ -3,7 +3,7 @@ import server/saved_state
 import server/store
 import ./names { Name }
 import ./rejection { Rejection }
-import ./roles { Role, Roles }
+import ./roles { Role, Roles, Topic }
 import ./timeline { Event, Timeline }
 
 // How far a sender's clock may be ahead of ours. Anything later hasn't happened yet.
@@ -20,7 +20,7 @@ const max_case_events = 1_000
 const max_tied_events = 50
 
 // An activity is listed while it has events or a mark.
-pub data Activity { role: Role = :work, events: Int = 0 }
+pub data Activity { role: Role = :work, events: Int = 0, topic: Topic = none }
 
 pub type State {
   pub readonly cases: store.Table<Name, Timeline> = store.Table(),
@@ -176,15 +176,19 @@ pub fn State.forget(edit self, case: Name) {
   @event_count -= timeline.event_count()
 }
 
-pub fn State.mark(edit self, name: Name, role: Role) {
+pub fn State.mark(edit self, name: Name, role: Role, topic: Topic = none) {
   claim succeeds == ((old @activities).has(name) or (old @activities).size() < 1_000)
   claim identical(@cases, old @cases)
   claim every other: Name {
     @mark_of(other) == if succeeds and other == name { role } else { (old self).mark_of(other) }
   }
 
+  claim every other: Name {
+    @topic_of(other) == if succeeds and other == name { topic } else { (old self).topic_of(other) }
+  }
+
   @check_room_for_activity(name)
-  @change_activity(name, activity => { activity.role = role })
+  @change_activity(name, activity => { activity = Activity { ..activity, role, topic } })
 }
 
 pub fn State.roles(self) -> Roles {
@@ -194,9 +198,12 @@ pub fn State.roles(self) -> Roles {
 }
 
 spec fn State.mark_of(self, name: Name) -> Role { @activities.row(name)?.role else :work }
+spec fn State.topic_of(self, name: Name) -> Topic { (try @activities.row(name)).topic }
 
 spec fn State.has_same_marks(self, other: State) -> Bool {
-  every name: Name { @mark_of(name) == other.mark_of(name) }
+  every name: Name {
+    @mark_of(name) == other.mark_of(name) and @topic_of(name) == other.topic_of(name)
+  }
 }
 
 fn State.check_room_for_activity(self, name: Name) {

@@ -31,6 +31,7 @@ test "there's room for 1,000 activities, and forgetting a case frees its own" {
 
   expect state.record("1", event_at(1), now) fails Rejection.many_activities
   expect state.mark("check", :opens) fails Rejection.many_activities
+  expect state.mark("check", :asks, "income") fails Rejection.many_activities
   expect state.record("1", event_at(1, "step-0"), now) == :new
 
   state.forget("2")
