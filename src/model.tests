@@ -94,12 +94,12 @@ fn agency_after(actions: [Action]) -> Agency {
   agency
 }
 
-data Case { number: CaseNumber, events: List<Sent>, marks: List<Mark> }
+data Case { number: CaseNumber, events: List<Sent>, marks: List<Mark>, topics: List<Subject?> }
 
 // The cases, in alphabetical order of their numbers. Whatever ranks equally stays in this order.
 fn Agency.cases(self) -> List<Case> {
   by_number = @events.group_by(sent => sent.case)
-  cases = by_number.map((number, events) => Case { number, events, marks: @marks })
+  cases = by_number.map((number, events) => Case { number, events, marks: @marks, topics: @topics })
   cases.sorted_by(case => "{case.number}")
 }
 
@@ -185,11 +185,32 @@ fn Case.party_after(self, day: Int) -> Str {
     return if @marks_on(day).all(mark => mark is :closes) { "nobody" } else { "unknown" }
   }
 
-  so_far = @days().filter(each => each <= day)
-  asked = so_far.filter(each => @marks_on(each).has(:asks)).max() else return "agency"
-  settled =
-    so_far.filter(each => @marks_on(each).any(mark => mark is :answers | :closes)).max() else -1
-  if asked > settled { "applicant" } else if asked == settled { "unknown" } else { "agency" }
+  if @requests().any(request => @is_out(request, day)) { return "applicant" }
+  if @requests().any(request => @is_unsettled(request, day)) { "unknown" } else { "agency" }
+}
+
+fn Case.mark_of(self, sent: Sent) -> Mark { @marks[Int(sent.activity)] }
+fn Case.topic_of(self, sent: Sent) -> Str { @topics[Int(sent.activity)]?.name else "*" }
+fn Case.requests(self) -> List<Sent> { @events.filter(sent => @mark_of(sent) is :asks) }
+
+fn Case.would_settle(self, sent: Sent, request: Sent) -> Bool {
+  (given, wanted) = (@topic_of(sent), @topic_of(request))
+  is_about_another = given != "*" and wanted != "*" and given != wanted
+  @mark_of(sent) is :closes or (@mark_of(sent) is :answers and not is_about_another)
+}
+
+fn Case.is_in_doubt(self, request: Sent) -> Bool {
+  @events.any(sent => sent.day == request.day and @would_settle(sent, request))
+}
+
+// Whether the request is out or in doubt after that day.
+fn Case.is_unsettled(self, request: Sent, day: Int) -> Bool {
+  request.day <= day
+    and not @events.any(sent => request.day < sent.day <= day and @would_settle(sent, request))
+}
+
+fn Case.is_out(self, request: Sent, day: Int) -> Bool {
+  @is_unsettled(request, day) and not @is_in_doubt(request)
 }
 
 fn has_rare_link(case: Case, cases: [Case], percent: Int) -> Bool {
@@ -481,6 +502,37 @@ test "every report matches the model, in a busy agency" {
 
 test "every report matches the model, in a busy agency that has marked no opening" {
   expect_same_reports(without_openings(busy_history(seed: each(0..60))))
+}
+
+// Marks that make most activities requests or answers, about few enough topics that they often fit.
+fn topic_marks(seed: Int) -> List<Action> {
+  var rng = random.new(seed)
+  marks: [Mark] = [:asks, :asks, :answers, :answers, :closes, :asks, :answers, :work]
+  Activity.all.map(activity => {
+    mark = marks[if rng.below(3) > 0 { Int(activity) } else { rng.below(marks.size) }]
+    topic = if mark is :asks | :answers { Subject.all.get(rng.below(3 + seed % 2)) } else { none }
+    Action.mark(activity, mark, topic)
+  })
+}
+
+test "every report matches the model, in a busy agency that has marked topics" {
+  seed = each(0..120)
+  expect_same_reports(busy_history(seed) + topic_marks(seed))
+}
+
+test "topics change no old report but ACTIVITIES, DELAYS and HANDOFFS" {
+  seed = each(0..30)
+  plain = topic_marks(seed).map(action => if action is :mark(activity, mark, _) {
+    Action.mark(activity, mark, none)
+  } else {
+    action
+  })
+
+  with_topics = state_after(busy_history(seed) + topic_marks(seed))
+  without = state_after(busy_history(seed) + plain)
+  for request in ["VARIATIONS 100", "WORKFLOW 0", "DURATIONS"] {
+    expect report(with_topics, request) == report(without, request)
+  }
 }
 
 // Compares WORKFLOW with what it would be if the server had never had the cases with no opening.

@@ -1,4 +1,4 @@
-import ./samples { state_of }
+import ./samples { state_of, state_with_topics }
 
 // Returns the report for a request.
 fn ask(state: State, line: Str) -> Text {
@@ -339,4 +339,41 @@ test "ten of each are listed unless the request says how many" {
     expect ask(state, request) == ask(state, "{request} 10")
     expect ask(state, request) != ask(state, "{request} 11")
   }
+}
+
+test "the first of two answers doesn't end the applicant's wait" {
+  state =
+    state_with_topics(["søknad 1, be_lege 2, be_inntekt 3, inntekt_inn 6, lege_inn 22, vedtak 25"])
+  delays = ask(state, "DELAYS").lines()
+  expect delays.has("waited on=applicant cases=1 waits=3 time=20d mean=6d16h")
+  expect delays.has(
+    "delay from=inntekt_inn to=lege_inn on=applicant cases=1 waits=1 time=16d mean=16d"
+  )
+  expect ask(state, "HANDOFFS").lines().has("within_office cases=1 waits=2 time=4d mean=2d")
+}
+
+test "an answer that ties with a request about something else leaves no doubt" {
+  var state = state_with_topics(["søknad 1, be_inntekt 2, inntekt_inn+be_lege 5, vedtak 10"])
+  expect ask(state, "DELAYS").lines().has("waited on=applicant cases=1 waits=2 time=8d mean=4d")
+  expect not ask(state, "DELAYS").contains("unknown")
+
+  _ = state.record("1", samples.dated_events("lege_inn 9")[0], samples.now)
+  expect ask(state, "DELAYS").lines().has("waited on=applicant cases=1 waits=2 time=7d mean=3d12h")
+}
+
+test "a request that's in doubt makes a wait unknown only while no other is out" {
+  state = state_with_topics([
+    "søknad 1, be_lege 2, be_inntekt+inntekt_inn 4, lege_inn 8, vedtak 13",
+    "søknad 1, be_lege 2, lege_inn+vedtak 3",
+  ])
+  delays = ask(state, "DELAYS").lines()
+  expect delays.has("waited on=applicant cases=2 waits=3 time=7d mean=2d8h")
+  expect delays.has("waited on=unknown cases=1 waits=1 time=5d mean=5d")
+}
+
+test "a reminder that ties with its answer is in doubt" {
+  state = state_with_topics([
+    "søknad 1, be_lege 2, purr_lege+lege_inn 5, be_lege 7, lege_inn 11, be_lege 12, lege_inn 13, vedtak 14",
+  ])
+  expect ask(state, "DELAYS").lines().has("waited on=unknown cases=1 waits=1 time=2d mean=2d")
 }

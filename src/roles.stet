@@ -12,9 +12,10 @@ pub type Role =
 // What a request asks for, or an answer supplies. It's none if staff haven't said.
 pub type Topic = Name?
 
-pub data Roles { marked: Map<Name, Role> = Map() }
+pub data Roles { marked: Map<Name, Role> = Map(), topics: Map<Name, Name> = Map() }
 
 pub fn Roles.of(self, activity: Name) -> Role { @marked.get(activity) else :work }
+pub fn Roles.topic_of(self, activity: Name) -> Topic { @topics.get(activity) }
 
 pub fn Roles.is_used(self, role: Role) -> Bool {
   claim role is :work or result == any name: Name { @of(name) == role }

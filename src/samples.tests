@@ -1,6 +1,6 @@
 // Builds cases for tests, in a short notation.
 import ./names { Name }
-import ./roles { Role, Roles }
+import ./roles { Role, Roles, Topic }
 import ./state { State }
 import ./timeline { Event, Timeline, Work }
 
@@ -15,6 +15,41 @@ pub const marks: List<(Name, Role)> = [
 ]
 
 pub fn usual_roles() -> Roles { Roles { marked: Map.of_pairs(marks) } }
+
+pub const topic_marks: List<(Name, Role, Topic)> = [
+  ("søknad", :opens, none),
+  ("vedtak", :closes, none),
+  ("be_lege", :asks, "lege"),
+  ("purr_lege", :asks, "lege"),
+  ("lege_inn", :answers, "lege"),
+  ("be_inntekt", :asks, "inntekt"),
+  ("inntekt_inn", :answers, "inntekt"),
+]
+
+// Reads a case such as "søknad 1, be_lege+be_inntekt 2", whose numbers are days of January 2026.
+pub fn dated_events(case: Str) -> List<Event> {
+  var events = List<Event>()
+  for stage in case.split(',') {
+    [activities, day] = stage.words().list() else panic("that isn't a stage")
+    at = first_day + ((day.to_int() else panic("that isn't a day")) - 1) * 24h
+    for activity in activities.split('+') {
+      events.push(Event { at, work: Work { activity, office: "oslo" } })
+    }
+  }
+
+  events
+}
+
+// Returns a State with the marks that have topics, and these cases, numbered from 1.
+pub fn state_with_topics(cases: [Str]) -> State {
+  var state = State.new()
+  for (activity, role, topic) in topic_marks { state.mark(activity, role, topic) }
+  for i, case in cases {
+    for event in dated_events(case) { _ = state.record("{i + 1}", event, now) }
+  }
+
+  state
+}
 
 // Reads a story such as "receive check+ask@bodø - answer", in which each word is one day. `+` joins
 // events with the same timestamp, `-` is a day with none, and the office is oslo unless `@` says.

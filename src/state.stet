@@ -193,8 +193,13 @@ pub fn State.mark(edit self, name: Name, role: Role, topic: Topic = none) {
 
 pub fn State.roles(self) -> Roles {
   claim every name: Name { result.of(name) == @mark_of(name) }
+  claim every name: Name { result.topic_of(name) == @topic_of(name) }
 
-  Roles { marked: Map.of(@activities.all().to_list(), ((name, activity)) => (name, activity.role)) }
+  all = @activities.all().to_list()
+  Roles {
+    marked: Map.of(all, ((name, activity)) => (name, activity.role)),
+    topics: Map.of_pairs(all.filter_map(((name, activity)) => (name, try activity.topic))),
+  }
 }
 
 spec fn State.mark_of(self, name: Name) -> Role { @activities.row(name)?.role else :work }

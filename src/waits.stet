@@ -1,5 +1,7 @@
 // Splits a case's time into waits, and says whose each one is.
-import ./roles { Roles }
+import ./names { Name }
+import ./requests { Outstanding, is_out, is_unsettled }
+import ./roles { Roles, Topic }
 import ./status
 import ./timeline { Tick, Timeline }
 
@@ -60,14 +62,14 @@ pub fn of(timeline: Timeline, roles: Roles, now: Moment) -> List<Wait> {
 fn parties_of(timeline: Timeline, roles: Roles) -> List<Party> {
   claim result.size == timeline.ticks.size
   claim every i in 0..result.size {
-    (result[i] is :applicant) == is_unanswered(timeline.ticks, roles, i)
+    (result[i] is :applicant) == any topic: Topic { is_out(timeline.ticks, roles, topic, i) }
   }
 
   // The agency is blamed for all of the time, and only the time, in which the case was surely open
   // and no request can still have been with the applicant.
   claim every i in 0..result.size {
     (result[i] is :agency)
-      == (is_all_settled(timeline.ticks, roles, i)
+      == ((every topic: Topic { not is_unsettled(timeline.ticks, roles, topic, i) })
         and timeline.ticks[i].work.all(work => roles.of(work.activity) is not :closes))
   }
 
@@ -76,37 +78,38 @@ fn parties_of(timeline: Timeline, roles: Roles) -> List<Party> {
     (result[i] is :nobody) == timeline.ticks[i].work.all(work => roles.of(work.activity) is :closes)
   }
 
-  var parties = List<Party>(), turn = Party.agency
-  for at, tick in timeline.ticks {
-    invariant parties.size == at
-    invariant every i in 0..at {
-      (parties[i] is :applicant) == is_unanswered(timeline.ticks, roles, i)
-    }
-
-    invariant turn is not :nobody
-    invariant (turn is :applicant) == is_unanswered(timeline.ticks, roles, at - 1)
-    invariant (turn is :agency) == is_all_settled(timeline.ticks, roles, at - 1)
-
-    is_asked = roles.any_has(tick, :asks)
-    is_closing = roles.any_has(tick, :closes)
-    turn = next_turn(turn, is_asked, is_settled: is_closing or roles.any_has(tick, :answers))
-
-    // A tick is never empty, so one that only closes the case has a closing.
-    prove if roles.all_have(tick, :closes) { roles.of(tick.work[0].activity) is :closes }
-    prove if roles.all_have(tick, :closes) { is_closing }
+  var parties = List<Party>(), outstanding = Outstanding {}
+  for tick in timeline.ticks {
+    exchange = requests.exchange_at(tick, roles)
+    outstanding.apply(exchange)
     parties.push(
-      if roles.all_have(tick, :closes) { :nobody } else if is_closing { :unknown } else { turn }
+      if exchange.is_closing {
+        if roles.all_have(tick, :closes) { :nobody } else { :unknown }
+      } else {
+        party_with(outstanding)
+      }
     )
   }
 
   parties
 }
 
-table next_turn(turn: Party, is_asked: Bool, is_settled: Bool) -> Party {
-  _ | true  | true  => :unknown
-  _ | true  | false => :applicant
-  _ | false | true  => :agency
-  _ | false | false => turn
+fn party_with(outstanding: Outstanding) -> Party {
+  if not outstanding.out.is_empty() { return :applicant }
+  if outstanding.unsettled.is_empty() { :agency } else { :unknown }
+}
+
+// While no activity has a topic, any answer settles every earlier request.
+pub proof fn topics_are_optional(timeline: Timeline, roles: Roles, i: Int) {
+  require 0 <= i < timeline.ticks.size
+  require every name: Name { roles.topic_of(name) is none }
+
+  spec party = parties_of(timeline, roles)[i]
+
+  claim (party is :applicant) == is_unanswered(timeline.ticks, roles, i)
+  claim (party is :agency)
+    == (is_all_settled(timeline.ticks, roles, i)
+      and timeline.ticks[i].work.all(work => roles.of(work.activity) is not :closes))
 }
 
 // The applicant was asked for something, and from that timestamp through the tick `latest` there's
