@@ -326,7 +326,11 @@ fn seconds_text(seconds: Int) -> Text {
 fn days_text(days: Int) -> Text { seconds_text(days * 86_400) }
 
 fn spread_line(status: Str, times: [Int], suffix: Str) -> Text {
-  var line = "{status} cases={times.size}"
+  with_spread("{status} cases={times.size}", times, suffix)
+}
+
+fn with_spread(start: Str, times: [Int], suffix: Str) -> Text {
+  var line = "{start}"
   for (key, percent) in [("shortest", 0), ("median", 50), ("p90", 90), ("longest", 100)] {
     enough = times.filter(time => times.count(other => other <= time) * 100 >= percent * times.size)
     if enough.min() is some(days) { line.add(" {key}{suffix}={days_text(days)}") }
@@ -422,12 +426,77 @@ fn handoffs_of(cases: [Case], limit: Int) -> List<Text> {
   ranking_of(cases, ["between_offices", "office_unknown", "within_office"], ["handoff"], limit)
 }
 
+fn Case.requests_for(self, topic: Str) -> List<Sent> {
+  @requests().filter(request => @topic_of(request) == topic)
+}
+
+// How each of the topic's rounds went, and its days.
+fn Case.rounds_of(self, topic: Str) -> List<(Text, Int)> {
+  requests = @requests_for(topic)
+  runs = @days().split_where(day => not requests.any(request => @is_unsettled(request, day)))
+  runs.filter(days => days.size > 0).map(days => {
+    own = requests.filter(request => days.has(request.day))
+    end = @days().filter(day => days.all(earlier => earlier < day)).min()
+    enders = @events.filter(sent => end == Int(sent.day) and @would_settle(sent, own[0]))
+    is_answered = enders.any(sent => @mark_of(sent) is :answers)
+    is_closed = enders.any(sent => @mark_of(sent) is :closes)
+    length = (end else today) - days[0]
+    if own.any(request => @is_in_doubt(request)) or (is_answered and is_closed) {
+      return ("unclear", length)
+    }
+
+    (if is_answered { "answered" } else if is_closed { "closed" } else { "waiting" }, length)
+  })
+}
+
+fn Agency.topic_names(self) -> List<Text> {
+  var names = List<Text>()
+  if Activity.all.any(
+    activity => @marks[Int(activity)] is :asks and @topics[Int(activity)] is none
+  ) {
+    names.push("*")
+  }
+
+  for subject in Subject.all {
+    if @topics.has(subject) { names.push(subject.name) }
+  }
+
+  names
+}
+
+fn days_with(outcome: Str, rounds: [(Text, Int)]) -> List<Int> {
+  rounds.filter(round => round.0 == outcome).map(round => round.1)
+}
+
+fn requests_of(cases: [Case], topics: [Text]) -> List<Text> {
+  asked = cases.count(case => case.requests().size > 0)
+  var lines: List<Text> = ["cases total={cases.size} asked={asked}"]
+  for topic in topics {
+    rounds = cases.flat_map(case => case.rounds_of(topic))
+    counts = ["answered", "closed", "waiting", "unclear"].map(outcome => {
+      "{outcome}={days_with(outcome, rounds).size}"
+    })
+
+    asked_for_it = cases.count(case => case.requests_for(topic).size > 0)
+    lines.push("topic name={topic} cases={asked_for_it} {counts.join(" ")}")
+    for (outcome, suffix) in [("answered", ""), ("waiting", "_so_far")] {
+      times = days_with(outcome, rounds)
+      if times.size > 0 {
+        lines.push(with_spread("{outcome} topic={topic}", times, suffix))
+      }
+    }
+  }
+
+  lines
+}
+
 // Requests for every report, each with the lines that it should give.
 fn Agency.reports(self) -> List<(Text, List<Text>)> {
   cases = @cases()
   var all: List<(Text, List<Text>)> = [
     ("ACTIVITIES", @activity_lines()),
     ("DURATIONS", durations_of(cases)),
+    ("REQUESTS", requests_of(cases, @topic_names())),
   ]
   for case in cases { all.push(("CASE {case.number}", case.lines())) }
   for percent in [0, 30, 50] {
@@ -561,7 +630,9 @@ test "no report depends on the order that events arrive in, or on repeats" (log:
   actions: List<Action> = [:mark(:receive, each(Mark.opens, Mark.work), none)]
   once = state_after(History { log, actions }.all_actions())
   twice = state_after(History { log: log.reversed() + log, actions }.all_actions())
-  for request in ["ACTIVITIES", "VARIATIONS 2", "WORKFLOW", "DURATIONS", "DELAYS 2", "HANDOFFS 1"] {
+  for request in [
+    "ACTIVITIES", "VARIATIONS 2", "WORKFLOW", "DURATIONS", "DELAYS 2", "HANDOFFS 1", "REQUESTS",
+  ] {
     expect report(once, request) == report(twice, request)
   }
 }

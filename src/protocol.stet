@@ -22,6 +22,7 @@ pub type Query =
   | durations
   | delays(limit: Size)
   | handoffs(limit: Size)
+  | requests
 
 pub fn parse(line: [u8]) -> Request {
   parse_words(line.utf8_lossy().words().list()) catch reason { :invalid(reason) }
@@ -47,6 +48,7 @@ fn parse_words(words: [Str]) -> Request {
     ["DELAYS", limit] => :query(:delays(parse_limit(limit)))
     ["HANDOFFS"] => :query(:handoffs(default_limit))
     ["HANDOFFS", limit] => :query(:handoffs(parse_limit(limit)))
+    ["REQUESTS"] => :query(:requests)
     [word, ..] if is_command(word) => fail Rejection.arguments
     else => fail Rejection.unknown
   }
@@ -54,7 +56,7 @@ fn parse_words(words: [Str]) -> Request {
 
 fn is_command(word: Str) -> Bool {
   word is "EVENT" | "MARK" | "FORGET" | "ACTIVITIES" | "CASE" | "VARIATIONS" | "WORKFLOW"
-    | "DURATIONS" | "DELAYS" | "HANDOFFS"
+    | "DURATIONS" | "DELAYS" | "HANDOFFS" | "REQUESTS"
 }
 
 fn parse_mark_with_topic(activity: Str, role_word: Str, topic_word: Str) -> Command {

@@ -10,6 +10,7 @@ import ./rankings { Coverage, Total }
 import ./rejection { Rejection }
 import ./routes { Stage }
 import ./state { State }
+import ./topics { Tally }
 import ./variations { Variation }
 import ./waits { Party, Wait }
 import ./workflow { Relation, Step }
@@ -23,6 +24,7 @@ pub fn run(state: State, query: Query, now: Moment) -> List<Text> {
     :durations => show_durations(state, now)
     :delays(limit) => list_delays(state, now, limit)
     :handoffs(limit) => list_handoffs(state, now, limit)
+    :requests => list_requests(state, now)
   }
 }
 
@@ -116,18 +118,23 @@ fn show_durations(state: State, now: Moment) -> List<Text> {
 }
 
 fn spread_line(kind: Str, times: [Duration], key_suffix: Str) -> Text {
-  var line = "{kind} cases={times.size}"
-  spread = durations.spread_of(times) else return line
+  "{kind} cases={times.size}{spread_fields(times, key_suffix)}"
+}
+
+// Each field begins with a space, and there are none if there are no times.
+fn spread_fields(times: [Duration], key_suffix: Str) -> Text {
+  spread = durations.spread_of(times) else return ""
+  var fields = ""
   for (key, time) in [
     ("shortest", spread.shortest),
     ("median", spread.median),
     ("p90", spread.p90),
     ("longest", spread.longest),
   ] {
-    line.add(" {key}{key_suffix}={elapsed.of(time).text()}")
+    fields.add(" {key}{key_suffix}={elapsed.of(time).text()}")
   }
 
-  line
+  fields
 }
 
 // Where in the workflow a wait was. One that's still going on has no `to`.
@@ -177,6 +184,31 @@ fn list_handoffs(state: State, now: Moment, limit: Size) -> List<Text> {
 
   for (handoff, total) in ranking.shown {
     lines.push("handoff from={handoff.from} to={handoff.to} {total_fields(total)}")
+  }
+
+  lines
+}
+
+fn list_requests(state: State, now: Moment) -> List<Text> {
+  tallies = topics.measure(state, now)
+  var lines: List<Text> = ["cases total={state.cases.size()} asked={tallies.asked}"]
+  for topic in state.roles().all_topics() {
+    lines += tally_lines(topic else "*", tallies.by_topic.get(topic) else Tally {})
+  }
+
+  lines
+}
+
+fn tally_lines(topic: Str, tally: Tally) -> List<Text> {
+  Tally { cases, answered, waiting, closed, unclear } = tally
+  counts = "answered={answered.size} closed={closed} waiting={waiting.size} unclear={unclear}"
+  var lines: List<Text> = ["topic name={topic} cases={cases} {counts}"]
+  if not answered.is_empty() {
+    lines.push("answered topic={topic}{spread_fields(answered, "")}")
+  }
+
+  if not waiting.is_empty() {
+    lines.push("waiting topic={topic}{spread_fields(waiting, "_so_far")}")
   }
 
   lines

@@ -23,6 +23,13 @@ pub fn Roles.is_used(self, role: Role) -> Bool {
   @marked.any((_, marked) => marked == role)
 }
 
+// Each topic that's marked, in alphabetical order, after none if any activity asks without one.
+pub fn Roles.all_topics(self) -> List<Topic> {
+  named = Set.of(@topics.values()).keys().sorted().map(name => some(name))
+  has_unnamed = @marked.any((activity, role) => role is :asks and not @topics.has(activity))
+  if has_unnamed { [none] + named } else { named }
+}
+
 pub fn Roles.any_has(self, tick: Tick, role: Role) -> Bool {
   tick.work.any(work => @of(work.activity) == role)
 }

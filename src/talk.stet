@@ -71,7 +71,8 @@ fn answer(query: Query) -> Text {
   reply = match query {
     :activities | :case(_) => compute_reply(query)
     :workflow(_) => reply_in_turn("workflows", query)
-    :variations(_) | :durations | :delays(_) | :handoffs(_) => reply_in_turn("reports", query)
+    :variations(_) | :durations | :delays(_) | :handoffs(_) | :requests =>
+      reply_in_turn("reports", query)
   }
 
   reply else "{Rejection.busy.reply()}\n"

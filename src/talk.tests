@@ -24,6 +24,8 @@ fn ask_behind(line: Str, time: Duration, query: Query) -> (Text, Duration) {
 test "a report waits for its turn, and is told to try later after two minutes" {
   expect ask_behind("reports", 1m, :durations) == ("OK 4", 1m - 1ms)
   expect ask_behind("reports", 1h, :durations) == ("ERR busy try again later", 2m)
+  expect ask_behind("reports", 1m, :requests) == ("OK 1", 1m - 1ms)
+  expect ask_behind("workflows", 1h, :requests) == ("OK 1", 0s)
   expect ask_behind("workflows", 1h, :workflow(2)) == ("ERR busy try again later", 2m)
   expect ask_behind("workflows", 1h, :durations) == ("OK 4", 0s)
   expect ask_behind("reports", 1h, :workflow(2)) == ("OK 1", 0s)
