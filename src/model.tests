@@ -213,6 +213,18 @@ fn Case.is_out(self, request: Sent, day: Int) -> Bool {
   @is_unsettled(request, day) and not @is_in_doubt(request)
 }
 
+fn Case.holdup_after(self, day: Int) -> Text {
+  unsettled = @requests().filter(request => @is_unsettled(request, day))
+  for request in unsettled {
+    topic = @topic_of(request)
+    if @is_out(request, day) and unsettled.all(other => @topic_of(other) == topic) {
+      return "alone topic={topic}"
+    }
+  }
+
+  "shared"
+}
+
 fn has_rare_link(case: Case, cases: [Case], percent: Int) -> Bool {
   Activity.all.any(a => {
     starters = cases.count(other => other.did(a, other.first_day()))
@@ -353,7 +365,7 @@ fn durations_of(cases: [Case]) -> List<Text> {
 // A wait, as the start of a line that counts it.
 data Counted { line: Text, days: Int }
 
-// Each of a case's waits, once for each line of DELAYS and HANDOFFS that counts it.
+// Each of a case's waits, once for each line of DELAYS, HANDOFFS and REQUESTS that counts it.
 fn Case.waits(self) -> List<Counted> {
   var found = List<Counted>()
   for (before, after) in @gaps() {
@@ -363,6 +375,7 @@ fn Case.waits(self) -> List<Counted> {
       lines.push("delay from={@stage(before)} to={@stage(after)} on={party}")
     }
 
+    if party == "applicant" { lines.push(@holdup_after(before)) }
     if party == "agency" {
       match (@offices_on(before), @offices_on(after)) {
         ([from], [to]) if from == to => lines.push("within_office")
@@ -485,9 +498,19 @@ fn requests_of(cases: [Case], topics: [Text]) -> List<Text> {
         lines.push(with_spread("{outcome} topic={topic}", times, suffix))
       }
     }
+
+    lines += holdup_line("alone topic={topic}", cases)
   }
 
-  lines
+  lines + holdup_line("shared", cases)
+}
+
+fn holdup_line(line: Str, cases: [Case]) -> List<Text> {
+  waits = cases.map(case => case.waits().filter(wait => wait.line == line))
+  (count, days) = (waits.sum(own => own.size), waits.sum(own => own.sum(wait => wait.days)))
+  if count == 0 { return [] }
+  times = "time={days_text(days)} mean={seconds_text(days * 86_400 / count)}"
+  ["{line} cases={waits.count(own => own.size > 0)} waits={count} {times}"]
 }
 
 // Requests for every report, each with the lines that it should give.
@@ -587,6 +610,23 @@ fn topic_marks(seed: Int) -> List<Action> {
 test "every report matches the model, in a busy agency that has marked topics" {
   seed = each(0..120)
   expect_same_reports(busy_history(seed) + topic_marks(seed))
+}
+
+// Adds up a field, such as `waits=`, of the lines that begin in one of these ways.
+fn sum_of(field: Str, lines: [Text], starts: [Str]) -> Int {
+  words = lines.filter(line => starts.any(start => line.starts_with(start))).join(" ")
+  words.words().filter_map(word => word.strip_prefix(field)).sum(value => {
+    value.trim_suffix("d").to_int() else panic("that isn't a number")
+  })
+}
+
+test "the alone and shared lines add up to the applicants' finished waits in DELAYS" {
+  seed = each(0..120)
+  state = state_after(busy_history(seed) + topic_marks(seed))
+  for field in ["waits=", "time="] {
+    expect sum_of(field, report(state, "REQUESTS"), ["alone ", "shared "])
+      == sum_of(field, report(state, "DELAYS"), ["waited on=applicant "])
+  }
 }
 
 test "topics change no old report but ACTIVITIES, DELAYS and HANDOFFS" {

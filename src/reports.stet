@@ -191,11 +191,17 @@ fn list_handoffs(state: State, now: Moment, limit: Size) -> List<Text> {
 
 fn list_requests(state: State, now: Moment) -> List<Text> {
   tallies = topics.measure(state, now)
+  holdups = rankings.add_up(state, now, waits.finished_holdup)
   var lines: List<Text> = ["cases total={state.cases.size()} asked={tallies.asked}"]
   for topic in state.roles().all_topics() {
-    lines += tally_lines(topic else "*", tallies.by_topic.get(topic) else Tally {})
+    name = topic else "*"
+    lines += tally_lines(name, tallies.by_topic.get(topic) else Tally {})
+    if holdups.get(:alone(topic)) is some(total) {
+      lines.push("alone topic={name} {total_fields(total)}")
+    }
   }
 
+  if holdups.get(:shared) is some(total) { lines.push("shared {total_fields(total)}") }
   lines
 }
 

@@ -70,6 +70,15 @@ pub fn Outstanding.apply(edit self, exchange: Exchange) {
   }
 }
 
+// What the applicant's time was spent on: one topic, or several that were out or in doubt.
+pub type Holdup = alone(Topic) | shared
+
+// Returns none unless a request is out.
+pub fn Outstanding.holdup(self) -> Holdup? {
+  if @out.is_empty() { return none }
+  if @unsettled.size == 1 { :alone(@unsettled.key_at(0)) } else { :shared }
+}
+
 pub spec fn asks_for(tick: Tick, roles: Roles, topic: Topic) -> Bool {
   any work in tick.work {
     roles.of(work.activity) is :asks and roles.topic_of(work.activity) == topic

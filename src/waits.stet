@@ -1,6 +1,6 @@
 // Splits a case's time into waits, and says whose each one is.
 import ./names { Name }
-import ./requests { Outstanding, is_out, is_unsettled }
+import ./requests { Holdup, Outstanding, is_out, is_unsettled }
 import ./roles { Roles, Topic }
 import ./status
 import ./timeline { Tick, Timeline }
@@ -12,7 +12,8 @@ pub type Party =
   | nobody   // The case was closed, though it was reopened later.
 
 // The time from one tick to the next. An open case's last wait is still going on, and has no `to`.
-pub data Wait { from: read Tick, to: read Tick?, party: Party, length: Duration }
+// Only the applicant's waits have a holdup.
+pub data Wait { from: read Tick, to: read Tick?, party: Party, holdup: Holdup?, length: Duration }
 
 pub fn of(timeline: Timeline, roles: Roles, now: Moment) -> List<Wait> {
   spec end = if status.of(timeline, roles) is :open {
@@ -25,7 +26,9 @@ pub fn of(timeline: Timeline, roles: Roles, now: Moment) -> List<Wait> {
   claim result.sum(wait => wait.length.micros()) == end.micros() - timeline.first().at.micros()
   claim every wait in result { wait.length >= 0s }
   claim every i in 0..result.size {
-    result[i].from == timeline.ticks[i] and result[i].party == parties_of(timeline, roles)[i]
+    result[i].from == timeline.ticks[i]
+      and result[i].party == turns_of(timeline, roles)[i].party
+      and result[i].holdup == turns_of(timeline, roles)[i].holdup
   }
 
   // There's one wait from each timestamp to the next, and only an open case has one that goes on.
@@ -41,57 +44,71 @@ pub fn of(timeline: Timeline, roles: Roles, now: Moment) -> List<Wait> {
   }
 
   ticks = timeline.ticks
-  parties = parties_of(timeline, roles)
+  turns = turns_of(timeline, roles)
   var waits = List<Wait>()
   for i in 0..ticks.size - 1 {
     invariant waits.sum(wait => wait.length.micros()) == ticks[i].at.micros() - ticks[0].at.micros()
 
     length = ticks[i + 1].at - ticks[i].at
-    waits.push(Wait { from: ticks[i], to: ticks[i + 1], party: parties[i], length })
+    Turn { party, holdup } = turns[i]
+    waits.push(Wait { from: ticks[i], to: ticks[i + 1], party, holdup, length })
   }
 
   if status.of(timeline, roles) is :open {
     length = timeline.open_until(now) - timeline.last().at
-    waits.push(Wait { from: timeline.last(), to: none, party: parties[ticks.size - 1], length })
+    Turn { party, holdup } = turns[ticks.size - 1]
+    waits.push(Wait { from: timeline.last(), to: none, party, holdup, length })
   }
 
   waits
 }
 
+// Returns the line of REQUESTS that the wait is counted in, if any.
+pub fn finished_holdup(wait: Wait) -> Holdup? {
+  if wait.to is none { none } else { wait.holdup }
+}
+
+data Turn { party: Party, holdup: Holdup? }
+
 // Returns who has the next move after each tick.
-fn parties_of(timeline: Timeline, roles: Roles) -> List<Party> {
+fn turns_of(timeline: Timeline, roles: Roles) -> List<Turn> {
   claim result.size == timeline.ticks.size
   claim every i in 0..result.size {
-    (result[i] is :applicant) == any topic: Topic { is_out(timeline.ticks, roles, topic, i) }
+    (result[i].party is :applicant) == any topic: Topic { is_out(timeline.ticks, roles, topic, i) }
   }
 
   // The agency is blamed for all of the time, and only the time, in which the case was surely open
   // and no request can still have been with the applicant.
   claim every i in 0..result.size {
-    (result[i] is :agency)
+    (result[i].party is :agency)
       == ((every topic: Topic { not is_unsettled(timeline.ticks, roles, topic, i) })
         and timeline.ticks[i].work.all(work => roles.of(work.activity) is not :closes))
   }
 
   // Time is nobody's only while the case is closed.
   claim every i in 0..result.size {
-    (result[i] is :nobody) == timeline.ticks[i].work.all(work => roles.of(work.activity) is :closes)
+    (result[i].party is :nobody)
+      == timeline.ticks[i].work.all(work => roles.of(work.activity) is :closes)
   }
 
-  var parties = List<Party>(), outstanding = Outstanding {}
+  var turns = List<Turn>(), outstanding = Outstanding {}
   for tick in timeline.ticks {
     exchange = requests.exchange_at(tick, roles)
     outstanding.apply(exchange)
-    parties.push(
-      if exchange.is_closing {
-        if roles.all_have(tick, :closes) { :nobody } else { :unknown }
-      } else {
-        party_with(outstanding)
-      }
-    )
+    party = if exchange.is_closing {
+      party_at_closing(tick, roles)
+    } else {
+      party_with(outstanding)
+    }
+
+    turns.push(Turn { party, holdup: outstanding.holdup() })
   }
 
-  parties
+  turns
+}
+
+fn party_at_closing(tick: Tick, roles: Roles) -> Party {
+  if roles.all_have(tick, :closes) { :nobody } else { :unknown }
 }
 
 fn party_with(outstanding: Outstanding) -> Party {
@@ -104,7 +121,7 @@ pub proof fn topics_are_optional(timeline: Timeline, roles: Roles, i: Int) {
   require 0 <= i < timeline.ticks.size
   require every name: Name { roles.topic_of(name) is none }
 
-  spec party = parties_of(timeline, roles)[i]
+  spec party = turns_of(timeline, roles)[i].party
 
   claim (party is :applicant) == is_unanswered(timeline.ticks, roles, i)
   claim (party is :agency)
