@@ -3,6 +3,7 @@
 import fake_net
 import tasks
 import server/scenarios { power_loss, set_disk_fault, start, wait, write_bytes }
+import ./samples
 
 with scenarios
 
@@ -488,6 +489,111 @@ test "whatever fails, a role and its topic change together, and for good once th
     listed = visit("later", "ACTIVITIES")
     expect listed == "OK 1\nactivity name=brev role=answers events=0 topic=inntekt"
       or (listed == "OK 1\nactivity name=brev role=asks events=0 topic=lege" and reply != "OK")
+  })
+}
+
+const two_requests = "søknad 1, be_lege 2, be_inntekt 3, inntekt_inn 6, lege_inn 22, vedtak 25"
+
+const two_requests_report = """
+  OK 7
+  cases total=1 asked=1
+  topic name=inntekt cases=1 answered=1 closed=0 waiting=0 unclear=0
+  answered topic=inntekt shortest=3d median=3d p90=3d longest=3d
+  topic name=lege cases=1 answered=1 closed=0 waiting=0 unclear=0
+  answered topic=lege shortest=20d median=20d p90=20d longest=20d
+  alone topic=lege cases=1 waits=2 time=17d mean=8d12h
+  shared cases=1 waits=1 time=3d mean=3d
+  """
+
+fn mark_topics() {
+  for (activity, role, topic) in samples.topic_marks {
+    expect send("staff", "MARK {activity} {role.name} {topic else ""}") == "OK"
+  }
+}
+
+fn send_two_requests() {
+  for event in samples.dated_events(two_requests) {
+    expect send("system", "EVENT 1 {event.work.activity} oslo {event.at}") == "OK new"
+  }
+}
+
+test "REQUESTS is for staff, is the same after a restart, and follows the latest marks" {
+  with_server(() => {
+    mark_topics()
+    send_two_requests()
+    expect send("staff", "MARK be_lege closes lege").starts_with("ERR bad_topic ")
+    expect send("staff", "MARK be_lege asks *").starts_with("ERR bad_name ")
+    expect send("staff", "MARK be_lege asks lege inntekt").starts_with("ERR arguments ")
+    expect send("staff", "REQUESTS 5").starts_with("ERR arguments ")
+    expect send("system", "REQUESTS").starts_with("ERR forbidden ")
+
+    power_loss()
+    start([])
+    expect visit("later", "REQUESTS") == two_requests_report
+    expect has_line("later", "ACTIVITIES", "activity name=be_lege role=asks events=1 topic=lege")
+
+    expect send("later", "MARK inntekt_inn answers") == "OK"
+    expect has_line("later", "ACTIVITIES", "activity name=inntekt_inn role=answers events=1")
+    expect has_line("later", "DELAYS", "waited on=applicant cases=1 waits=2 time=4d mean=2d")
+    expect has_line(
+      "later",
+      "REQUESTS",
+      "answered topic=lege shortest=4d median=4d p90=4d longest=4d",
+    )
+  })
+}
+
+fn has_line(connection: Str, request: Str, line: Str) -> Bool {
+  send(connection, request).lines().has(line)
+}
+
+// A build that had no topics saved this, after `samples.topic_marks` without their topics, and
+// `two_requests`. The zeros that padded the end of its log are cut off.
+const data_without_topics: [(Str, [u8])] = [
+  ("data/state.0", without_topics_0),
+  ("data/state.1", without_topics_1),
+  ("data/state.end", without_topics_end),
+]
+
+const without_topics_0: [u8] = embed "../test/data_without_topics/state.0"
+const without_topics_1: [u8] = embed "../test/data_without_topics/state.1"
+const without_topics_end: [u8] = embed "../test/data_without_topics/state.end"
+
+test "data from before there were topics opens with none, and topics then apply to its events" {
+  with_server_on(data_without_topics, () => {
+    expect has_line("staff", "DELAYS", "waited on=applicant cases=1 waits=2 time=4d mean=2d")
+    expect send("staff", "REQUESTS") == """
+      OK 4
+      cases total=1 asked=1
+      topic name=* cases=1 answered=1 closed=0 waiting=0 unclear=0
+      answered topic=* shortest=4d median=4d p90=4d longest=4d
+      alone topic=* cases=1 waits=2 time=4d mean=2d
+      """
+
+    mark_topics()
+    expect send("staff", "REQUESTS") == two_requests_report
+    for (request, line) in [
+      ("DELAYS", "waited on=applicant cases=1 waits=3 time=20d mean=6d16h"),
+      (
+        "DELAYS",
+        "delay from=inntekt_inn to=lege_inn on=applicant cases=1 waits=1 time=16d mean=16d",
+      ),
+      ("HANDOFFS", "within_office cases=1 waits=2 time=4d mean=2d"),
+    ] {
+      expect has_line("staff", request, line)
+    }
+  })
+}
+
+test "REQUESTS goes by the old topic or the new one throughout, while a mark changes it" {
+  with_server(() => {
+    mark_topics()
+    send_two_requests()
+    requests = ["REQUESTS", "MARK lege_inn answers inntekt", "REQUESTS"]
+    replies = simulate(only: [], () => tasks.map_index(3, i => visit("client-{i}", requests[i])))
+    after = send("staff", "REQUESTS")
+    expect replies[1] == "OK" and after != two_requests_report
+    expect [0, 2].all(i => replies[i] == two_requests_report or replies[i] == after)
   })
 }
 
