@@ -11,6 +11,10 @@ TOKENS = {"system": "token-for-the-systems", "staff": "token-for-the-staff"}
 MARKS = ["receive opens", "ask asks", "answer answers", "decide closes"]
 SENDERS = 4
 
+# With these, the marks fill the quota of activities. The names are as long as they can be.
+TOPICS = [f"{n:t>100}" for n in range(498)]
+TOPIC_MARKS = [f"{role}-{n} {role} {topic}" for n, topic in enumerate(TOPICS) for role in ["asks", "answers"]]
+
 
 def usual_case(rng):
     """Ten events, each with a timestamp of its own."""
@@ -30,12 +34,34 @@ def tangled_case(rng):
     return [["receive"], *ties[:-1], ties[-1][:48], ["decide"]]
 
 
+def asking_case(rng):
+    """Ten events, in which four of the many topics are asked for and answered in any order."""
+    topics = rng.sample(range(len(TOPICS)), 4)
+    steps = [f"{role}-{n}" for role in ["asks", "answers"] for n in rng.sample(topics, len(topics))]
+    return [["receive"], *([step] for step in steps), ["decide"]]
+
+
+def demanding_case(rng):
+    """The most events that a case may have, with every topic out at once."""
+    topics = range(len(TOPICS))
+    steps = [f"{role}-{n}" for role in ["asks", "answers"] for n in rng.sample(topics, len(topics))]
+    return [["receive"], ["ask"], *([step] for step in steps), ["answer"], ["decide"]]
+
+
+def doubtful_case(rng):
+    """The most events and ties that a case may have, nearly all of them requests and answers."""
+    return [[f"{role}-{n}" for role in ["asks", "answers"] for n in rng.sample(range(len(TOPICS)), 25)]
+            for _ in range(20)]
+
+
 def event_lines(shape, case):
     rng = random.Random(case)
     second = 1_600_000_000 + case
     lines = []
-    for stage in shape(rng):
-        second += rng.randrange(1, 1_000_000)
+    stages = shape(rng)
+    longest_gap = min(1_000_000, 100_000_000 // len(stages))  # so that a long case ends in the past
+    for stage in stages:
+        second += rng.randrange(1, longest_gap)
         at = time.strftime("%Y-%m-%dT%H:%M:%SZ", time.gmtime(second))
         lines += [f"EVENT {case} {step} office-{rng.randrange(40)} {at}\n" for step in stage]
     rng.shuffle(lines)
@@ -108,7 +134,7 @@ def longest_pause_during(running):
 
 def check_reports(pool, cases):
     staff = Client("staff")
-    for request in ["VARIATIONS", "WORKFLOW", "WORKFLOW 0", "DELAYS", "HANDOFFS", "DURATIONS"]:
+    for request in ["VARIATIONS", "WORKFLOW", "WORKFLOW 0", "DELAYS", "HANDOFFS", "DURATIONS", "REQUESTS"]:
         running = pool.submit(timed, request, lambda: staff.report(request))
         pause = longest_pause_during(running)
         assert pause < 10, f"{request} held up a system for {pause:.1f} s"
@@ -142,6 +168,37 @@ def run(shape, cases):
             server.kill()
 
 
+def count_of(field, lines, starts):
+    words = [word for line in lines if line.startswith(starts) for word in line.split()]
+    return sum(int(word.removeprefix(field)) for word in words if word.startswith(field))
+
+
+def run_with_topics(shape, cases):
+    """However many topics there are, REQUESTS agrees with DELAYS and takes about as long."""
+    with tempfile.TemporaryDirectory() as data, ThreadPoolExecutor(SENDERS) as pool:
+        server = start_server(data)
+        try:
+            staff = Client("staff")
+            assert all(staff.send(f"MARK {mark}") == "OK" for mark in MARKS + TOPIC_MARKS)
+            shares = [range(first, cases, SENDERS) for first in range(SENDERS)]
+            timed("load", lambda: list(pool.map(lambda share: send_cases(shape, share), shares)))
+
+            replies, seconds = {}, {}
+            for request in ["DELAYS", "HANDOFFS", "REQUESTS"]:
+                began = time.monotonic()
+                replies[request] = timed(request, lambda: staff.report(request))
+                seconds[request] = time.monotonic() - began
+
+            assert replies["REQUESTS"][0] == f"cases total={cases} asked={cases}"
+            assert sum(line.startswith("topic ") for line in replies["REQUESTS"]) == len(TOPICS) + 1
+            waits = count_of("waits=", replies["REQUESTS"], ("alone ", "shared "))
+            assert waits == count_of("waits=", replies["DELAYS"], "waited on=applicant ") > 0
+            assert seconds["REQUESTS"] < 2 * seconds["DELAYS"] + 2, seconds
+        finally:
+            server.kill()
+            server.wait()
+
+
 def run_behind_slow_workflows(cases):
     """Tangled cases make WORKFLOW slow, and the other reports don't wait for it."""
     with tempfile.TemporaryDirectory() as data:
@@ -154,7 +211,7 @@ def run_behind_slow_workflows(cases):
             time.sleep(0.2)
 
             staff = Client("staff")
-            for request in ["ACTIVITIES", "CASE 0", "VARIATIONS", "DURATIONS", "DELAYS", "HANDOFFS"]:
+            for request in ["ACTIVITIES", "CASE 0", "VARIATIONS", "DURATIONS", "DELAYS", "HANDOFFS", "REQUESTS"]:
                 staff.report(request)
                 assert not select.select(slow, [], [], 0)[0], f"{request} waited for a workflow"
         finally:
@@ -199,11 +256,17 @@ def run_short_of_connections(files):
 
 
 SHAPES = {"usual": usual_case, "wandering": wandering_case, "tangled": tangled_case}
-if len(sys.argv) > 1:
+TOPIC_SHAPES = {"asking": asking_case, "demanding": demanding_case, "doubtful": doubtful_case}
+if len(sys.argv) > 1 and sys.argv[1] in TOPIC_SHAPES:
+    run_with_topics(TOPIC_SHAPES[sys.argv[1]], int(sys.argv[2]))
+elif len(sys.argv) > 1:
     run(SHAPES[sys.argv[1]], int(sys.argv[2]))
 else:
     run(usual_case, 20_000)
     run(tangled_case, 10)
+    run_with_topics(asking_case, 10_000)
+    run_with_topics(demanding_case, 200)
+    run_with_topics(doubtful_case, 100)
     run_behind_slow_workflows(100)
     run_short_of_memory(50_000)
     run_short_of_connections(256)
