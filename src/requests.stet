@@ -75,8 +75,22 @@ pub type Holdup = alone(Topic) | shared
 
 // Returns none unless a request is out.
 pub fn Outstanding.holdup(self) -> Holdup? {
+  proved require every topic in @out { @unsettled.has(topic) }
+  claim (result is none) == @out.is_empty()
+  claim every topic: Topic {
+    (result == :alone(topic)) == (@out.has(topic) and every other in @unsettled { other == topic })
+  }
+
+  prove if @unsettled.size > 1 { @unsettled.key_at(0) != @unsettled.key_at(1) }
   if @out.is_empty() { return none }
   if @unsettled.size == 1 { :alone(@unsettled.key_at(0)) } else { :shared }
+}
+
+pub spec fn Outstanding.is_after(self, ticks: [Tick], roles: Roles, latest: Int) -> Bool {
+  every topic: Topic {
+    @out.has(topic) == is_out(ticks, roles, topic, latest)
+      and @unsettled.has(topic) == is_unsettled(ticks, roles, topic, latest)
+  }
 }
 
 pub spec fn asks_for(tick: Tick, roles: Roles, topic: Topic) -> Bool {

@@ -1,9 +1,11 @@
 // Splits a case's time into waits, and says whose each one is.
+part proofs/waits
+
 import ./names { Name }
 import ./requests { Holdup, Outstanding, is_out, is_unsettled }
 import ./roles { Roles, Topic }
 import ./status
-import ./timeline { Tick, Timeline }
+import ./timeline { Tick, Timeline, Work }
 
 pub type Party =
   | applicant  // They had been asked for something, and hadn't answered.
@@ -25,6 +27,12 @@ pub fn of(timeline: Timeline, roles: Roles, now: Moment) -> List<Wait> {
   // The waits add up to the case's whole time, so none of it is lost or counted twice.
   claim result.sum(wait => wait.length.micros()) == end.micros() - timeline.first().at.micros()
   claim every wait in result { wait.length >= 0s }
+
+  // REQUESTS counts just the finished waits that are the applicant's.
+  claim every wait in result {
+    (finished_holdup(wait) is not none) == (wait.party is :applicant and wait.to is not none)
+  }
+
   claim every i in 0..result.size {
     result[i].from == timeline.ticks[i]
       and result[i].party == turns_of(timeline, roles)[i].party
@@ -73,38 +81,61 @@ data Turn { party: Party, holdup: Holdup? }
 // Returns who has the next move after each tick.
 fn turns_of(timeline: Timeline, roles: Roles) -> List<Turn> {
   claim result.size == timeline.ticks.size
-  claim every i in 0..result.size {
-    (result[i].party is :applicant) == any topic: Topic { is_out(timeline.ticks, roles, topic, i) }
-  }
-
-  // The agency is blamed for all of the time, and only the time, in which the case was surely open
-  // and no request can still have been with the applicant.
-  claim every i in 0..result.size {
-    (result[i].party is :agency)
-      == ((every topic: Topic { not is_unsettled(timeline.ticks, roles, topic, i) })
-        and timeline.ticks[i].work.all(work => roles.of(work.activity) is not :closes))
-  }
-
-  // Time is nobody's only while the case is closed.
-  claim every i in 0..result.size {
-    (result[i].party is :nobody)
-      == timeline.ticks[i].work.all(work => roles.of(work.activity) is :closes)
-  }
+  claim every i in 0..result.size { result[i].is_after(timeline.ticks, roles, i) }
 
   var turns = List<Turn>(), outstanding = Outstanding {}
-  for tick in timeline.ticks {
+  for at, tick in timeline.ticks {
+    invariant turns.size == at
+    invariant every i in 0..at { turns[i].is_after(timeline.ticks, roles, i) }
+    invariant outstanding.is_after(timeline.ticks, roles, at - 1)
+
     exchange = requests.exchange_at(tick, roles)
     outstanding.apply(exchange)
-    party = if exchange.is_closing {
-      party_at_closing(tick, roles)
-    } else {
-      party_with(outstanding)
+    prove outstanding.is_after(timeline.ticks, roles, at)
+    prove if exchange.is_closing {
+      every topic: Topic { not outstanding.out.has(topic) }
     }
 
-    turns.push(Turn { party, holdup: outstanding.holdup() })
+    turn = if exchange.is_closing {
+      Turn { party: party_at_closing(tick, roles), holdup: none }
+    } else {
+      Turn { party: party_with(outstanding), holdup: outstanding.holdup() }
+    }
+
+    prove turn.is_after(timeline.ticks, roles, at) by {
+      if exchange.is_closing {
+        turn_at_closing(timeline, roles, at, turn)
+      } else {
+        turn_while_open(timeline, roles, at, outstanding, turn)
+      }
+    }
+
+    turns.push(turn)
   }
 
   turns
+}
+
+spec fn Turn.is_after(self, ticks: [Tick], roles: Roles, i: Int) -> Bool {
+  // The time is the applicant's while any request is out.
+  (@party is :applicant) == (any topic: Topic { is_out(ticks, roles, topic, i) })
+    // The agency is blamed for all of the time, and only the time, in which the case was surely
+    // open and no request can still have been with the applicant.
+    and (@party is :agency)
+      == ((every topic: Topic { not is_unsettled(ticks, roles, topic, i) })
+        and ticks[i].work.all(work => roles.of(work.activity) is not :closes))
+    // Time is nobody's only while the case is closed.
+    and (@party is :nobody) == ticks[i].work.all(work => roles.of(work.activity) is :closes)
+    and (@holdup is not none) == (@party is :applicant)
+    and every topic: Topic {
+      (@holdup == :alone(topic)) == is_alone(ticks, roles, topic, i)
+    }
+}
+
+// The topic is out, and no other is out or in doubt.
+spec fn is_alone(ticks: [Tick], roles: Roles, topic: Topic, i: Int) -> Bool {
+  is_out(ticks, roles, topic, i)
+    and every other: Topic { other == topic or not is_unsettled(ticks, roles, other, i) }
 }
 
 fn party_at_closing(tick: Tick, roles: Roles) -> Party {
@@ -114,6 +145,32 @@ fn party_at_closing(tick: Tick, roles: Roles) -> Party {
 fn party_with(outstanding: Outstanding) -> Party {
   if not outstanding.out.is_empty() { return :applicant }
   if outstanding.unsettled.is_empty() { :agency } else { :unknown }
+}
+
+// However many answers come about other topics, the time stays the applicant's.
+pub proof fn other_answers_settle_nothing(
+  timeline: Timeline,
+  roles: Roles,
+  request: Work,
+  asked: Int,
+  i: Int,
+) {
+  require 0 <= asked <= i < timeline.ticks.size and timeline.ticks[asked].work.has(request)
+  require roles.of(request.activity) is :asks and roles.topic_of(request.activity) is not none
+  require every since in asked..=i {
+    every work in timeline.ticks[since].work {
+      match roles.of(work.activity) {
+        :answers =>
+          roles.topic_of(work.activity) is some(other) and roles.topic_of(request.activity) != other
+        :closes => false
+        else => true
+      }
+    }
+  }
+
+  claim turns_of(timeline, roles)[i].party is :applicant
+
+  prove is_out(timeline.ticks, roles, roles.topic_of(request.activity), i)
 }
 
 // While no activity has a topic, any answer settles every earlier request.
@@ -127,6 +184,26 @@ pub proof fn topics_are_optional(timeline: Timeline, roles: Roles, i: Int) {
   claim (party is :agency)
     == (is_all_settled(timeline.ticks, roles, i)
       and timeline.ticks[i].work.all(work => roles.of(work.activity) is not :closes))
+
+  prove every topic: Topic {
+    if is_unsettled(timeline.ticks, roles, topic, i) { topic is none }
+  }
+
+  prove every topic: Topic {
+    if is_out(timeline.ticks, roles, topic, i) { topic is none }
+  }
+
+  prove every tick in timeline.ticks {
+    requests.asks_for(tick, roles, none) == tick.work.any(work => roles.of(work.activity) is :asks)
+  }
+
+  prove every tick in timeline.ticks {
+    requests.would_settle(tick, roles, none)
+      == tick.work.any(work => roles.of(work.activity) is :answers | :closes)
+  }
+
+  prove is_out(timeline.ticks, roles, none, i) == is_unanswered(timeline.ticks, roles, i)
+  prove is_unsettled(timeline.ticks, roles, none, i) != is_all_settled(timeline.ticks, roles, i)
 }
 
 // The applicant was asked for something, and from that timestamp through the tick `latest` there's
