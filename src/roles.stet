@@ -25,6 +25,11 @@ pub fn Roles.is_used(self, role: Role) -> Bool {
 
 // Each topic that's marked, in alphabetical order, after none if any activity asks without one.
 pub fn Roles.all_topics(self) -> List<Topic> {
+  // No request's topic is left out.
+  claim every activity: Name {
+    if @of(activity) is :asks { result.has(@topic_of(activity)) }
+  }
+
   named = Set.of(@topics.values()).keys().sorted().map(name => some(name))
   has_unnamed = @marked.any((activity, role) => role is :asks and not @topics.has(activity))
   if has_unnamed { [none] + named } else { named }

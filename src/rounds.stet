@@ -147,6 +147,19 @@ pub fn Round.length(self, timeline: Timeline, now: Moment) -> Duration {
   until - timeline.ticks[@first].at
 }
 
+// A case has a round of a topic exactly when it has a request for it.
+pub proof fn each_request_has_a_round(timeline: Timeline, roles: Roles, topic: Topic) {
+  spec ticks = timeline.ticks
+  spec rounds = of(timeline, roles)
+
+  claim rounds.any(round => round.topic == topic) == ticks.any(tick => asks_for(tick, roles, topic))
+
+  if ticks.find_where(tick => asks_for(tick, roles, topic)) is some(first) {
+    prove begins_at(ticks, roles, topic, first)
+    prove begun_at(rounds, topic, first) == 1
+  }
+}
+
 // Nothing counts as an answer's time unless the applicant surely had the request throughout, and an
 // answer that fits it came strictly later and before any closing.
 pub proof fn only_true_answers_are_timed(timeline: Timeline, roles: Roles, round: Round) {

@@ -19,26 +19,70 @@ pub data Tallies { asked: Int = 0, by_topic: Map<Topic, Tally> = Map() }
 data TimedRound { topic: Topic, outcome: Outcome, length: Duration }
 
 fn timed_rounds(timeline: Timeline, roles: Roles, now: Moment) -> List<TimedRound> {
+  spec found = rounds.of(timeline, roles)
+
+  claim result.size == found.size
+  claim every i, round in result {
+    round.topic == found[i].topic
+      and round.outcome == found[i].outcome
+      and round.length == found[i].length(timeline, now)
+  }
+
   rounds.of(timeline, roles).map(round => {
     TimedRound { topic: round.topic, outcome: round.outcome, length: round.length(timeline, now) }
   })
 }
 
 pub fn measure(state: State, now: Moment) -> Tallies {
+  spec cases = state.timelines().map(timeline => timed_rounds(timeline, state.roles(), now))
+
+  claim result.asked == cases.count(case => case.size > 0)
+
+  // Each round is counted once, under its own topic and outcome, with its own time.
+  claim every topic: Topic { tally_of(result.by_topic, topic).is_of(cases, topic) }
+
   roles = state.roles()
   var tallies = Tallies {}
+  spec var done = 0
   for row in state.cases.all() {
+    invariant state.has_walked(done, _rest.rows_left())
+    invariant tallies.asked == cases[..done].count(case => case.size > 0)
+    invariant every topic: Topic {
+      tally_of(tallies.by_topic, topic).is_of(cases[..done], topic)
+    }
+
+    prove state.cases.entries()[done].0 == row.key()
+    prove identical(state.timelines()[done], row.value())
+
     case = timed_rounds(row.value(), roles, now)
+    prove identical(cases[done], case)
+    spec before = tallies.by_topic
     if not case.is_empty() { tallies.asked += 1 }
     add_case(edit tallies.by_topic, case)
+    prove every topic: Topic {
+      tally_of(tallies.by_topic, topic).is_of(cases[..done + 1], topic)
+    } by {
+      one_more_case(cases, done, topic, tally_of(before, topic), tally_of(tallies.by_topic, topic))
+    }
+
+    spec done += 1
   }
 
   tallies
 }
 
 fn add_case(edit by_topic: Map<Topic, Tally>, case: [TimedRound]) {
+  claim every topic: Topic {
+    tally_of(by_topic, topic).adds(case, topic, tally_of(old by_topic, topic))
+  }
+
   var counted = Set<Topic>()
-  for round in case {
+  for at, round in case {
+    invariant every topic: Topic { counted.has(topic) == has_topic(case[..at], topic) }
+    invariant every topic: Topic {
+      tally_of(by_topic, topic).adds(case[..at], topic, tally_of(old by_topic, topic))
+    }
+
     edit tally = by_topic.get_or_insert(round.topic, Tally {})
     if counted.add(round.topic) { tally.cases += 1 }
     match round.outcome {
@@ -48,4 +92,47 @@ fn add_case(edit by_topic: Map<Topic, Tally>, case: [TimedRound]) {
       :unclear => tally.unclear += 1
     }
   }
+}
+
+spec fn tally_of(by_topic: Map<Topic, Tally>, topic: Topic) -> Tally {
+  by_topic.get(topic) else Tally {}
+}
+
+spec fn Tally.is_of(self, cases: [List<TimedRound>], topic: Topic) -> Bool {
+  @cases == cases.count(case => has_topic(case, topic))
+    and @answered == cases.flat_map(case => lengths(case, topic, :answered))
+    and @waiting == cases.flat_map(case => lengths(case, topic, :waiting))
+    and @closed == cases.sum(case => lengths(case, topic, :closed).size)
+    and @unclear == cases.sum(case => lengths(case, topic, :unclear).size)
+}
+
+spec fn Tally.adds(self, case: [TimedRound], topic: Topic, before: Tally) -> Bool {
+  @cases == before.cases + Int(has_topic(case, topic))
+    and @answered == before.answered + lengths(case, topic, :answered)
+    and @waiting == before.waiting + lengths(case, topic, :waiting)
+    and @closed == before.closed + lengths(case, topic, :closed).size
+    and @unclear == before.unclear + lengths(case, topic, :unclear).size
+}
+
+spec fn has_topic(case: [TimedRound], topic: Topic) -> Bool {
+  case.any(round => round.topic == topic)
+}
+
+spec fn lengths(case: [TimedRound], topic: Topic, outcome: Outcome) -> [Duration] {
+  case.filter(round => round.topic == topic and round.outcome == outcome).map(round => round.length)
+}
+
+proof fn one_more_case(
+  cases: [List<TimedRound>],
+  done: Int,
+  topic: Topic,
+  before: Tally,
+  after: Tally,
+) {
+  require 0 <= done < cases.size
+  require before.is_of(cases[..done], topic), after.adds(cases[done], topic, before)
+
+  claim after.is_of(cases[..done + 1], topic)
+
+  prove cases[..done + 1] == cases[..done] + [cases[done]]
 }
