@@ -81,7 +81,6 @@ pub fn Outstanding.holdup(self) -> Holdup? {
     (result == :alone(topic)) == (@out.has(topic) and every other in @unsettled { other == topic })
   }
 
-  prove if @unsettled.size > 1 { @unsettled.key_at(0) != @unsettled.key_at(1) }
   if @out.is_empty() { return none }
   if @unsettled.size == 1 { :alone(@unsettled.key_at(0)) } else { :shared }
 }

@@ -35,6 +35,8 @@ pub fn of(timeline: Timeline, roles: Roles) -> List<Round> {
   for at, tick in timeline.ticks {
     invariant every round in rounds { round.is_of(ticks, roles) }
     invariant are_going_on(going_on, ticks, roles, at)
+
+    // A round moves from `going_on` to `rounds` when it ends, so it's always in just one of them.
     invariant are_all_found(rounds, going_on, ticks, roles, at)
 
     exchange = requests.exchange_at(tick, roles)
@@ -42,15 +44,11 @@ pub fn of(timeline: Timeline, roles: Roles) -> List<Round> {
     ended = end_rounds(edit going_on, exchange, at)
     spec left = going_on
     add_requests(edit going_on, exchange, at)
-    proof ended_are_rounds(ticks, roles, at, exchange, before, ended)
-    proof still_going_on(ticks, roles, at, exchange, before, left, going_on)
     proof none_is_missed(ticks, roles, at, exchange, before, left, going_on, rounds, ended)
     rounds += ended
   }
 
-  last = unfinished(going_on, timeline.ticks.size)
-  proof unfinished_are_rounds(ticks, roles, going_on, last)
-  rounds + last
+  rounds + unfinished(going_on, timeline.ticks.size)
 }
 
 // A case may have hundreds of rounds going on, so this only visits those that the exchange settles.
@@ -71,7 +69,6 @@ fn end_rounds(edit going_on: Map<Topic, Begun>, exchange: Exchange, at: Int) -> 
         }
     }
 
-    invariant every round in ended { round.is_ended_by(exchange, old going_on, at) }
     invariant are_moved(ended, going_on, old going_on)
 
     if exchange.asked.has(topic) { continue }  // That request is in doubt, so the round goes on.
@@ -111,7 +108,6 @@ fn unfinished(going_on: Map<Topic, Begun>, end: Int) -> List<Round> {
 
   var rounds = List<Round>()
   for topic, begun in going_on {
-    invariant every round in rounds { round.is_unfinished(going_on, end) }
     invariant every other: Topic {
       every i: Int {
         begun_at(rounds, other, i) == Int(going_on.get(other)?.first == i and not _rest.has(other))
@@ -156,7 +152,6 @@ pub proof fn each_request_has_a_round(timeline: Timeline, roles: Roles, topic: T
 
   if ticks.find_where(tick => asks_for(tick, roles, topic)) is some(first) {
     prove begins_at(ticks, roles, topic, first)
-    prove begun_at(rounds, topic, first) == 1
   }
 }
 
@@ -174,10 +169,6 @@ pub proof fn only_true_answers_are_timed(timeline: Timeline, roles: Roles, round
   claim not has_closing(ticks[round.end], roles)
 
   prove round.is_of(ticks, roles)
-  one_tick_on(ticks, roles, round.topic, round.first)
-  prove every i in round.first..round.end { not would_settle(ticks[i], roles, round.topic) } by {
-    one_tick_on(ticks, roles, round.topic, i)
-  }
 }
 
 // It's the whole of an unbroken time in which the topic is out or in doubt, and has the right

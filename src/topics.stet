@@ -133,6 +133,4 @@ proof fn one_more_case(
   require before.is_of(cases[..done], topic), after.adds(cases[done], topic, before)
 
   claim after.is_of(cases[..done + 1], topic)
-
-  prove cases[..done + 1] == cases[..done] + [cases[done]]
 }

@@ -86,15 +86,11 @@ fn turns_of(timeline: Timeline, roles: Roles) -> List<Turn> {
   var turns = List<Turn>(), outstanding = Outstanding {}
   for at, tick in timeline.ticks {
     invariant turns.size == at
-    invariant every i in 0..at { turns[i].is_after(timeline.ticks, roles, i) }
     invariant outstanding.is_after(timeline.ticks, roles, at - 1)
 
     exchange = requests.exchange_at(tick, roles)
     outstanding.apply(exchange)
     prove outstanding.is_after(timeline.ticks, roles, at)
-    prove if exchange.is_closing {
-      every topic: Topic { not outstanding.out.has(topic) }
-    }
 
     turn = if exchange.is_closing {
       Turn { party: party_at_closing(tick, roles), holdup: none }
@@ -184,10 +180,6 @@ pub proof fn topics_are_optional(timeline: Timeline, roles: Roles, i: Int) {
   claim (party is :agency)
     == (is_all_settled(timeline.ticks, roles, i)
       and timeline.ticks[i].work.all(work => roles.of(work.activity) is not :closes))
-
-  prove every topic: Topic {
-    if is_unsettled(timeline.ticks, roles, topic, i) { topic is none }
-  }
 
   prove every topic: Topic {
     if is_out(timeline.ticks, roles, topic, i) { topic is none }

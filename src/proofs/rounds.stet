@@ -82,53 +82,6 @@ spec fn are_added(
   }
 }
 
-proof fn one_tick_on(ticks: [Tick], roles: Roles, topic: Topic, at: Int) {
-  require 0 <= at < ticks.size
-
-  claim is_unsettled(ticks, roles, topic, at)
-    == (asks_for(ticks[at], roles, topic)
-      or (is_unsettled(ticks, roles, topic, at - 1) and not would_settle(ticks[at], roles, topic)))
-}
-
-proof fn ended_are_rounds(
-  ticks: [Tick],
-  roles: Roles,
-  at: Int,
-  exchange: Exchange,
-  before: Map<Topic, Begun>,
-  ended: [Round],
-) {
-  require 0 <= at < ticks.size and exchange == requests.exchange_at(ticks[at], roles)
-  require are_going_on(before, ticks, roles, at)
-  require every round in ended { round.is_ended_by(exchange, before, at) }
-
-  claim every round in ended { round.is_of(ticks, roles) } by {
-    prove is_going_on(before.get(round.topic), ticks, roles, round.topic, at)
-    one_tick_on(ticks, roles, round.topic, at)
-  }
-}
-
-proof fn still_going_on(
-  ticks: [Tick],
-  roles: Roles,
-  at: Int,
-  exchange: Exchange,
-  before: Map<Topic, Begun>,
-  left: Map<Topic, Begun>,
-  after: Map<Topic, Begun>,
-) {
-  require 0 <= at < ticks.size and exchange == requests.exchange_at(ticks[at], roles)
-  require are_going_on(before, ticks, roles, at)
-  require are_left(left, before, exchange), are_added(after, left, exchange, at)
-
-  claim are_going_on(after, ticks, roles, at + 1)
-
-  prove every topic: Topic { is_going_on(after.get(topic), ticks, roles, topic, at + 1) } by {
-    prove is_going_on(before.get(topic), ticks, roles, topic, at)
-    one_tick_on(ticks, roles, topic, at)
-  }
-}
-
 proof fn none_is_missed(
   ticks: [Tick],
   roles: Roles,
@@ -147,25 +100,4 @@ proof fn none_is_missed(
     are_added(after, left, exchange, at)
 
   claim are_all_found(earlier + ended, after, ticks, roles, at + 1)
-
-  prove every topic: Topic {
-    begins_at(ticks, roles, topic, at) == (exchange.asked.has(topic) and left.get(topic) is none)
-  } by {
-    prove is_going_on(before.get(topic), ticks, roles, topic, at)
-    one_tick_on(ticks, roles, topic, at)
-  }
-}
-
-proof fn unfinished_are_rounds(
-  ticks: [Tick],
-  roles: Roles,
-  going_on: Map<Topic, Begun>,
-  last: [Round],
-) {
-  require are_going_on(going_on, ticks, roles, ticks.size)
-  require every round in last { round.is_unfinished(going_on, ticks.size) }
-
-  claim every round in last { round.is_of(ticks, roles) } by {
-    prove is_going_on(going_on.get(round.topic), ticks, roles, round.topic, ticks.size)
-  }
 }

@@ -6,8 +6,6 @@ proof fn turn_at_closing(timeline: Timeline, roles: Roles, at: Int, turn: Turn) 
   require turn.party == party_at_closing(timeline.ticks[at], roles) and turn.holdup is none
 
   claim turn.is_after(timeline.ticks, roles, at)
-
-  prove every topic: Topic { not is_out(timeline.ticks, roles, topic, at) }
 }
 
 proof fn turn_while_open(
