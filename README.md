@@ -10,7 +10,7 @@ In another terminal, load 2,000 made-up cases and ask about them:
 
     export TOKEN=a-staff-token-for-the-demo
     demo/agency.py | demo/client.py 127.0.0.1:7400 staff | sort | uniq -c
-    printf '%s\n' WORKFLOW 'VARIATIONS 3' DURATIONS DELAYS HANDOFFS | demo/client.py 127.0.0.1:7400 staff
+    printf '%s\n' WORKFLOW 'VARIATIONS 3' DURATIONS DELAYS HANDOFFS REQUESTS | demo/client.py 127.0.0.1:7400 staff
 
 Among the replies are these lines. Health and income are checked in either order, a quarter of the cases go back to assessment, and Bodø's cases take longest to reach the central office.
 
@@ -31,21 +31,24 @@ A connection begins with `AUTH system TOKEN` or `AUTH staff TOKEN`. A system may
 | Request | What it does |
 |-|-|
 | `EVENT case activity office time` | Replies `OK new` once the event is on disk, or `OK duplicate`. After `ERR down` or no reply, send it again, and after `ERR full` once there's room |
-| `MARK activity role` | Says what an activity means, in past events too |
+| `MARK activity role [topic]` | Says what an activity means, in past events too. It replaces both the role and the topic |
 | `FORGET case` | Removes a case and its events |
-| `ACTIVITIES` | Lists the activities, with their roles |
+| `ACTIVITIES` | Lists the activities, with their roles and any topics |
 | `CASE case` | Shows a case's variation and events |
 | `VARIATIONS [n]` | Lists the n commonest variations (10 by default) |
 | `WORKFLOW [percent]` | Shows the workflow without its rare routes (2 by default, and 0 for all routes) |
 | `DURATIONS` | Shows how long completed cases took and, separately, how old the open ones are |
 | `DELAYS [n]` | Splits the waiting between applicant and agency, and lists the n places that cost most time |
 | `HANDOFFS [n]` | Splits the agency's time between and within offices, and lists the n costliest handoffs |
+| `REQUESTS` | Shows, for each topic, how long applicants took to answer, and the waiting that it alone caused |
 
 A name is up to 100 bytes of letters, digits and `_ - . / :`. A time is in RFC 3339, such as `2026-03-01T09:30:00+01:00`.
 
 **A new event from before `1971-01-01T00:00:00Z` gets `ERR too_old`,** even if a quota is used up too, since systems send such times when they have no date. A wrong date after that can't be told from a true one. An older event that's already stored stays in the reports, and gets `OK duplicate`, until its case is forgotten.
 
 **Mark the activities first,** or every case is open and all of its time is the agency's. The roles are `opens`, `asks` (the applicant for something), `answers` (or the agency stops waiting for that), `closes`, and the default, `work`. Anything after a closing reopens the case, so mark a last step such as archiving `closes` too.
+
+**Give topics to requests that can be out together,** as in `MARK be_lege asks lege` and `MARK lege_inn answers lege`. A topic is a name, and says what's asked for or supplied. It's optional, and after any role but `asks` and `answers` it gets `ERR bad_topic`. The price is that if an answer is missing, came before its request or has a misspelt topic, the time stays the applicant's until something else settles that request.
 
 ## Reading the reports
 **A case's status** goes by what happened at its latest timestamp.
@@ -67,14 +70,27 @@ The other lines count only the cases that are shown.
 - `rework`: cases repeated a step, or went back to one that they first took earlier. Between parallel steps, only a move that begins a new round of them counts.
 - `tied`: the steps shared a timestamp, which shows neither an order nor that they're parallel.
 
-**A wait** runs from one of a case's timestamps to the next. It's the `applicant`'s from a request until an answer or a closing, `nobody`'s while the case is closed, `unknown` if that depends on the order of a tie, and otherwise the `agency`'s. The lines `waited` and `delay` count waits that have ended, and `waiting` and `pending` count those that open cases are in now.
+**A request** is *out* until it's settled. An answer settles each earlier request in its case, unless both have topics and those differ, and a closing settles them all. If something that would settle a request shares its timestamp, it's instead *in doubt* until it's settled later.
+
+**A wait** runs from one of a case's timestamps to the next. One that begins at a closing is `nobody`'s, or `unknown` if other work shares that timestamp. Any other is the `applicant`'s if a request is out, else `unknown` if one is in doubt, and else the `agency`'s. The lines `waited` and `delay` count waits that have ended, and `waiting` and `pending` count those that open cases are in now.
 
 **A handoff** is a finished wait on the agency that began at one office and ended at another. If several offices share one of the two timestamps, it's `office_unknown`.
 
 DELAYS and HANDOFFS begin by counting the cases whose waits are all listed (`shown`), partly listed, not listed (`left_out`), or that had none (`unaffected`). Their totals always cover every case.
 
+**A round** is an unbroken time in which a case has some request of one topic out or in doubt, so a reminder doesn't restart it. It's `unclear` if any of its requests was in doubt, or if an answer and a closing ended it together. Otherwise it's `answered`, `closed` or still `waiting`.
+
+REQUESTS begins with a line such as `cases total=9 asked=7`, where `asked` counts the cases with any request. Then it lists each marked topic, in alphabetical order. If any activity asks without a topic, those requests come first, as the topic `*`. Any line but `cases` and `topic` is left out if it has nothing to measure.
+- `topic`: the cases that were asked for it, and how many of their rounds had each outcome.
+- `answered`: how long those rounds took, from their first request.
+- `waiting`: how long those have lasted so far. Quick answers come first, so read the two lines together.
+- `alone`: the finished waits in which this topic was out, and no other was out or in doubt.
+- `shared`, which comes once, at the end: the applicants' other finished waits.
+
 ## Limits
 - An appealed case can be left `completed`. If a system sends only dates, as midnight, an appeal on the day of the decision seems to come before it. And if the appeal's event is refused, only its sender is told.
+- If a case's first request was never sent to us, its round is measured from a reminder, and looks quicker than it was.
+- Once a topic has been saved, a version from before topics refuses the data folder.
 - All systems share the quotas (see Size), so one faulty system can use them up for the rest.
 - FORGET doesn't erase the case from disk at once. It stays in the data folder until the store next rewrites its log.
 - WORKFLOW has no time limit, and goes on after its client has left. Meanwhile, another WORKFLOW waits for up to two minutes, and then gets `ERR busy`.
@@ -87,7 +103,7 @@ The proofs take the store's word for what its tables do, and cover the calls tha
 - No change adds an event from before 1971.
 - In a change that's saved, each event that gets `OK` is in the data, and none is added that wasn't in the batch. No change drops an event, unless it removes the whole case, which only FORGET does, to just the case that it names.
 - Two cases with the same events are stored alike, whatever order those arrived in.
-- MARK sets that one activity's role, which the reports then use. EVENT and FORGET leave every role alone.
+- MARK sets that one activity's role and topic, which the reports then use. EVENT, FORGET and a MARK that there's no room for leave every role and topic alone.
 - A connection can send events only after it has signed in, and use any other command only if that was as staff. Signing in succeeds only if the token check passed, against the tokens of that kind.
 
 **Proved about the reports' numbers**
@@ -97,15 +113,19 @@ The proofs take the store's word for what its tables do, and cover the calls tha
 - WORKFLOW: `no_opening` is exactly the number of cases that lack their opening, as described above. Any other case is left out exactly when it took a link that's rare among those others, and those shown and left out add up to all cases. For the cases shown, each count on a `step`, `either`, `next`, `rework` or `tied` line is as described above, and no move is left without a link.
 - A tie proves no order: behind every `next`, `either` and `rework` link is a stored case in which the second step came straight after the first, at a strictly later time.
 - Once any activity is marked `opens`, each `next` and `rework` link, and each order on an `either` line, was taken by a stored case that has its opening.
-- A case has one wait from each timestamp to the next, and one more if it's open, and they add up to its whole time. A wait is the applicant's exactly when a request is unanswered, nobody's exactly when the case is closed, the agency's exactly when nothing at its start closes the case and every request has been followed by an answer or a closing, and otherwise `unknown`.
+- A case has one wait from each timestamp to the next, and one more if it's open, and they add up to its whole time. A wait is the applicant's exactly when a request is out, nobody's exactly when the case is closed, the agency's exactly when nothing at its start closes the case and no request is out or in doubt, and otherwise `unknown`.
+- Answers about other topics never end the applicant's wait for a request that has a topic. While no topic is marked, any answer settles every earlier request.
 - A wait is a handoff exactly as described above, so never the applicant's time, and never on the strength of a tie between offices.
 - DELAYS and HANDOFFS: given the line that each wait belongs to, each line has the right cases, waits and time. The n that took longest are listed, longest first, and each of the four counts at the top is the right one.
+- REQUESTS: each round is found once, with the outcome that's described above, and is counted under its own topic, with its own time. `asked` and each topic's `cases` are exact, and no request's topic is missing from the list. A round is timed as an answer only if none of its requests was in doubt, and an answer that fits came strictly later, and strictly before any closing since the round began.
+- Each finished wait that's the applicant's belongs to exactly one `alone` or `shared` line, as described above, and no other wait does. Each of those lines has the right cases, waits and time.
 
 **Where the proofs stop.** They begin at a parsed request, and end at a report's numbers. These are only tested:
-- Whole reports are compared with a plain model, line by line and in order, on generated events, marks and forgotten cases (src/model.tests). That covers handing each proved part's answer to the next, the text of the lines, which line a wait belongs to, means, the order of steps and links, how equal variations, delays and handoffs are ranked, ACTIVITIES and CASE.
-- On the same histories, forgetting the cases that have no opening changes only WORKFLOW's first line.
-- Simulations test that confirmed events and FORGET survive crashes and disk faults, and that clients can act at once (src/main.tests).
+- Whole reports are compared with a plain model, line by line and in order, on generated events, marks, topics and forgotten cases (src/model.tests). That covers handing each proved part's answer to the next, the text of the lines, which line of DELAYS or HANDOFFS a wait belongs to, means, which other topics are listed, the order of steps, links and topics, how equal variations, delays and handoffs are ranked, ACTIVITIES and CASE.
+- On the same histories, forgetting the cases that have no opening changes only WORKFLOW's first line. On generated histories too, the `alone` and `shared` lines add up to the applicants' `waited` line in DELAYS, and topics don't change VARIATIONS, WORKFLOW or DURATIONS.
+- Simulations test that confirmed events, topics and FORGET survive crashes and disk faults, and that clients can act at once (src/main.tests).
 - Examples test `ERR too_old` in every short batch, on a full disk too, and on data that was saved before there was an earliest time (test/old_data).
+- Examples test which marks are refused for their topic, and that data from before there were topics opens with none (test/data_without_topics).
 - Examples test parsing, gathering events into a batch and wording their replies, checking a token, the default limits and when a connection is closed. Generated times test that parsing keeps their order.
 - Examples test the replies when disk, memory or connections run out, when a report has to wait, and when a stranger keeps guessing at a token (src/main.tests, src/talk.tests and test/load.py).
 
@@ -114,4 +134,6 @@ The proofs take the store's word for what its tables do, and cover the calls tha
 ## Size
 The server holds up to ten million events of 1,000 activities. A case may have 1,000 events, and 50 at one timestamp. With a million cases of ten events, it used about 350 MB, restarted in 3 seconds, and made each report in 1 to 6 seconds while it went on answering systems. If those cases all take different routes, VARIATIONS and WORKFLOW need 1.9 GB. A report that doesn't fit in memory, or in `STET_MEMORY` if that's set, gets `ERR full`.
 
-Large ties are the slow input: with 400 cases of twenty 50-way ties, `WORKFLOW 0` took 48 seconds. slow/largest.sh runs all three. With the quota full of such cases, `WORKFLOW` took 23 minutes on a busy machine, and the other reports under 5 seconds.
+Large ties are the slow input: with 400 cases of twenty 50-way ties, `WORKFLOW 0` took 48 seconds. With the quota full of such cases, `WORKFLOW` took 23 minutes on a busy machine, and the other reports under 5 seconds.
+
+With the quota full of requests and answers about 498 topics, DELAYS took 9 to 15 seconds and REQUESTS about 4, even with every topic out at once in each case. slow/largest.sh runs all of these but the one that took 23 minutes.
