@@ -1,7 +1,10 @@
 # Notes
 
 ## Open questions
-None.
+- What should the reports say of a case whose events are all set aside? The ticket doesn't say, and
+  rules 3 and 4 don't let it vanish. For now it's counted in every total, as an `open` case with an
+  empty route (`route=`). It has no opening, no waits and no age, since a note starts no clock, and
+  DURATIONS says how many such cases there are, as `no_steps`.
 
 ## Rules that must always hold
 1. Events with the same timestamp never prove an order, and nor does the order in which they arrive.
@@ -19,6 +22,11 @@ None.
 10. Each finished wait that DELAYS gives to the applicant is in exactly one `alone` or `shared` line
     of REQUESTS, and no other wait is.
 11. A round that's waiting, closed or unclear never counts as a quick answer.
+12. An event that's set aside isn't a step. Every report but ACTIVITIES and CASE's list of events
+    goes by a case's other events alone.
+13. Setting an activity aside loses nothing. Once it has its old mark back, every report is as if it
+    had never been set aside.
+14. While no activity is set aside, every event is a step.
 
 ## Other rules
 - An event doesn't say whether a case is finished or who has the next move. Staff's marks do, and
@@ -28,6 +36,10 @@ None.
   settles all the earlier requests that it fits, however often they were made.
 - A MARK with several faults is told of the first from the left. A topic that isn't a name gets
   `ERR bad_name` after any role.
+- Setting a request or an answer aside drops its topic, as any MARK without one does, so its old
+  mark has to name the topic again.
+- Until an opening is marked, WORKFLOW counts a case with no steps as shown, and among the cases
+  that `percent` is taken of.
 - REQUESTS lists a topic even if only an answer is marked with it, so a misspelt one shows. It lists
   `*` if an activity is marked `asks` with no topic, even one that has no events.
 - A round that a closing ends is `closed` if the answers at that timestamp are about other topics.
