@@ -597,6 +597,30 @@ test "REQUESTS goes by the old topic or the new one throughout, while a mark cha
   })
 }
 
+test "aside is a role that takes no topic, survives a restart and is replaced by the next mark" {
+  with_server(() => {
+    expect send("system", "MARK notat aside").starts_with("ERR forbidden ")
+    expect send("system", "EVENT 1 notat oslo 2026-01-05T09:00:00Z") == "OK new"
+    for mark in ["notat aside", "brev asks lege", "brev aside", "typo aside", "typo work"] {
+      expect send("staff", "MARK {mark}") == "OK"
+    }
+
+    expect send("staff", "MARK notat aside lege")
+      == "ERR bad_topic only asks and answers take a topic"
+    expect send("staff", "MARK notat ignored")
+      == "ERR bad_role a role is work, opens, asks, answers, closes or aside"
+    expect send("system", "EVENT 1 notat oslo 2026-01-06T09:00:00Z") == "OK new"
+
+    power_loss()
+    start([])
+    expect visit("later", "ACTIVITIES") == """
+      OK 2
+      activity name=brev role=aside events=0
+      activity name=notat role=aside events=2
+      """
+  })
+}
+
 test "a forgotten case leaves nothing behind" {
   with_server(() => {
     expect send("system", receipt) == "OK new"

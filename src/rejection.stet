@@ -7,7 +7,7 @@ pub table Rejection | explanation: Str {
   arguments         | "the command has the wrong number of arguments"
   bad_name          | "a name is up to 100 bytes of letters, digits and _ - . / :"
   bad_time          | "a time is written like 2026-03-01T09:30:00+01:00"
-  bad_role          | "a role is work, opens, asks, answers or closes"
+  bad_role          | "a role is work, opens, asks, answers, closes or aside"
   bad_topic         | "only asks and answers take a topic"
   bad_limit         | "a limit is a whole number, of 0 or more"
   bad_percent       | "a percentage is from 0 to 100, with up to two decimals"

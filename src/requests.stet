@@ -24,7 +24,7 @@ pub fn exchange_at(tick: Tick, roles: Roles) -> Exchange {
         none => exchange.answers_all = true
       }
       :closes => exchange.is_closing = true
-      :work | :opens => {}
+      :work | :opens | :aside => {}
     }
   }
 

@@ -3,11 +3,12 @@ import ./names { Name }
 import ./timeline { Tick }
 
 pub type Role =
-  | work     // An ordinary step, which is what an activity is until it's marked.
-  | opens    // A case begins with this.
-  | asks     // The agency asks the applicant for something.
+  | work  // An ordinary step, which is what an activity is until it's marked.
+  | opens  // A case begins with this.
+  | asks  // The agency asks the applicant for something.
   | answers  // The applicant answers, or the agency stops waiting for that.
-  | closes   // A case ends with this.
+  | closes  // A case ends with this.
+  | aside  // This isn't a step. Like a note or a call, it comes at any point and moves no case on.
 
 // What a request asks for, or an answer supplies. It's none if staff haven't said.
 pub type Topic = Name?

@@ -47,6 +47,22 @@ test "there's room for ten million events" {
   expect state.record("2", event_at(0), now) == :new
 }
 
+test "events that are set aside count towards the quotas" {
+  var state = State { event_count: 9_998_999 }
+  state.mark("note", :aside)
+  for i in 0..50 {
+    _ = state.record("1", event_at(0, "note", "office-{i}"), now)
+  }
+
+  expect state.record("1", event_at(0), now) fails Rejection.case_full
+
+  for second in 50..1_000 { _ = state.record("1", event_at(second, "note"), now) }
+  expect state.record("1", event_at(1), now) fails Rejection.case_full
+
+  expect state.record("2", event_at(0, "note"), now) == :new
+  expect state.record("2", event_at(1), now) fails Rejection.full
+}
+
 test "an event from before 1971 is too old, whichever quota is used up too" {
   var state = State.new()
   quota = each(Rejection.full, Rejection.case_full, Rejection.many_activities)
