@@ -94,6 +94,7 @@ fn entrances_of(route: Route) -> Set<Entrance> {
   claim every entrance: Entrance { result.has(entrance) == entrance.is_in(route) }
 
   var entrances = Set<Entrance>()
+  if route.stages.is_empty() { return entrances }
   for at, to in route.stages[0].activities {
     invariant every entrance: Entrance {
       entrances.has(entrance)

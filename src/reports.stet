@@ -38,7 +38,8 @@ fn list_activities(state: State) -> List<Text> {
 
 fn show_case(state: State, number: Name) -> List<Text> {
   timeline = state.cases.get(number) else fail Rejection.no_such_case
-  Variation { route, status } = variations.variation_of(timeline, state.roles())
+  roles = state.roles()
+  Variation { route, status } = variations.variation_of(roles.steps_in(timeline), roles)
   var lines: List<Text> = ["case number={number} status={status.name} route={route.text()}"]
   for tick in timeline.ticks {
     for work in tick.work {

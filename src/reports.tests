@@ -1,4 +1,4 @@
-import ./samples { state_of, state_with_topics }
+import ./samples { state_of, state_with_notes, state_with_topics }
 
 // Returns the report for a request.
 fn ask(state: State, line: Str) -> Text {
@@ -457,4 +457,66 @@ test "every marked topic is listed once, by code point, even if only an answer h
   state.mark("etterspør", :asks)
   expect ask(state, "REQUESTS").lines()[1..].map(line => "{line.words().list()[1]}").join(" ")
     == "name=* name=- name=10 name=9 name=Z name=a name=å name=ø"
+}
+
+const cases_with_notes_between: [Str] = [
+  "søknad 1, notat 2, vurdering 4, vedtak 6",
+  "søknad 1, vurdering+telefon 3, notat 4, notat 5, vedtak 8",
+  "søknad 1, vurdering 2, vedtak 3",
+]
+
+test "the steps before and after a note follow straight on each other, and it ties with nothing" {
+  state = state_with_notes(cases_with_notes_between)
+  expect ask(state, "VARIATIONS") == """
+    cases total=3 shown=3 left_out=0
+    variation cases=3 status=completed route=søknad>vurdering>vedtak
+    """
+  expect ask(state, "WORKFLOW 0") == """
+    cases total=3 shown=3 left_out=0 no_opening=0
+    step name=søknad cases=3 starts=3 ends=0 stands=0 repeats=0
+    step name=vurdering cases=3 starts=0 ends=0 stands=0 repeats=0
+    step name=vedtak cases=3 starts=0 ends=3 stands=0 repeats=0
+    next from=søknad to=vurdering cases=3 times=3
+    next from=vurdering to=vedtak cases=3 times=3
+    """
+}
+
+test "a note before the opening or after the closing is listed, and doesn't change the status" {
+  state = state_with_notes(samples.cases_with_notes_around)
+  expect ask(state, "WORKFLOW").lines()[0] == "cases total=2 shown=2 left_out=0 no_opening=0"
+  expect ask(state, "CASE 1") == """
+    case number=1 status=completed route=søknad>vedtak
+    event at=2026-01-01T00:00:00.000Z activity=notat office=oslo
+    event at=2026-01-03T00:00:00.000Z activity=søknad office=oslo
+    event at=2026-01-10T00:00:00.000Z activity=vedtak office=oslo
+    event at=2026-01-20T00:00:00.000Z activity=telefon office=oslo
+    """
+}
+
+const cases_with_only_notes: [Str] = ["søknad 1, vedtak 3", "notat 2", "notat+telefon 4, notat 5"]
+
+test "a case with only notes is open, in a variation with an empty route" {
+  state = state_with_notes(cases_with_only_notes)
+  expect ask(state, "VARIATIONS") == """
+    cases total=3 shown=3 left_out=0
+    variation cases=2 status=open route=
+    variation cases=1 status=completed route=søknad>vedtak
+    """
+  expect ask(state, "CASE 2") == """
+    case number=2 status=open route=
+    event at=2026-01-02T00:00:00.000Z activity=notat office=oslo
+    """
+}
+
+test "a case with only notes has no opening, and adds nothing to the workflow" {
+  var state = state_with_notes(cases_with_only_notes)
+  drawn = """
+    step name=søknad cases=1 starts=1 ends=0 stands=0 repeats=0
+    step name=vedtak cases=1 starts=0 ends=1 stands=0 repeats=0
+    next from=søknad to=vedtak cases=1 times=1
+    """
+  expect ask(state, "WORKFLOW") == "cases total=3 shown=1 left_out=2 no_opening=2\n{drawn}"
+
+  state.mark("søknad", :work)
+  expect ask(state, "WORKFLOW") == "cases total=3 shown=3 left_out=0 no_opening=0\n{drawn}"
 }

@@ -1,6 +1,6 @@
 // What each activity means for a case. Events don't say, so staff mark the activities.
 import ./names { Name }
-import ./timeline { Tick }
+import ./timeline { Tick, Timeline }
 
 pub type Role =
   | work  // An ordinary step, which is what an activity is until it's marked.
@@ -12,6 +12,9 @@ pub type Role =
 
 // What a request asks for, or an answer supplies. It's none if staff haven't said.
 pub type Topic = Name?
+
+// A case without the events that are set aside. It's none if the case has no others.
+pub type Steps = Timeline?
 
 pub data Roles { marked: Map<Name, Role> = Map(), topics: Map<Name, Name> = Map() }
 
@@ -34,6 +37,10 @@ pub fn Roles.all_topics(self) -> List<Topic> {
   named = Set.of(@topics.values()).keys().sorted().map(name => some(name))
   has_unnamed = @marked.any((activity, role) => role is :asks and not @topics.has(activity))
   if has_unnamed { [none] + named } else { named }
+}
+
+pub fn Roles.steps_in(self, take timeline: Timeline) -> Steps {
+  timeline.only(work => @of(work.activity) is not :aside)
 }
 
 pub fn Roles.any_has(self, tick: Tick, role: Role) -> Bool {

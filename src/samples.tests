@@ -26,14 +26,30 @@ pub const topic_marks: List<(Name, Role, Topic)> = [
   ("inntekt_inn", :answers, "inntekt"),
 ]
 
-// Reads a case such as "søknad 1, be_lege+be_inntekt 2", whose numbers are days of January 2026.
+pub const aside_marks: List<(Name, Role, Topic)> = [
+  ("søknad", :opens, none),
+  ("vedtak", :closes, none),
+  ("be_lege", :asks, "lege"),
+  ("lege_inn", :answers, "lege"),
+  ("notat", :aside, none),
+  ("telefon", :aside, none),
+]
+
+pub const cases_with_notes_around: [Str] = [
+  "notat 1, søknad 3, vedtak 10, telefon 20",
+  "søknad 1, vedtak+notat 5",
+]
+
+// Reads a case such as "søknad 1, be_lege+be_inntekt@bodø 2", whose numbers are days of January
+// 2026. The office is oslo unless `@` says.
 pub fn dated_events(case: Str) -> List<Event> {
   var events = List<Event>()
   for stage in case.split(',') {
     [activities, day] = stage.words().list() else panic("that isn't a stage")
     at = first_day + ((day.to_int() else panic("that isn't a day")) - 1) * 24h
-    for activity in activities.split('+') {
-      events.push(Event { at, work: Work { activity, office: "oslo" } })
+    for part in activities.split('+') {
+      (activity, office) = part.cut('@')
+      events.push(Event { at, work: Work { activity, office: office else "oslo" } })
     }
   }
 
@@ -41,9 +57,14 @@ pub fn dated_events(case: Str) -> List<Event> {
 }
 
 // Returns a State with the marks that have topics, and these cases, numbered from 1.
-pub fn state_with_topics(cases: [Str]) -> State {
+pub fn state_with_topics(cases: [Str]) -> State { dated_state(topic_marks, cases) }
+
+// The same, with the marks that set notes and calls aside.
+pub fn state_with_notes(cases: [Str]) -> State { dated_state(aside_marks, cases) }
+
+fn dated_state(all_marks: [(Name, Role, Topic)], cases: [Str]) -> State {
   var state = State.new()
-  for (activity, role, topic) in topic_marks { state.mark(activity, role, topic) }
+  for (activity, role, topic) in all_marks { state.mark(activity, role, topic) }
   for i, case in cases {
     for event in dated_events(case) { _ = state.record("{i + 1}", event, now) }
   }

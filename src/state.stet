@@ -3,7 +3,7 @@ import server/saved_state
 import server/store
 import ./names { Name }
 import ./rejection { Rejection }
-import ./roles { Role, Roles, Topic }
+import ./roles { Role, Roles, Steps, Topic }
 import ./timeline { Event, Timeline }
 
 // How far a sender's clock may be ahead of ours. Anything later hasn't happened yet.
@@ -83,8 +83,11 @@ pub spec fn State.has_events_of(self, earlier: State) -> Bool {
   }
 }
 
-// Every case, in alphabetical order of their numbers. The reports' claims are about this list.
+// Every case, in alphabetical order of their numbers.
 pub spec fn State.timelines(self) -> [Timeline] { @cases.entries().map(entry => entry.1) }
+
+// The steps of each of those cases. The reports' claims are about this list.
+pub spec fn State.steps(self) -> [Steps] { @timelines().map(case => @roles().steps_in(case)) }
 
 // Whether a walk over the cases has been through just the first `done` of them.
 pub spec fn State.has_walked(self, done: Int, left: SpecMap<Name, Timeline>) -> Bool {

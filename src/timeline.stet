@@ -77,6 +77,14 @@ pub fn Timeline.add(edit self, event: Event) {
   }
 }
 
+// Returns just the events whose work passes the test, or none if there aren't any.
+pub fn Timeline.only(take self, keep: pure fn(Work) -> Bool) -> Timeline? {
+  var ticks = take @ticks
+  for edit tick in ticks { tick.work.retain(keep) }
+  ticks.retain(tick => not tick.work.is_empty())
+  if ticks.is_empty() { none } else { Timeline { ticks } }
+}
+
 // A timeline keeps no trace of the order in which its events arrived.
 pub proof fn arrival_order_is_lost(a: Timeline, b: Timeline) {
   require every event: Event { a.has(event) == b.has(event) }

@@ -1,9 +1,8 @@
 // Sorts cases into variations. Two cases are in the same one if they took the same route.
-import ./roles { Roles }
+import ./roles { Roles, Steps }
 import ./routes { Route }
 import ./state { State }
 import ./status { Status }
-import ./timeline { Timeline }
 
 pub data Variation { route: Route, status: Status }
 pub data Group { variation: Variation, cases: Int }
@@ -19,9 +18,15 @@ pub type Census { pub readonly counts: Map<Variation, Int> = Map(), pub readonly
   claim @cases == @counts.values().sum()
   claim every _, count in @counts { count > 0 }
 
-pub fn variation_of(timeline: Timeline, roles: Roles) -> Variation {
-  claim result.route == routes.of(timeline) and result.status == status.of(timeline, roles)
+pub fn variation_of(steps: Steps, roles: Roles) -> Variation {
+  claim if steps is some(timeline) {
+    result.route == routes.of(timeline) and result.status == status.of(timeline, roles)
+  } else {
+    result.route.stages.is_empty() and result.status is :open
+  }
 
+  // A case with no steps needs a variation too, and nothing has closed it.
+  timeline = steps else return Variation { route: Route { stages: [] }, status: :open }
   Variation { route: routes.of(timeline), status: status.of(timeline, roles) }
 }
 
@@ -42,23 +47,23 @@ pub fn count_all(state: State) -> Census {
 
   // A variation's count is the number of cases that took it, so each case is in exactly one.
   claim every variation: Variation {
-    (result.counts.get(variation) else 0) == takers(state.timelines(), state.roles(), variation)
+    (result.counts.get(variation) else 0) == takers(state.steps(), state.roles(), variation)
   }
 
   claim every variation, _ in result.counts {
-    state.timelines().any(timeline => variation_of(timeline, state.roles()) == variation)
+    state.steps().any(steps => variation_of(steps, state.roles()) == variation)
   }
 
   count_where(state, _ => true)
 }
 
-pub spec fn takers(timelines: [Timeline], roles: Roles, variation: Variation) -> Int {
-  timelines.count(timeline => variation_of(timeline, roles) == variation)
+pub spec fn takers(cases: [Steps], roles: Roles, variation: Variation) -> Int {
+  cases.count(steps => variation_of(steps, roles) == variation)
 }
 
 // Counts just the cases that `keep` accepts, so that the others take no memory.
-pub fn count_where(state: State, keep: pure fn(Timeline) -> Bool) -> Census {
-  spec kept = state.timelines().filter(keep)
+pub fn count_where(state: State, keep: pure fn(Steps) -> Bool) -> Census {
+  spec kept = state.steps().filter(keep)
 
   claim result.cases == kept.size
   claim every variation: Variation {
@@ -66,7 +71,7 @@ pub fn count_where(state: State, keep: pure fn(Timeline) -> Bool) -> Census {
   }
 
   claim every variation, _ in result.counts {
-    kept.any(timeline => variation_of(timeline, state.roles()) == variation)
+    kept.any(steps => variation_of(steps, state.roles()) == variation)
   }
 
   roles = state.roles()
@@ -74,17 +79,17 @@ pub fn count_where(state: State, keep: pure fn(Timeline) -> Bool) -> Census {
   spec var done = 0
   for row in state.cases.all() {
     invariant state.has_walked(done, _rest.rows_left())
-    invariant census.cases == state.timelines()[..done].count(keep)
+    invariant census.cases == state.steps()[..done].count(keep)
     invariant every variation: Variation {
       (census.counts.get(variation) else 0)
-        == takers(state.timelines()[..done].filter(keep), roles, variation)
+        == takers(state.steps()[..done].filter(keep), roles, variation)
     }
 
     prove state.cases.entries()[done].0 == row.key()
     prove identical(state.timelines()[done], row.value())
 
-    timeline = row.value()  // This is the slow part, so it's done only once.
-    if keep(timeline) { census.add(variation_of(timeline, roles)) }
+    steps = roles.steps_in(row.value())  // This is the slow part, so it's done only once.
+    if keep(steps) { census.add(variation_of(steps, roles)) }
     spec done += 1
   }
 

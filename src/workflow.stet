@@ -4,10 +4,9 @@ part proofs/workflow
 import ./folding { Percent }
 import ./moves { Link, Move }
 import ./names { Name }
-import ./roles { Roles }
+import ./roles { Roles, Steps }
 import ./routes { Route }
 import ./state { State }
-import ./timeline { Timeline }
 import ./variations { Group, Variation, cases_where }
 
 // Each field but the last is a number of cases.
@@ -40,23 +39,25 @@ pub data LeftOut { no_opening: Int, rare: Int }
 
 // Returns the workflow of the cases that we have from their start, without its rare routes.
 pub fn of(state: State, threshold: Percent) -> (Workflow, LeftOut) {
-  spec whole = state.timelines().filter(timeline => has_its_start(timeline, state.roles()))
+  spec whole = state.steps().filter(steps => has_its_start(steps, state.roles()))
 
   // No order is taken from a tie, or from a case whose start is missing. Behind each link that
   // suggests one is a stored case that we have from its start, in which the second step came
   // straight after the first, at a strictly later time.
   claim every link: Link {
     if result.0.suggests_order(link) {
-      any timeline in state.timelines() {
-        has_its_start(timeline, state.roles()) and went_straight(timeline, link)
+      any steps in state.steps() {
+        has_its_start(steps, state.roles()) and went_straight(steps, link)
       }
     }
   }
 
   // Steps are called parallel only if each order was taken by a case that we have from its start.
   claim every link, _ in result.0.either_order {
-    any timeline in state.timelines() {
-      has_its_start(timeline, state.roles()) and link.is_first_pass_of(routes.of(timeline))
+    any steps in state.steps() {
+      has_its_start(steps, state.roles())
+        and steps is some(timeline)
+        and link.is_first_pass_of(routes.of(timeline))
     }
   }
 
@@ -82,19 +83,20 @@ pub fn of(state: State, threshold: Percent) -> (Workflow, LeftOut) {
   needs_opening = roles.is_used(:opens)
   census = variations.count_where(
     state,
-    timeline => not needs_opening or roles.any_has(timeline.first(), :opens),
+    steps => not needs_opening
+      or (steps is some(timeline) and roles.any_has(timeline.first(), :opens)),
   )
   selection = folding.fold(census, threshold)
   prove every group in selection.shown {
-    any timeline in state.timelines() {
-      has_its_start(timeline, roles) and variations.variation_of(timeline, roles) == group.variation
+    any steps in state.steps() {
+      has_its_start(steps, roles) and variations.variation_of(steps, roles) == group.variation
     }
   } by {
     prove (census.counts.get(group.variation) else 0) > 0
   }
 
-  prove every timeline in state.timelines() { route_stands_for(timeline, roles) } by {
-    route_matches_case(timeline, roles)
+  prove every steps in state.steps() { route_stands_for(steps, roles) } by {
+    route_matches_case(steps, roles)
   }
 
   left_out = LeftOut { no_opening: state.cases.size() - census.cases, rare: selection.left_out }
@@ -105,7 +107,8 @@ spec fn Workflow.suggests_order(self, link: Link) -> Bool {
   @relations.has((:next, link)) or @relations.has((:rework, link)) or @either_order.has(link)
 }
 
-spec fn went_straight(timeline: Timeline, link: Link) -> Bool {
+spec fn went_straight(steps: Steps, link: Link) -> Bool {
+  timeline = steps else return false
   any i in 1..timeline.ticks.size {
     timeline.ticks[i - 1].at < timeline.ticks[i].at
       and timeline.ticks[i - 1].work.any(work => work.activity == link.from)
@@ -114,8 +117,9 @@ spec fn went_straight(timeline: Timeline, link: Link) -> Bool {
 }
 
 // Until staff have marked an activity that opens a case, nothing shows that a start is missing.
-spec fn has_its_start(timeline: Timeline, roles: Roles) -> Bool {
-  timeline.ticks[0].work.any(work => roles.of(work.activity) is :opens)
+spec fn has_its_start(steps: Steps, roles: Roles) -> Bool {
+  (steps is some(timeline)
+      and timeline.ticks[0].work.any(work => roles.of(work.activity) is :opens))
     or every name: Name { roles.of(name) is not :opens }
 }
 

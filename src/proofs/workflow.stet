@@ -84,13 +84,12 @@ proof fn links_follow_moves(workflow: Workflow, groups: [Group], link: Link) {
 }
 
 // What the workflow reads from a case's route is true of the case's own events.
-spec fn route_stands_for(timeline: Timeline, roles: Roles) -> Bool {
-  route = variations.variation_of(timeline, roles).route
-  route == routes.of(timeline) and every link: Link {
-    if link.is_in(route) { went_straight(timeline, link) }
-  }
+spec fn route_stands_for(steps: Steps, roles: Roles) -> Bool {
+  route = variations.variation_of(steps, roles).route
+  (if steps is some(timeline) { route == routes.of(timeline) } else { route.stages.is_empty() })
+    and every link: Link {
+      if link.is_in(route) { went_straight(steps, link) }
+    }
 }
 
-proof fn route_matches_case(timeline: Timeline, roles: Roles) {
-  claim route_stands_for(timeline, roles)
-}
+proof fn route_matches_case(steps: Steps, roles: Roles) { claim route_stands_for(steps, roles) }
