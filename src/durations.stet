@@ -1,6 +1,6 @@
 // How long cases take. An open case has only an age so far, which is kept apart from the times that
 // completed cases took.
-import ./roles { Roles }
+import ./roles { Roles, Steps }
 import ./state { State }
 import ./status { Status }
 import ./timeline { Timeline }
@@ -10,35 +10,43 @@ pub data Durations {
   open_ages: List<Duration> = [],
   unclear: Int = 0,
   partial: Int = 0,
+  no_steps: Int = 0,  // These are open too, but have no first step to take an age from.
 }
 
 pub data Spread { shortest: Duration, median: Duration, p90: Duration, longest: Duration }
 
-spec fn Durations.cases(self) -> Int { @completed.size + @open_ages.size + @unclear + @partial }
-
-spec fn Durations.is_of(self, timelines: [Timeline], roles: Roles, now: Moment) -> Bool {
-  @completed
-      == with_status(timelines, roles, :completed).map(case => case.last().at - case.first().at)
-    and @open_ages == with_status(timelines, roles, :open)
-      .map(case => max(now, case.last().at) - case.first().at)
-    and @unclear == with_status(timelines, roles, :unclear).size
-    and @partial == with_status(timelines, roles, :partial).size
+spec fn Durations.cases(self) -> Int {
+  @completed.size + @open_ages.size + @unclear + @partial + @no_steps
 }
 
-spec fn with_status(timelines: [Timeline], roles: Roles, wanted: Status) -> [Timeline] {
-  timelines.filter(timeline => status.of(timeline, roles) == wanted)
+spec fn Durations.is_of(self, cases: [Steps], roles: Roles, now: Moment) -> Bool {
+  @completed == with_status(cases, roles, :completed).map(case => case.last().at - case.first().at)
+    and @open_ages
+      == with_status(cases, roles, :open).map(case => max(now, case.last().at) - case.first().at)
+    and @unclear == with_status(cases, roles, :unclear).size
+    and @partial == with_status(cases, roles, :partial).size
+    and @no_steps == cases.count(steps => steps is none)
 }
 
-fn Durations.add(edit self, timeline: Timeline, roles: Roles, now: Moment) {
+spec fn with_status(cases: [Steps], roles: Roles, wanted: Status) -> [Timeline] {
+  cases.filter_map(steps => steps).filter(timeline => status.of(timeline, roles) == wanted)
+}
+
+fn Durations.add(edit self, steps: Steps, roles: Roles, now: Moment) {
   claim @cases() == (old self).cases() + 1
 
-  // Only a completed case adds a completion time, and that covers all of its events.
+  // Only a completed case adds a completion time, and that covers all of its steps.
   claim @completed
-    == if status.of(timeline, roles) is :completed {
+    == if steps is some(timeline) and status.of(timeline, roles) is :completed {
       old @completed + [timeline.last().at - timeline.first().at]
     } else {
       old @completed
     }
+
+  timeline = steps else {
+    @no_steps += 1
+    return
+  }
 
   match status.of(timeline, roles) {
     :completed => @completed.push(timeline.last().at - timeline.first().at)
@@ -49,23 +57,23 @@ fn Durations.add(edit self, timeline: Timeline, roles: Roles, now: Moment) {
 }
 
 pub fn measure(state: State, now: Moment) -> Durations {
-  spec timelines = state.timelines()
+  spec cases = state.steps()
 
   claim result.cases() == state.cases.size()
 
   // Each case is counted under its own status, with its own time.
-  claim result.is_of(timelines, state.roles(), now)
+  claim result.is_of(cases, state.roles(), now)
 
   roles = state.roles()
   var durations = Durations {}
   for row in state.cases.all() {
     invariant state.has_walked(durations.cases(), _rest.rows_left())
-    invariant durations.is_of(timelines[..durations.cases()], roles, now)
+    invariant durations.is_of(cases[..durations.cases()], roles, now)
 
     prove state.cases.entries()[durations.cases()].0 == row.key()
-    prove identical(timelines[durations.cases()], row.value())
+    prove identical(state.timelines()[durations.cases()], row.value())
 
-    durations.add(row.value(), roles, now)
+    durations.add(roles.steps_in(row.value()), roles, now)
   }
 
   durations

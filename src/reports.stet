@@ -110,16 +110,14 @@ fn describe(relation: Relation, link: Link) -> Text {
 
 fn show_durations(state: State, now: Moment) -> List<Text> {
   found = durations.measure(state, now)
+  ages = spread_fields(found.open_ages, "_so_far")
+  no_steps = if found.no_steps > 0 { " no_steps={found.no_steps}" } else { "" }
   [
-    spread_line("completed", found.completed, ""),
-    spread_line("open", found.open_ages, "_so_far"),
+    "completed cases={found.completed.size}{spread_fields(found.completed, "")}",
+    "open cases={found.open_ages.size + found.no_steps}{ages}{no_steps}",
     "unclear cases={found.unclear}",
     "partial cases={found.partial}",
   ]
-}
-
-fn spread_line(kind: Str, times: [Duration], key_suffix: Str) -> Text {
-  "{kind} cases={times.size}{spread_fields(times, key_suffix)}"
 }
 
 // Each field begins with a space, and there are none if there are no times.

@@ -1,9 +1,11 @@
 import ./samples { state_of, state_with_notes, state_with_topics }
 
+const first_of_february = samples.first_day + 31 * 24h
+
 // Returns the report for a request.
-fn ask(state: State, line: Str) -> Text {
+fn ask(state: State, line: Str, now: Moment = samples.now) -> Text {
   :query(query) = protocol.parse(line) else panic("that isn't a query")
-  run(state, query, samples.now).join("\n")
+  run(state, query, now).join("\n")
 }
 
 test "a case is shown in order of time, with its status" {
@@ -419,7 +421,6 @@ test "a round that's closed or waiting isn't among the answered ones" {
     "søknad 1, be_lege 2, purr_lege 20",
     "søknad 1, lege_inn 2, vedtak 3",
   ])
-  first_of_february = samples.first_day + 31 * 24h
   expect run(state, :requests, first_of_february).join("\n") == """
     cases total=4 asked=3
     topic name=inntekt cases=0 answered=0 closed=0 waiting=0 unclear=0
@@ -519,4 +520,33 @@ test "a case with only notes has no opening, and adds nothing to the workflow" {
 
   state.mark("søknad", :work)
   expect ask(state, "WORKFLOW") == "cases total=3 shown=3 left_out=0 no_opening=0\n{drawn}"
+}
+
+test "a note before the opening or after the closing doesn't change how long a case took" {
+  var state = state_with_notes(samples.cases_with_notes_around)
+  expect ask(state, "DURATIONS") == """
+    completed cases=2 shortest=4d median=4d p90=7d longest=7d
+    open cases=0
+    unclear cases=0
+    partial cases=0
+    """
+
+  _ = state.record("1", samples.dated_events("klage 15")[0], samples.now)
+  expect ask(state, "CASE 1").lines()[0] == "case number=1 status=open route=søknad>vedtak>klage"
+  expect ask(state, "DURATIONS", first_of_february).lines()[1]
+    == "open cases=1 shortest_so_far=29d median_so_far=29d p90_so_far=29d longest_so_far=29d"
+}
+
+test "a case with only notes is counted as open, and has no age until its first step" {
+  var state = state_with_notes(cases_with_only_notes)
+  expect ask(state, "DURATIONS") == """
+    completed cases=1 shortest=2d median=2d p90=2d longest=2d
+    open cases=2 no_steps=2
+    unclear cases=0
+    partial cases=0
+    """
+
+  _ = state.record("2", samples.dated_events("søknad 30")[0], samples.now)
+  expect ask(state, "DURATIONS", first_of_february).lines()[1]
+    == "open cases=2 shortest_so_far=2d median_so_far=2d p90_so_far=2d longest_so_far=2d no_steps=1"
 }
