@@ -1,8 +1,7 @@
 // Adds up the waits of all cases by where they happened, and picks the places that cost most time.
 import ./elapsed { Elapsed }
-import ./roles { Roles }
+import ./roles { Roles, Steps }
 import ./state { State }
-import ./timeline { Timeline }
 import ./waits { Wait }
 
 // A wait, with the place that it's counted at.
@@ -10,18 +9,21 @@ data Stop<P: Copy + Owned> { place: P, length: Duration }
 
 // Waits for which `place_of` returns none aren't counted.
 fn stops_of<P: Key + Copy + Owned>(
-  timeline: Timeline,
+  steps: Steps,
   roles: Roles,
   now: Moment,
   place_of: pure fn(Wait) -> P?,
 ) -> List<Stop<P>> {
-  spec counted = waits.of(timeline, roles, now).filter(wait => place_of(wait) is not none)
-
-  claim result.size == counted.size
-  claim every i, stop in result {
-    place_of(counted[i]) == stop.place and stop.length == counted[i].length
+  claim if steps is some(timeline) {
+    counted = waits.of(timeline, roles, now).filter(wait => place_of(wait) is not none)
+    result.size == counted.size and every i, stop in result {
+      place_of(counted[i]) == stop.place and stop.length == counted[i].length
+    }
+  } else {
+    result.is_empty()
   }
 
+  timeline = steps else return []
   waits.of(timeline, roles, now)
     .filter_map(wait => Stop { place: try place_of(wait), length: wait.length })
 }
@@ -34,7 +36,7 @@ pub fn add_up<P: Key + Copy + Owned>(
   now: Moment,
   place_of: pure fn(Wait) -> P?,
 ) -> Map<P, Total> {
-  spec cases = state.timelines().map(case => stops_of(case, state.roles(), now, place_of))
+  spec cases = state.steps().map(case => stops_of(case, state.roles(), now, place_of))
 
   // Each wait is counted once, at its own place.
   claim every place: P { (result.get(place) else Total {}).is_of(cases, place) }
@@ -51,7 +53,7 @@ pub fn add_up<P: Key + Copy + Owned>(
     prove state.cases.entries()[done].0 == row.key()
     prove identical(state.timelines()[done], row.value())
 
-    stops = stops_of(row.value(), roles, now, place_of)
+    stops = stops_of(roles.steps_in(row.value()), roles, now, place_of)
     prove identical(cases[done], stops)
     add_case(edit totals, stops)
     prove cases[..done + 1] == cases[..done] + [cases[done]]
@@ -126,7 +128,7 @@ pub fn longest<P: Key + Copy + Owned>(
 
   claim result.coverage.cases() == state.cases.size()
   claim result.coverage.is_of(
-    state.timelines()
+    state.steps()
       .map(case => seen_of(stops_of(case, state.roles(), now, place_of), places_in(result.shown)))
   )
 
@@ -166,7 +168,7 @@ fn coverage_of<P: Key + Copy + Owned>(
   place_of: pure fn(Wait) -> P?,
 ) -> Coverage {
   spec all =
-    state.timelines().map(case => seen_of(stops_of(case, state.roles(), now, place_of), listed))
+    state.steps().map(case => seen_of(stops_of(case, state.roles(), now, place_of), listed))
 
   claim result.cases() == state.cases.size()
   claim result.is_of(all)
@@ -181,7 +183,7 @@ fn coverage_of<P: Key + Copy + Owned>(
     prove state.cases.entries()[done].0 == row.key()
     prove identical(state.timelines()[done], row.value())
 
-    stops = stops_of(row.value(), roles, now, place_of)
+    stops = stops_of(roles.steps_in(row.value()), roles, now, place_of)
     coverage.add(stops, listed)
   }
 

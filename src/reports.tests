@@ -1,4 +1,5 @@
 import ./samples { state_of, state_with_notes, state_with_topics }
+import ./timeline { Event }
 
 const first_of_february = samples.first_day + 31 * 24h
 
@@ -549,4 +550,84 @@ test "a case with only notes is counted as open, and has no age until its first 
   _ = state.record("2", samples.dated_events("søknad 30")[0], samples.now)
   expect ask(state, "DURATIONS", first_of_february).lines()[1]
     == "open cases=2 shortest_so_far=2d median_so_far=2d p90_so_far=2d longest_so_far=2d no_steps=1"
+}
+
+// Returns the lines of DELAYS that split all of the waiting between the parties.
+fn party_lines(state: State) -> List<Text> {
+  ask(state, "DELAYS 0").lines()[1..].map(line => "{line}")
+}
+
+test "the time between two steps is one wait, and a note outside them adds none" {
+  expect party_lines(state_with_notes(cases_with_notes_between))
+    == ["waited on=agency cases=3 waits=6 time=14d mean=2d8h"]
+  expect party_lines(state_with_notes(samples.cases_with_notes_around))
+    == ["waited on=agency cases=2 waits=2 time=11d mean=5d12h"]
+}
+
+test "a case that's reopened has waited since its last step, and not since a later note" {
+  var state = state_with_notes(samples.cases_with_notes_around)
+  _ = state.record("1", samples.dated_events("klage 15")[0], samples.now)
+  delays = ask(state, "DELAYS", first_of_february).lines()
+  expect delays.has("waited on=nobody cases=1 waits=1 time=5d mean=5d")
+  expect delays.has("pending after=klage on=agency cases=1 waits=1 time=17d mean=17d")
+}
+
+test "a note's office plays no part in a handoff" {
+  state =
+    state_with_notes(["søknad@bodø 1, notat 3, vurdering@sentral+telefon 9, vedtak@sentral 10"])
+  expect ask(state, "HANDOFFS") == """
+    cases total=1 shown=1 partly_shown=0 left_out=0 unaffected=0
+    between_offices cases=1 waits=1 time=8d mean=8d
+    within_office cases=1 waits=1 time=1d mean=1d
+    handoff from=bodø to=sentral cases=1 waits=1 time=8d mean=8d
+    """
+}
+
+fn every_report(state: State) -> List<Text> {
+  [
+    "ACTIVITIES", "CASE 1", "VARIATIONS", "WORKFLOW", "DURATIONS", "DELAYS", "HANDOFFS", "REQUESTS",
+  ].map(request => ask(state, request, first_of_february))
+}
+
+test "a request that's set aside asks nothing, until it has its old mark back" {
+  var state = state_with_notes(["søknad 1, be_lege 2, telefon 5, lege_inn 12, notat 20"])
+  at_first = every_report(state)
+  for line in [
+    "delay from=be_lege to=lege_inn on=applicant cases=1 waits=1 time=10d mean=10d",
+    "pending after=lege_inn on=agency cases=1 waits=1 time=20d mean=20d",
+  ] {
+    expect ask(state, "DELAYS", first_of_february).lines().has(line)
+  }
+
+  expect ask(state, "REQUESTS").lines().has("alone topic=lege cases=1 waits=1 time=10d mean=10d")
+
+  state.mark("be_lege", :aside)
+  expect ask(state, "ACTIVITIES").lines().has("activity name=be_lege role=aside events=1")
+  expect ask(state, "DELAYS")
+    .lines()
+    .has("delay from=søknad to=lege_inn on=agency cases=1 waits=1 time=11d mean=11d")
+  expect ask(state, "REQUESTS").lines()[0] == "cases total=1 asked=0"
+
+  state.mark("be_lege", :asks, "lege")
+  expect every_report(state) == at_first
+}
+
+test "a case with only notes is counted, and has no waits or requests" {
+  state = state_with_notes(cases_with_only_notes)
+  expect party_lines(state) == ["waited on=agency cases=1 waits=1 time=2d mean=2d"]
+  for (request, line) in [
+    ("DELAYS", "cases total=3 shown=1 partly_shown=0 left_out=0 unaffected=2"),
+    ("HANDOFFS", "cases total=3 shown=0 partly_shown=0 left_out=0 unaffected=3"),
+    ("REQUESTS", "cases total=3 asked=0"),
+  ] {
+    expect ask(state, request).lines()[0] == line
+  }
+}
+
+test "a note from a clock that's ahead of ours doesn't make an open case wait longer" {
+  var state = state_with_notes(["søknad 1, be_lege 2"])
+  without = every_report(state)[2..]
+  note = samples.dated_events("notat 1")[0]
+  _ = state.record("1", Event { ..note, at: first_of_february + 4m }, first_of_february)
+  expect every_report(state)[2..] == without
 }

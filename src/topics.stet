@@ -1,9 +1,8 @@
 // Adds up the rounds of all cases by topic. Only an answered round has an answer's time, which is
 // kept apart from the ages of those that are still waiting.
-import ./roles { Roles, Topic }
+import ./roles { Roles, Steps, Topic }
 import ./rounds { Outcome }
 import ./state { State }
-import ./timeline { Timeline }
 
 pub data Tally {
   cases: Int = 0,
@@ -18,23 +17,26 @@ pub data Tallies { asked: Int = 0, by_topic: Map<Topic, Tally> = Map() }
 
 data TimedRound { topic: Topic, outcome: Outcome, length: Duration }
 
-fn timed_rounds(timeline: Timeline, roles: Roles, now: Moment) -> List<TimedRound> {
-  spec found = rounds.of(timeline, roles)
-
-  claim result.size == found.size
-  claim every i, round in result {
-    round.topic == found[i].topic
-      and round.outcome == found[i].outcome
-      and round.length == found[i].length(timeline, now)
+fn timed_rounds(steps: Steps, roles: Roles, now: Moment) -> List<TimedRound> {
+  claim if steps is some(timeline) {
+    found = rounds.of(timeline, roles)
+    result.size == found.size and every i, round in result {
+      round.topic == found[i].topic
+        and round.outcome == found[i].outcome
+        and round.length == found[i].length(timeline, now)
+    }
+  } else {
+    result.is_empty()
   }
 
+  timeline = steps else return []
   rounds.of(timeline, roles).map(round => {
     TimedRound { topic: round.topic, outcome: round.outcome, length: round.length(timeline, now) }
   })
 }
 
 pub fn measure(state: State, now: Moment) -> Tallies {
-  spec cases = state.timelines().map(timeline => timed_rounds(timeline, state.roles(), now))
+  spec cases = state.steps().map(steps => timed_rounds(steps, state.roles(), now))
 
   claim result.asked == cases.count(case => case.size > 0)
 
@@ -54,7 +56,7 @@ pub fn measure(state: State, now: Moment) -> Tallies {
     prove state.cases.entries()[done].0 == row.key()
     prove identical(state.timelines()[done], row.value())
 
-    case = timed_rounds(row.value(), roles, now)
+    case = timed_rounds(roles.steps_in(row.value()), roles, now)
     prove identical(cases[done], case)
     spec before = tallies.by_topic
     if not case.is_empty() { tallies.asked += 1 }
