@@ -12,7 +12,7 @@ type CaseNumber = Int where 8 <= it <= 31  // 10 is alphabetically before 9.
 type Day = Int where 0 <= it <= 5
 type Activity = answer | ask | check | decide | receive
 type Office = north | south
-type Mark = work | opens | asks | answers | closes
+type Mark = work | opens | asks | answers | closes | aside
 type Subject = income | medical | rent
 
 data Sent { case: CaseNumber, day: Day, activity: Activity, office: Office }
@@ -94,12 +94,23 @@ fn agency_after(actions: [Action]) -> Agency {
   agency
 }
 
-data Case { number: CaseNumber, events: List<Sent>, marks: List<Mark>, topics: List<Subject?> }
+// `log` has all of its events, and `events` has those that aren't set aside.
+data Case {
+  number: CaseNumber,
+  log: List<Sent>,
+  events: List<Sent>,
+  marks: List<Mark>,
+  topics: List<Subject?>,
+}
 
 // The cases, in alphabetical order of their numbers. Whatever ranks equally stays in this order.
 fn Agency.cases(self) -> List<Case> {
   by_number = @events.group_by(sent => sent.case)
-  cases = by_number.map((number, events) => Case { number, events, marks: @marks, topics: @topics })
+  cases = by_number.map((number, log) => {
+    events = log.filter(sent => @marks[Int(sent.activity)] is not :aside)
+    Case { number, log, events, marks: @marks, topics: @topics }
+  })
+
   cases.sorted_by(case => "{case.number}")
 }
 
@@ -114,7 +125,7 @@ fn Agency.activity_lines(self) -> List<Text> {
 
 fn Case.lines(self) -> List<Text> {
   var lines: List<Text> = ["case number={@number} {@variation()}"]
-  for sent in @events.sorted_by(sent => (Int(sent.day), sent.activity.name, sent.office.name)) {
+  for sent in @log.sorted_by(sent => (Int(sent.day), sent.activity.name, sent.office.name)) {
     at = "2026-01-0{sent.day + 1}T00:00:00.000Z"
     lines.push("event at={at} activity={sent.activity.name} office={sent.office.name}")
   }
@@ -124,8 +135,9 @@ fn Case.lines(self) -> List<Text> {
 
 fn Case.days(self) -> List<Int> { Set.of(@events.map(sent => Int(sent.day))).keys().sorted() }
 
-fn Case.first_day(self) -> Int { @days()[0] }
-fn Case.last_day(self) -> Int { @days()[@days().size - 1] }
+// A case with no steps gets a day on which nothing happened.
+fn Case.first_day(self) -> Int { @days().first() else today }
+fn Case.last_day(self) -> Int { @days().last() else today }
 
 fn Case.days_of(self, activity: Activity) -> List<Int> {
   @days().filter(day => @did(activity, day))
@@ -161,6 +173,7 @@ fn Case.variation(self) -> Text {
 // Each pair of days on which something happened, with nothing between them.
 fn Case.gaps(self) -> List<(Int, Int)> {
   days = @days()
+  if days.is_empty() { return [] }
   List.filled_by(days.size - 1, i => (days[i], days[i + 1]))
 }
 
@@ -337,10 +350,6 @@ fn seconds_text(seconds: Int) -> Text {
 
 fn days_text(days: Int) -> Text { seconds_text(days * 86_400) }
 
-fn spread_line(status: Str, times: [Int], suffix: Str) -> Text {
-  with_spread("{status} cases={times.size}", times, suffix)
-}
-
 fn with_spread(start: Str, times: [Int], suffix: Str) -> Text {
   var line = "{start}"
   for (key, percent) in [("shortest", 0), ("median", 50), ("p90", 90), ("longest", 100)] {
@@ -354,9 +363,13 @@ fn with_spread(start: Str, times: [Int], suffix: Str) -> Text {
 fn durations_of(cases: [Case]) -> List<Text> {
   completed = cases.filter(case => case.status() == "completed")
   open = cases.filter(case => case.status() == "open")
+  times = completed.map(case => case.last_day() - case.first_day())
+  ages = open.filter(case => case.events.size > 0).map(case => today - case.first_day())
+  no_steps = cases.count(case => case.events.is_empty())
+  ending = if no_steps == 0 { "" } else { " no_steps={no_steps}" }
   [
-    spread_line("completed", completed.map(case => case.last_day() - case.first_day()), ""),
-    spread_line("open", open.map(case => today - case.first_day()), "_so_far"),
+    with_spread("completed cases={completed.size}", times, ""),
+    with_spread("open cases={open.size}", ages, "_so_far") + ending,
     "unclear cases={cases.count(case => case.status() == "unclear")}",
     "partial cases={cases.count(case => case.status() == "partial")}",
   ]
@@ -387,7 +400,7 @@ fn Case.waits(self) -> List<Counted> {
     for line in lines { found.push(Counted { line, days: after - before }) }
   }
 
-  if @status() == "open" {
+  if @status() == "open" and @events.size > 0 {
     (party, days) = (@party_after(@last_day()), today - @last_day())
     found.push(Counted { line: "waiting on={party}", days })
     found.push(Counted { line: "pending after={@stage(@last_day())} on={party}", days })
@@ -612,6 +625,49 @@ test "every report matches the model, in a busy agency that has marked topics" {
   expect_same_reports(busy_history(seed) + topic_marks(seed))
 }
 
+// Sets any choice of the activities aside, from none to all, by the bits of `choice`.
+fn aside_marks(choice: Int) -> List<Action> {
+  chosen = Activity.all.filter(activity => (choice >> Int(activity)) % 2 == 1)
+  chosen.map(activity => Action.mark(activity, :aside, none))
+}
+
+test "every report matches the model, in a busy agency that has set activities aside" {
+  seed = each(0..96)
+  topics = if seed < 64 { [] } else { topic_marks(seed) }
+  expect_same_reports(busy_history(seed) + topics + aside_marks(seed % 32))
+}
+
+const reports_on_steps: [Str] = [
+  "VARIATIONS 100", "WORKFLOW 0", "WORKFLOW 30", "DURATIONS", "DELAYS 5", "HANDOFFS", "REQUESTS",
+]
+
+test "however many notes a case gets, and whenever, its reports stay the same" (notes: List<Sent>) {
+  actions = busy_history(seed: notes.size) + [:mark(:check, :aside, none)]
+  numbers = agency_after(actions).cases().map(case => case.number)
+  sends = notes
+    .filter(sent => numbers.has(sent.case))
+    .map(sent => Action.send(Sent { ..sent, activity: :check }))
+  (without, with_notes) = (state_after(actions), state_after(actions + sends))
+  for request in reports_on_steps {
+    expect report(with_notes, request) == report(without, request)
+  }
+
+  for number in numbers {
+    expect report(with_notes, "CASE {number}")[0] == report(without, "CASE {number}")[0]
+  }
+}
+
+test "once activities have their old marks back, it's as if they had never been set aside" {
+  seed = each(0..32)
+  (history, marks) = (busy_history(seed), topic_marks(seed))
+  (earlier, later) = (history[..history.size / 2], history[history.size / 2..])
+  never_aside = state_after(history + marks)
+  restored = state_after(earlier + marks + aside_marks(seed) + later + marks)
+  for (request, _) in agency_after(history).reports() {
+    expect report(restored, request) == report(never_aside, request)
+  }
+}
+
 // Adds up a field, such as `waits=`, of the lines that begin in one of these ways.
 fn sum_of(field: Str, lines: [Text], starts: [Str]) -> Int {
   words = lines.filter(line => starts.any(start => line.starts_with(start))).join(" ")
@@ -664,6 +720,11 @@ test "a case with no opening changes nothing in WORKFLOW but its first line" (hi
 
 test "a case with no opening changes nothing in WORKFLOW but its first line, in a busy agency" {
   expect_only_counted(busy_history(seed: each(0..60)))
+}
+
+test "a case with no opening changes nothing in WORKFLOW but its first line, with some set aside" {
+  seed = each(0..32)
+  expect_only_counted(busy_history(seed) + aside_marks(seed))
 }
 
 test "no report depends on the order that events arrive in, or on repeats" (log: List<Sent>) {
