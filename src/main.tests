@@ -621,6 +621,67 @@ test "aside is a role that takes no topic, survives a restart and is replaced by
   })
 }
 
+fn send_cases_with_notes() {
+  for (activity, role, topic) in samples.aside_marks {
+    expect send("staff", "MARK {activity} {role.name} {topic else ""}") == "OK"
+  }
+
+  for i, case in samples.cases_with_notes_around {
+    for event in samples.dated_events(case) {
+      expect send("system", "EVENT {i + 1} {event.work.activity} oslo {event.at}") == "OK new"
+    }
+  }
+}
+
+const notes_aside = """
+  OK 2
+  cases total=2 shown=2 left_out=0
+  variation cases=2 status=completed route=søknad>vedtak
+  """
+
+const notes_as_work = """
+  OK 3
+  cases total=2 shown=2 left_out=0
+  variation cases=1 status=partial route=notat>søknad>vedtak
+  variation cases=1 status=unclear route=søknad>notat+vedtak
+  """
+
+test "notes stay aside after a restart, and are steps again once they're marked as work" {
+  with_server(() => {
+    send_cases_with_notes()
+    requests = "DURATIONS\nWORKFLOW\nDELAYS\nCASE 1"
+    before = send("staff", requests)
+    expect before.contains("\ncompleted cases=2 shortest=4d median=4d p90=7d longest=7d\n")
+    expect send("staff", "MARK notat aside lege").starts_with("ERR bad_topic ")
+    expect send("system", "EVENT 1 notat oslo 2026-01-01T00:00:00Z") == "OK duplicate"
+
+    power_loss()
+    start([])
+    expect visit("later", requests) == before
+    expect has_line("later", "ACTIVITIES", "activity name=notat role=aside events=2")
+
+    expect send("later", "MARK notat work") == "OK"
+    expect send("later", "VARIATIONS") == notes_as_work
+  })
+}
+
+test "a report has all the notes aside or none, while a mark changes that" {
+  with_server(() => {
+    send_cases_with_notes()
+    requests = ["VARIATIONS", "MARK notat work", "VARIATIONS"]
+    replies = simulate(only: [], () => tasks.map_index(3, i => visit("client-{i}", requests[i])))
+    expect replies[1] == "OK" and send("staff", "VARIATIONS") == notes_as_work
+    expect [0, 2].all(i => replies[i] == notes_aside or replies[i] == notes_as_work)
+  })
+}
+
+test "an activity in data that an older build saved can be set aside" {
+  with_server_on(data_without_topics, () => {
+    expect send("staff", "MARK be_inntekt aside\nMARK inntekt_inn aside") == "OK\nOK"
+    expect send("staff", "VARIATIONS").ends_with(" route=søknad>be_lege>lege_inn>vedtak")
+  })
+}
+
 test "a forgotten case leaves nothing behind" {
   with_server(() => {
     expect send("system", receipt) == "OK new"
