@@ -1,7 +1,8 @@
 #!/bin/sh
 # Fills the built server to its quota of ten million events, on common routes and then on
 # different ones, and then tries as many of the most tangled cases as a report gets through in about
-# a minute. Last, it fills the quota three times with cases that ask about hundreds of topics.
+# a minute. Last, it fills the quota three times with cases that ask about hundreds of topics, and
+# once with cases whose notes are set aside.
 # PROGRAM and PORT have to be set.
 set -e
 load="$(dirname "$0")/../test/load.py"
@@ -11,3 +12,4 @@ load="$(dirname "$0")/../test/load.py"
 "$load" asking 1000000
 "$load" demanding 10000
 "$load" doubtful 10000
+"$load" noted 1000000

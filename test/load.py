@@ -34,6 +34,14 @@ def tangled_case(rng):
     return [["receive"], *ties[:-1], ties[-1][:48], ["decide"]]
 
 
+def noted_case(rng):
+    """Ten events, of which two are notes that come at any point or tie with a step."""
+    stages = [[step] for step in ["receive", "sort", *rng.sample(["income", "medical"], 2), "ask", "answer", "sign", "decide"]]
+    rng.choice(stages).append("call")
+    stages.insert(rng.randrange(len(stages) + 1), ["note"])
+    return stages
+
+
 def asking_case(rng):
     """Ten events, in which four of the many topics are asked for and answered in any order."""
     topics = rng.sample(range(len(TOPICS)), 4)
@@ -199,6 +207,34 @@ def run_with_topics(shape, cases):
             server.wait()
 
 
+def run_with_notes(cases):
+    """Setting notes aside leaves the two true routes, and no report gets much slower."""
+    with tempfile.TemporaryDirectory() as data, ThreadPoolExecutor(SENDERS) as pool:
+        server = start_server(data)
+        try:
+            staff = Client("staff")
+            assert all(staff.send(f"MARK {mark}") == "OK" for mark in MARKS)
+            shares = [range(first, cases, SENDERS) for first in range(SENDERS)]
+            timed("load", lambda: list(pool.map(lambda share: send_cases(noted_case, share), shares)))
+
+            replies, seconds = {}, {}
+            for role in ["work", "aside"]:
+                assert all(staff.send(f"MARK {name} {role}") == "OK" for name in ["note", "call"])
+                for request in ["VARIATIONS", "WORKFLOW", "DURATIONS", "DELAYS", "HANDOFFS", "REQUESTS"]:
+                    began = time.monotonic()
+                    replies[request] = timed(f"{request}, notes as {role}", lambda: staff.report(request))
+                    seconds[request, role] = time.monotonic() - began
+
+            coverage, *variations = replies["VARIATIONS"]
+            assert coverage == f"cases total={cases} shown={cases} left_out=0" and len(variations) == 2
+            assert replies["DURATIONS"][0].startswith(f"completed cases={cases} ")
+            assert count_of("waits=", replies["DELAYS"], "waited ") == 7 * cases
+            assert all(seconds[request, "aside"] < 2 * seconds[request, "work"] + 2 for request in replies), seconds
+        finally:
+            server.kill()
+            server.wait()
+
+
 def run_behind_slow_workflows(cases):
     """Tangled cases make WORKFLOW slow, and the other reports don't wait for it."""
     with tempfile.TemporaryDirectory() as data:
@@ -259,6 +295,8 @@ SHAPES = {"usual": usual_case, "wandering": wandering_case, "tangled": tangled_c
 TOPIC_SHAPES = {"asking": asking_case, "demanding": demanding_case, "doubtful": doubtful_case}
 if len(sys.argv) > 1 and sys.argv[1] in TOPIC_SHAPES:
     run_with_topics(TOPIC_SHAPES[sys.argv[1]], int(sys.argv[2]))
+elif len(sys.argv) > 1 and sys.argv[1] == "noted":
+    run_with_notes(int(sys.argv[2]))
 elif len(sys.argv) > 1:
     run(SHAPES[sys.argv[1]], int(sys.argv[2]))
 else:
@@ -267,6 +305,7 @@ else:
     run_with_topics(asking_case, 10_000)
     run_with_topics(demanding_case, 200)
     run_with_topics(doubtful_case, 100)
+    run_with_notes(10_000)
     run_behind_slow_workflows(100)
     run_short_of_memory(50_000)
     run_short_of_connections(256)
