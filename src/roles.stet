@@ -1,6 +1,6 @@
 // What each activity means for a case. Events don't say, so staff mark the activities.
 import ./names { Name }
-import ./timeline { Tick, Timeline }
+import ./timeline { Event, Tick, Timeline }
 
 pub type Role =
   | work  // An ordinary step, which is what an activity is until it's marked.
@@ -40,7 +40,54 @@ pub fn Roles.all_topics(self) -> List<Topic> {
 }
 
 pub fn Roles.steps_in(self, take timeline: Timeline) -> Steps {
+  // Each event is a step unless it's set aside, and no step is made up.
+  claim every event: Event { has_step(result, event) == @is_step_in(old timeline, event) }
+
   timeline.only(work => @of(work.activity) is not :aside)
+}
+
+spec fn has_step(steps: Steps, event: Event) -> Bool {
+  steps is some(timeline) and timeline.has(event)
+}
+
+spec fn Roles.is_step_in(self, case: Timeline, event: Event) -> Bool {
+  case.has(event) and @of(event.work.activity) is not :aside
+}
+
+// Whatever notes a case gets, at any time and any office, the reports are given the same steps.
+pub proof fn notes_change_nothing(a: Timeline, b: Timeline, roles: Roles) {
+  require every event: Event {
+    roles.of(event.work.activity) is :aside or a.has(event) == b.has(event)
+  }
+
+  claim roles.steps_in(a) == roles.steps_in(b)
+
+  same_steps(roles.steps_in(a), roles.steps_in(b))
+}
+
+// While nothing is set aside, the reports are given the whole case.
+pub proof fn aside_is_optional(case: Timeline, roles: Roles) {
+  require every name: Name { roles.of(name) is not :aside }
+
+  claim roles.steps_in(case) == case
+
+  same_steps(roles.steps_in(case), case)
+}
+
+proof fn same_steps(a: Steps, b: Steps) {
+  require every event: Event { has_step(a, event) == has_step(b, event) }
+
+  claim a == b
+
+  if a is some(x) {
+    prove has_step(a, Event { at: x.ticks[0].at, work: x.ticks[0].work[0] })
+  }
+
+  if b is some(y) {
+    prove has_step(b, Event { at: y.ticks[0].at, work: y.ticks[0].work[0] })
+  }
+
+  if a is some(x) and b is some(y) { timeline.arrival_order_is_lost(x, y) }
 }
 
 pub fn Roles.any_has(self, tick: Tick, role: Role) -> Bool {

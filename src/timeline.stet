@@ -24,6 +24,13 @@ fn Tick.add(edit self, work: Work) {
   @work.insert(@work.find_where(other => work.is_before(other)) else @work.size, work)
 }
 
+fn Tick.retain(edit self, keep: pure fn(Work) -> Bool) {
+  claim @at == old @at
+  claim every work: Work { @work.has(work) == ((old @work).has(work) and keep(work)) }
+
+  @work.retain(keep)
+}
+
 pub type Timeline { pub readonly ticks: List<Tick> }
   claim @ticks.size > 0
   claim every tick in @ticks { tick.work.size > 0 }
@@ -79,9 +86,23 @@ pub fn Timeline.add(edit self, event: Event) {
 
 // Returns just the events whose work passes the test, or none if there aren't any.
 pub fn Timeline.only(take self, keep: pure fn(Work) -> Bool) -> Timeline? {
+  claim every event: Event {
+    (result is some(kept) and kept.has(event)) == ((old self).has(event) and keep(event.work))
+  }
+
   var ticks = take @ticks
-  for edit tick in ticks { tick.work.retain(keep) }
+  spec all = ticks
+  for edit tick in ticks { tick.retain(keep) }
+  prove ticks.size == all.size and every i in 0..ticks.size { ticks[i].at == all[i].at }
+  prove every j in 0..ticks.size {
+    every i in 0..j { ticks[i].at < ticks[j].at }
+  }
+
   ticks.retain(tick => not tick.work.is_empty())
+  prove every j in 0..ticks.size {
+    every i in 0..j { ticks[i].at < ticks[j].at }
+  }
+
   if ticks.is_empty() { none } else { Timeline { ticks } }
 }
 
