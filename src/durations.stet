@@ -70,10 +70,17 @@ pub fn measure(state: State, now: Moment) -> Durations {
     invariant state.has_walked(durations.cases(), _rest.rows_left())
     invariant durations.is_of(cases[..durations.cases()], roles, now)
 
-    prove state.cases.entries()[durations.cases()].0 == row.key()
-    prove identical(state.timelines()[durations.cases()], row.value())
+    spec done = durations.cases()
+    prove state.cases.entries()[done].0 == row.key()
+    prove identical(state.timelines()[done], row.value())
 
-    durations.add(roles.steps_in(row.value()), roles, now)
+    steps = roles.steps_in(row.value())
+    prove identical(cases[done], steps)
+    durations.add(steps, roles, now)
+    prove every wanted: Status {
+      with_status(cases[..done + 1], roles, wanted)
+        == with_status(cases[..done], roles, wanted) + with_status([steps], roles, wanted)
+    }
   }
 
   durations

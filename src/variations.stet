@@ -89,6 +89,7 @@ pub fn count_where(state: State, keep: pure fn(Steps) -> Bool) -> Census {
     prove identical(state.timelines()[done], row.value())
 
     steps = roles.steps_in(row.value())  // This is the slow part, so it's done only once.
+    prove identical(state.steps()[done], steps)
     if keep(steps) { census.add(variation_of(steps, roles)) }
     spec done += 1
   }

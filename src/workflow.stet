@@ -81,11 +81,18 @@ pub fn of(state: State, threshold: Percent) -> (Workflow, LeftOut) {
   // like going on.
   roles = state.roles()
   needs_opening = roles.is_used(:opens)
+  prove every steps in state.steps() {
+    has_its_start(steps, roles)
+      == (not needs_opening
+        or (steps is some(timeline) and roles.any_has(timeline.first(), :opens)))
+  }
+
   census = variations.count_where(
     state,
     steps => not needs_opening
       or (steps is some(timeline) and roles.any_has(timeline.first(), :opens)),
   )
+  prove census.cases == whole.size
   selection = folding.fold(census, threshold)
   prove every group in selection.shown {
     any steps in state.steps() {
