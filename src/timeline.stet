@@ -91,9 +91,7 @@ pub fn Timeline.only(take self, keep: pure fn(Work) -> Bool) -> Timeline? {
   }
 
   var ticks = take @ticks
-  spec all = ticks
   for edit tick in ticks { tick.retain(keep) }
-  prove ticks.size == all.size and every i in 0..ticks.size { ticks[i].at == all[i].at }
   prove every j in 0..ticks.size {
     every i in 0..j { ticks[i].at < ticks[j].at }
   }

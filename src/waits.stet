@@ -100,6 +100,7 @@ fn turns_of(timeline: Timeline, roles: Roles) -> List<Turn> {
 
     prove turn.is_after(timeline.ticks, roles, at) by {
       if exchange.is_closing {
+        // A closing settles every request, so the turn goes by this tick alone.
         turn_at_closing(timeline, roles, at, turn)
       } else {
         turn_while_open(timeline, roles, at, outstanding, turn)
