@@ -46,21 +46,27 @@ A name is up to 100 bytes of letters, digits and `_ - . / :`. A time is in RFC 3
 
 **A new event from before `1971-01-01T00:00:00Z` gets `ERR too_old`,** even if a quota is used up too, since systems send such times when they have no date. A wrong date after that can't be told from a true one. An older event that's already stored stays in the reports, and gets `OK duplicate`, until its case is forgotten.
 
-**Mark the activities first,** or every case is open and all of its time is the agency's. The roles are `opens`, `asks` (the applicant for something), `answers` (or the agency stops waiting for that), `closes`, and the default, `work`. Anything after a closing reopens the case, so mark a last step such as archiving `closes` too.
+**Mark the activities first,** or every case is open and all of its time is the agency's. The roles are `opens`, `asks` (the applicant for something), `answers` (or the agency stops waiting for that), `closes`, `aside`, and the default, `work`. Any step after a closing reopens the case, so mark a last step such as archiving `closes` too.
+
+**Set notes and calls aside,** as in `MARK notat aside`. Their events are still stored, count towards the quotas, and show in ACTIVITIES and CASE's list of events. But they aren't steps, so they're in no route, tie, wait or handoff, and neither open nor reopen a case. Give the activity its old mark back, with any topic, and every report is as if it had never been set aside.
 
 **Give topics to requests that can be out together,** as in `MARK be_lege asks lege` and `MARK lege_inn answers lege`. A topic is a name, and says what's asked for or supplied. It's optional, and after any role but `asks` and `answers` it gets `ERR bad_topic`. The price is that if an answer is missing, came before its request or has a misspelt topic, the time stays the applicant's until something else settles that request.
 
 ## Reading the reports
+All that follows goes by a case's *steps*, which are its events that aren't set aside.
+
 **A case's status** goes by what happened at its latest timestamp.
 - `completed`: all of that closes the case, and it was opened at its first timestamp.
 - `partial`: all of that closes the case, but its opening is missing, so we don't know how long it took.
 - `unclear`: only some of that closes the case, so other work may have come after.
 - `open`: none of that closes the case. Quick cases finish first, so read the completed cases' times beside the ages of these.
 
+**A case with no steps,** such as one that has had only a call so far, is still counted in every report. It's `open`, its route is empty (`route=`), and it has no opening, no waits and no age. If there are any, the `open` line of DURATIONS ends with their number, as in `no_steps=2`. They're among its `cases`, and its times are those of the others.
+
 **A variation** is a route, such as `søknad>helse+inntekt>vedtak`. Steps that share a timestamp are joined by `+`, in alphabetical order.
 
 **The workflow** begins with a line such as `cases total=100 shown=93 left_out=7 no_opening=5`. It leaves out two kinds of case, and `left_out` counts both.
-- Once any activity is marked `opens`, it leaves out every case that wasn't opened at its first timestamp, whatever its status and even in `WORKFLOW 0`. `no_opening` counts these. Such a case may be first seen inside a loop, which would be drawn backwards. The price is that a case with any event before its opening is left out too.
+- Once any activity is marked `opens`, it leaves out every case that wasn't opened at its first timestamp, whatever its status and even in `WORKFLOW 0`. `no_opening` counts these. Such a case may be first seen inside a loop, which would be drawn backwards. The price is that a case with any step before its opening is left out too.
 - Of the remaining cases, it leaves out each that took a rare link, which is a first step or a move from one step to the next that less than `percent` of the remaining cases took.
 
 The other lines count only the cases that are shown.
@@ -90,7 +96,7 @@ REQUESTS begins with a line such as `cases total=9 asked=7`, where `asked` count
 ## Limits
 - An appealed case can be left `completed`. If a system sends only dates, as midnight, an appeal on the day of the decision seems to come before it. And if the appeal's event is refused, only its sender is told.
 - If a case's first request was never sent to us, its round is measured from a reminder, and looks quicker than it was.
-- Once a topic has been saved, a version from before topics refuses the data folder.
+- Once a topic has been saved, a version from before topics refuses the data folder. So does one from before `aside`, once that role has been saved.
 - All systems share the quotas (see Size), so one faulty system can use them up for the rest.
 - FORGET doesn't erase the case from disk at once. It stays in the data folder until the store next rewrites its log.
 - WORKFLOW has no time limit, and goes on after its client has left. Meanwhile, another WORKFLOW waits for up to two minutes, and then gets `ERR busy`.
@@ -103,17 +109,19 @@ The proofs take the store's word for what its tables do, and cover the calls tha
 - No change adds an event from before 1971.
 - In a change that's saved, each event that gets `OK` is in the data, and none is added that wasn't in the batch. No change drops an event, unless it removes the whole case, which only FORGET does, to just the case that it names.
 - Two cases with the same events are stored alike, whatever order those arrived in.
-- MARK sets that one activity's role and topic, which the reports then use. EVENT, FORGET and a MARK that there's no room for leave every role and topic alone.
+- MARK sets that one activity's role and topic, which the reports then use, and changes no event. EVENT, FORGET and a MARK that there's no room for leave every role and topic alone.
 - A connection can send events only after it has signed in, and use any other command only if that was as staff. Signing in succeeds only if the token check passed, against the tokens of that kind.
 
 **Proved about the reports' numbers**
-- A case is completed, partial, unclear or open exactly as described above. In a completed one, each event that isn't a closing is strictly before the last closing.
-- DURATIONS: the completion times are those of just the completed cases, from first event to last, and the ages are those of just the open ones. The other two counts are exact, and so are the shortest, median, p90 and longest.
+- A case's steps are exactly its events that aren't set aside. So two cases that differ only in such events have the same steps, and while nothing is set aside, the steps are the whole case. The rest of this list is proved of those steps.
+- A case with no steps is open, has an empty route, and has no waits or rounds.
+- A case is completed, partial, unclear or open exactly as described above. In a completed one, each step that isn't a closing is strictly before the last closing.
+- DURATIONS: the completion times are those of just the completed cases, from first step to last, and the ages are those of just the open ones that have a step. `no_steps` and the unclear and partial counts are exact, and so are the shortest, median, p90 and longest.
 - VARIATIONS: each count is the number of cases that took that variation, and they add up to all cases. The n commonest are shown, commonest first, and the cases in the rest are counted as left out.
 - WORKFLOW: `no_opening` is exactly the number of cases that lack their opening, as described above. Any other case is left out exactly when it took a link that's rare among those others, and those shown and left out add up to all cases. For the cases shown, each count on a `step`, `either`, `next`, `rework` or `tied` line is as described above, and no move is left without a link.
 - A tie proves no order: behind every `next`, `either` and `rework` link is a stored case in which the second step came straight after the first, at a strictly later time.
 - Once any activity is marked `opens`, each `next` and `rework` link, and each order on an `either` line, was taken by a stored case that has its opening.
-- A case has one wait from each timestamp to the next, and one more if it's open, and they add up to its whole time. A wait is the applicant's exactly when a request is out, nobody's exactly when the case is closed, the agency's exactly when nothing at its start closes the case and no request is out or in doubt, and otherwise `unknown`.
+- A case with steps has one wait from each timestamp to the next, and one more if it's open, and they add up to its whole time. A wait is the applicant's exactly when a request is out, nobody's exactly when the case is closed, the agency's exactly when nothing at its start closes the case and no request is out or in doubt, and otherwise `unknown`.
 - Answers about other topics never end the applicant's wait for a request that has a topic. While no topic is marked, any answer settles every earlier request.
 - A wait is a handoff exactly as described above, so never the applicant's time, and never on the strength of a tie between offices.
 - DELAYS and HANDOFFS: given the line that each wait belongs to, each line has the right cases, waits and time. The n that took longest are listed, longest first, and each of the four counts at the top is the right one.
@@ -121,8 +129,9 @@ The proofs take the store's word for what its tables do, and cover the calls tha
 - Each finished wait that's the applicant's belongs to exactly one `alone` or `shared` line, as described above, and no other wait does. Each of those lines has the right cases, waits and time.
 
 **Where the proofs stop.** They begin at a parsed request, and end at a report's numbers. These are only tested:
-- Whole reports are compared with a plain model, line by line and in order, on generated events, marks, topics and forgotten cases (src/model.tests). That covers handing each proved part's answer to the next, the text of the lines, which line of DELAYS or HANDOFFS a wait belongs to, means, which other topics are listed, the order of steps, links and topics, how equal variations, delays and handoffs are ranked, ACTIVITIES and CASE.
+- Whole reports are compared with a plain model, line by line and in order, on generated events, marks (`aside` among them), topics and forgotten cases (src/model.tests). That covers handing each proved part's answer to the next, the text of the lines, which line of DELAYS or HANDOFFS a wait belongs to, means, which other topics are listed, the order of steps, links and topics, how equal variations, delays and handoffs are ranked, ACTIVITIES and CASE.
 - On the same histories, forgetting the cases that have no opening changes only WORKFLOW's first line. On generated histories too, the `alone` and `shared` lines add up to the applicants' `waited` line in DELAYS, and topics don't change VARIATIONS, WORKFLOW or DURATIONS.
+- Generated histories also test that a case's further notes change only ACTIVITIES and CASE's list of events, and that every report comes back with an activity's old mark. Examples test that `aside` survives a restart, and that its events count towards the quotas.
 - Simulations test that confirmed events, topics and FORGET survive crashes and disk faults, and that clients can act at once (src/main.tests).
 - Examples test `ERR too_old` in every short batch, on a full disk too, and on data that was saved before there was an earliest time (test/old_data).
 - Examples test which marks are refused for their topic, and that data from before there were topics opens with none (test/data_without_topics).
@@ -136,4 +145,4 @@ The server holds up to ten million events of 1,000 activities. A case may have 1
 
 Large ties are the slow input: with 400 cases of twenty 50-way ties, `WORKFLOW 0` took 48 seconds. With the quota full of such cases, `WORKFLOW` took 23 minutes on a busy machine, and the other reports under 5 seconds.
 
-With the quota full of requests and answers about 498 topics, DELAYS took 9 to 15 seconds and REQUESTS about 4, even with every topic out at once in each case. slow/largest.sh runs all of these but the one that took 23 minutes.
+With the quota full of requests and answers about 498 topics, DELAYS took 9 to 16 seconds and REQUESTS 4 to 5, even with every topic out at once in each case. With a million cases of eight steps and two notes, each report took 1 to 6 seconds, whether or not the notes were set aside. slow/largest.sh runs all of these but the one that took 23 minutes.
