@@ -71,9 +71,9 @@ All that follows goes by a case's *steps*, which are its events that aren't set 
 
 The other lines count only the cases that are shown.
 - `step`: how many cases took it, started with it, ended with it, stand at it now, and repeated it.
-- `next`: cases went straight from one step to the other. If steps share a timestamp, each is linked to the steps before and after, and never to the others.
+- `next`: cases went straight from one step to the other, unless the steps are parallel or that move was rework. If steps share a timestamp, each is linked to the steps before and after, and never to the others.
 - `either`: the first time that they took these steps, some cases went straight from a to b, and others from b to a. These are the parallel steps.
-- `rework`: cases repeated a step, or went back to one that they first took earlier. Between parallel steps, only a move that begins a new round of them counts.
+- `rework`: cases took a step twice in a row, or went back to one that they first took before the one they were leaving. Between parallel steps, only a move that begins a new round of them counts.
 - `tied`: the steps shared a timestamp, which shows neither an order nor that they're parallel.
 
 **A request** is *out* until it's settled. An answer settles each earlier request in its case, unless both have topics and those differ, and a closing settles them all. If something that would settle a request shares its timestamp, it's instead *in doubt* until it's settled later.
@@ -102,34 +102,40 @@ REQUESTS begins with a line such as `cases total=9 asked=7`, where `asked` count
 - WORKFLOW has no time limit, and goes on after its client has left. Meanwhile, another WORKFLOW waits for up to two minutes, and then gets `ERR busy`.
 
 ## What's proved, and what's tested
-The proofs take the store's word for what its tables do, and cover the calls that return.
+Each rule below is proved of the part of the program that does that job. **That the parts are joined up rightly is only tested:** that every EVENT, MARK and FORGET is passed on to be saved, that WORKFLOW is drawn from all the cases that it counts as shown, and that each wait and each number ends up on the right line of its report.
+
+The proofs trust the storage library. They don't show that a request gets a reply, as when memory runs out.
 
 **Proved about events**
-- Recording an event adds just that event. One that's sent again or refused changes nothing, and a new one is refused only if it's from before 1971 or from the future, or a quota is used up. It's refused as too old exactly when it's new and from before 1971.
-- No change adds an event from before 1971.
-- In a change that's saved, each event that gets `OK` is in the data, and none is added that wasn't in the batch. No change drops an event, unless it removes the whole case, which only FORGET does, to just the case that it names.
+- Recording an event adds just that event. One that's sent again or refused changes nothing.
+- When saving works, each event that gets `OK` is stored, and a new one is refused only if it's from before 1971 or from the future, or a quota is used up. It's refused as too old exactly when it's new and from before 1971. The replies when saving fails, as on a full disk, are only tested.
+- No new event from before 1971 is ever stored.
+- Only FORGET removes events. It removes a whole case, and only the one that it names.
 - Two cases with the same events are stored alike, whatever order those arrived in.
-- MARK sets that one activity's role and topic, which the reports then use, and changes no event. EVENT, FORGET and a MARK that there's no room for leave every role and topic alone.
-- A connection can send events only after it has signed in, and use any other command only if that was as staff. Signing in succeeds only if the token check passed, against the tokens of that kind.
+- Saving a mark sets that one activity's role and topic, and changes no event. EVENT, FORGET and a MARK that there's no room for leave every role and topic alone.
+- A connection can send events only after it has signed in, and use any other command only if that was as staff. Signing in as staff needs a token that passed the check against staff's tokens, and likewise for systems.
 
 **Proved about the reports' numbers**
 - A case's steps are exactly its events that aren't set aside. So two cases that differ only in such events have the same steps, and while nothing is set aside, the steps are the whole case. The rest of this list is proved of those steps.
 - A case with no steps is open, has an empty route, and has no waits or rounds.
 - A case is completed, partial, unclear or open exactly as described above. In a completed one, each step that isn't a closing is strictly before the last closing.
-- DURATIONS: the completion times are those of just the completed cases, from first step to last, and the ages are those of just the open ones that have a step. `no_steps` and the unclear and partial counts are exact, and so are the shortest, median, p90 and longest.
+- DURATIONS: the completion times are those of just the completed cases, from first step to last, and the ages are those of just the open ones that have a step. The counts are exact, and so are the shortest, median, p90 and longest.
 - VARIATIONS: each count is the number of cases that took that variation, and they add up to all cases. The n commonest are shown, commonest first, and the cases in the rest are counted as left out.
-- WORKFLOW: `no_opening` is exactly the number of cases that lack their opening, as described above. Any other case is left out exactly when it took a link that's rare among those others, and those shown and left out add up to all cases. For the cases shown, each count on a `step`, `either`, `next`, `rework` or `tied` line is as described above, and no move is left without a link.
+- WORKFLOW: `no_opening` is exactly the number of cases that lack their opening, as described above. Any other case is left out exactly when it took a rare link, and those shown and left out add up to all cases.
+- Each count on a `step`, `either`, `next`, `rework` or `tied` line is right for the cases that the workflow is drawn from, and each of their moves has a link.
 - A tie proves no order: behind every `next`, `either` and `rework` link is a stored case in which the second step came straight after the first, at a strictly later time.
 - Once any activity is marked `opens`, each `next` and `rework` link, and each order on an `either` line, was taken by a stored case that has its opening.
-- A case with steps has one wait from each timestamp to the next, and one more if it's open, and they add up to its whole time. A wait is the applicant's exactly when a request is out, nobody's exactly when the case is closed, the agency's exactly when nothing at its start closes the case and no request is out or in doubt, and otherwise `unknown`.
+- A case with steps has one wait from each timestamp to the next, and one more if it's open, and they add up to its whole time.
+- Each wait is the applicant's, the agency's, nobody's or `unknown` exactly as described above. So it's the applicant's only while a request is out.
 - Answers about other topics never end the applicant's wait for a request that has a topic. While no topic is marked, any answer settles every earlier request.
 - A wait is a handoff exactly as described above, so never the applicant's time, and never on the strength of a tie between offices.
-- DELAYS and HANDOFFS: given the line that each wait belongs to, each line has the right cases, waits and time. The n that took longest are listed, longest first, and each of the four counts at the top is the right one.
-- REQUESTS: each round is found once, with the outcome that's described above, and is counted under its own topic, with its own time. `asked` and each topic's `cases` are exact, and no request's topic is missing from the list. A round is timed as an answer only if none of its requests was in doubt, and an answer that fits came strictly later, and strictly before any closing since the round began.
-- Each finished wait that's the applicant's belongs to exactly one `alone` or `shared` line, as described above, and no other wait does. Each of those lines has the right cases, waits and time.
+- DELAYS and HANDOFFS: each line rightly adds up the cases, waits and time that are put on it. The n that took longest are listed, longest first, and the four counts at the top are exact.
+- REQUESTS: each round is found once, with the outcome that's described above, and is counted under its own topic, with its own time. `asked` and each topic's `cases` are exact, and no request's topic is missing from the list.
+- A round is timed as an answer only if none of its requests was in doubt, and an answer that fits came strictly later, and strictly before any closing since the round began.
+- Each finished wait that's the applicant's is either one topic's `alone` or `shared`, exactly as described above, and no other wait is. Those lines add up their waits rightly too.
 
-**Where the proofs stop.** They begin at a parsed request, and end at a report's numbers. These are only tested:
-- Whole reports are compared with a plain model, line by line and in order, on generated events, marks (`aside` among them), topics and forgotten cases (src/model.tests). That covers handing each proved part's answer to the next, the text of the lines, which line of DELAYS or HANDOFFS a wait belongs to, means, which other topics are listed, the order of steps, links and topics, how equal variations, delays and handoffs are ranked, ACTIVITIES and CASE.
+**Only tested**
+- Whole reports are compared with a plain model, line by line and in order, on generated events, marks (`aside` among them), topics and forgotten cases (src/model.tests). That covers how a report's parts are joined up, the lines' text and order, the means, which other topics are listed, ACTIVITIES and CASE.
 - On the same histories, forgetting the cases that have no opening changes only WORKFLOW's first line. On generated histories too, the `alone` and `shared` lines add up to the applicants' `waited` line in DELAYS, and topics don't change VARIATIONS, WORKFLOW or DURATIONS.
 - Generated histories also test that a case's further notes change only ACTIVITIES and CASE's list of events, and that every report comes back with an activity's old mark. Examples test that `aside` survives a restart, and that its events count towards the quotas.
 - Simulations test that confirmed events, topics and FORGET survive crashes and disk faults, and that clients can act at once (src/main.tests).
