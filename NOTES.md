@@ -1,10 +1,7 @@
 # Notes
 
 ## Open questions
-- What should the reports say of a case whose events are all set aside? The ticket doesn't say, and
-  rules 3 and 4 don't let it vanish. For now it's counted in every total, as an `open` case with an
-  empty route (`route=`). It has no opening, no waits and no age, since a note starts no clock, and
-  DURATIONS says how many such cases there are, as `no_steps`.
+None.
 
 ## Rules that must always hold
 1. Events with the same timestamp never prove an order, and nor does the order in which they arrive.
@@ -26,7 +23,12 @@
     goes by a case's other events alone.
 13. Setting an activity aside loses nothing. Once it has its old mark back, every report is as if it
     had never been set aside.
-14. While no activity is set aside, every event is a step.
+14. Every event is a step, unless it's set aside or is a late answer. If every step at some
+    timestamp closes the case, and every later step is an answer, those answers are late.
+15. A late answer changes no report but ACTIVITIES and CASE's list of events, and any other step
+    after a closing still reopens the case.
+16. A case with no steps is counted in every total, as an `open` case with an empty route. It has no
+    opening, no waits and no age, and DURATIONS says how many such cases there are.
 
 ## Other rules
 - An event doesn't say whether a case is finished or who has the next move. Staff's marks do, and
