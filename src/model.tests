@@ -94,7 +94,7 @@ fn agency_after(actions: [Action]) -> Agency {
   agency
 }
 
-// `log` has all of its events, and `events` has those that aren't set aside.
+// `log` has all of its events, and `events` has those that aren't set aside or late.
 data Case {
   number: CaseNumber,
   log: List<Sent>,
@@ -108,10 +108,19 @@ fn Agency.cases(self) -> List<Case> {
   by_number = @events.group_by(sent => sent.case)
   cases = by_number.map((number, log) => {
     events = log.filter(sent => @marks[Int(sent.activity)] is not :aside)
-    Case { number, log, events, marks: @marks, topics: @topics }
+    Case { number, log, events, marks: @marks, topics: @topics }.without_late_answers()
   })
 
   cases.sorted_by(case => "{case.number}")
+}
+
+fn Case.without_late_answers(self) -> Case {
+  closings = @days().filter(day => {
+    @marks_on(day).all(mark => mark is :closes)
+      and @events.all(sent => sent.day <= day or @mark_of(sent) is :answers)
+  })
+
+  Case { ..self, events: @events.filter(sent => not closings.any(day => day < sent.day)) }
 }
 
 fn Agency.activity_lines(self) -> List<Text> {
@@ -654,6 +663,31 @@ test "however many notes a case gets, and whenever, its reports stay the same" (
 
   for number in numbers {
     expect report(with_notes, "CASE {number}")[0] == report(without, "CASE {number}")[0]
+  }
+}
+
+test "however many answers a closed case gets afterwards, its reports stay the same" {
+  seed = each(0..60)
+  actions = busy_history(seed) + topic_marks(seed) + aside_marks(if seed < 30 { 0 } else { 16 })
+  agency = agency_after(actions)
+  closed = agency.cases().filter(case => case.status() is "completed" | "partial")
+  answers = Activity.all.filter(activity => agency.marks[Int(activity)] is :answers)
+  var rng = random.new(seed), sends = List<Action>()
+  for case in closed {
+    for day in case.last_day() + 1..=5 {
+      for activity in answers.filter(_ => rng.below(2) == 0) {
+        sends.push(:send(Sent { case: case.number, day, activity, office: :south }))
+      }
+    }
+  }
+
+  (without, with_answers) = (state_after(actions), state_after(actions + sends))
+  for request in reports_on_steps {
+    expect report(with_answers, request) == report(without, request)
+  }
+
+  for case in closed {
+    expect report(with_answers, "CASE {case.number}")[0] == report(without, "CASE {case.number}")[0]
   }
 }
 

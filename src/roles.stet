@@ -13,7 +13,8 @@ pub type Role =
 // What a request asks for, or an answer supplies. It's none if staff haven't said.
 pub type Topic = Name?
 
-// A case without the events that are set aside. It's none if the case has no others.
+// A case without its late answers and the events that are set aside. It's none if the case has no
+// others.
 pub type Steps = Timeline?
 
 pub data Roles { marked: Map<Name, Role> = Map(), topics: Map<Name, Name> = Map() }
@@ -40,10 +41,18 @@ pub fn Roles.all_topics(self) -> List<Topic> {
 }
 
 pub fn Roles.steps_in(self, take timeline: Timeline) -> Steps {
-  // Each event is a step unless it's set aside, and no step is made up.
+  // Each event is a step unless it's set aside or is a late answer, and no step is made up.
   claim every event: Event { has_step(result, event) == @is_step_in(old timeline, event) }
 
-  timeline.only(work => @of(work.activity) is not :aside)
+  var steps = try timeline.only(work => @of(work.activity) is not :aside)
+  if @find_final_closing(steps) is some(index) { steps.end_at(index) }
+  steps
+}
+
+// Finds the tick at which everything closes the case, if nothing but answers has come since.
+fn Roles.find_final_closing(self, timeline: Timeline) -> Int? {
+  index = try timeline.ticks.find_last_where(tick => not @all_have(tick, :answers))
+  if @all_have(timeline.ticks[index], :closes) { index } else { none }
 }
 
 spec fn has_step(steps: Steps, event: Event) -> Bool {
@@ -51,7 +60,26 @@ spec fn has_step(steps: Steps, event: Event) -> Bool {
 }
 
 spec fn Roles.is_step_in(self, case: Timeline, event: Event) -> Bool {
+  @counts_in(case, event) and not @is_late_in(case, event)
+}
+
+spec fn Roles.counts_in(self, case: Timeline, event: Event) -> Bool {
   case.has(event) and @of(event.work.activity) is not :aside
+}
+
+spec fn Roles.is_late_in(self, case: Timeline, event: Event) -> Bool {
+  any closing: Event {
+    @is_final_closing_in(case, closing) and closing.at < event.at
+  }
+}
+
+// Notes apart, all that shares its timestamp closes the case, and all that's later is an answer.
+spec fn Roles.is_final_closing_in(self, case: Timeline, closing: Event) -> Bool {
+  @counts_in(case, closing) and every other: Event {
+    if @counts_in(case, other) and other.at >= closing.at {
+      @of(other.work.activity) == if other.at == closing.at { Role.closes } else { Role.answers }
+    }
+  }
 }
 
 // Whatever notes a case gets, at any time and any office, the reports are given the same steps.
@@ -65,9 +93,10 @@ pub proof fn notes_change_nothing(a: Timeline, b: Timeline, roles: Roles) {
   same_steps(roles.steps_in(a), roles.steps_in(b))
 }
 
-// While nothing is set aside, the reports are given the whole case.
+// While nothing is set aside, the reports are given the whole of a case that has no late answer.
 pub proof fn aside_is_optional(case: Timeline, roles: Roles) {
   require every name: Name { roles.of(name) is not :aside }
+  require every event: Event { not (case.has(event) and roles.is_late_in(case, event)) }
 
   claim roles.steps_in(case) == case
 

@@ -35,6 +35,15 @@ pub const aside_marks: List<(Name, Role, Topic)> = [
   ("telefon", :aside, none),
 ]
 
+pub const late_marks: List<(Name, Role, Topic)> = [
+  ("søknad", :opens, none),
+  ("vedtak", :closes, none),
+  ("be_lege", :asks, "lege"),
+  ("lege_inn", :answers, "lege"),
+  ("svar", :answers, none),
+  ("notat", :aside, none),
+]
+
 pub const cases_with_notes_around: [Str] = [
   "notat 1, søknad 3, vedtak 10, telefon 20",
   "søknad 1, vedtak+notat 5",
@@ -61,6 +70,9 @@ pub fn state_with_topics(cases: [Str]) -> State { dated_state(topic_marks, cases
 
 // The same, with the marks that set notes and calls aside.
 pub fn state_with_notes(cases: [Str]) -> State { dated_state(aside_marks, cases) }
+
+// The same, with answers that have a topic and answers that have none.
+pub fn state_with_answers(cases: [Str]) -> State { dated_state(late_marks, cases) }
 
 fn dated_state(all_marks: [(Name, Role, Topic)], cases: [Str]) -> State {
   var state = State.new()

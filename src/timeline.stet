@@ -104,6 +104,17 @@ pub fn Timeline.only(take self, keep: pure fn(Work) -> Bool) -> Timeline? {
   if ticks.is_empty() { none } else { Timeline { ticks } }
 }
 
+// Drops all that happened after the tick at `index`.
+pub fn Timeline.end_at(edit self, index: Int) {
+  require 0 <= index < @ticks.size
+
+  claim every event: Event {
+    @has(event) == ((old self).has(event) and event.at <= (old @ticks)[index].at)
+  }
+
+  @ticks.truncate(index + 1)
+}
+
 // A timeline keeps no trace of the order in which its events arrived.
 pub proof fn arrival_order_is_lost(a: Timeline, b: Timeline) {
   require every event: Event { a.has(event) == b.has(event) }
