@@ -45,15 +45,56 @@ pub fn Roles.steps_in(self, take timeline: Timeline) -> Steps {
   claim every event: Event { has_step(result, event) == @is_step_in(old timeline, event) }
 
   var steps = try timeline.only(work => @of(work.activity) is not :aside)
-  if @find_final_closing(steps) is some(index) { steps.end_at(index) }
+  prove every closing: Event {
+    @is_final_closing_in(old timeline, closing) == @is_final_closing_in(steps, closing)
+  }
+
+  if @find_final_closing(steps) is some(index) {
+    prove @is_final_closing_in(steps, first_event(steps.ticks[index]))
+    steps.end_at(index)
+  }
+
   steps
 }
 
 // Finds the tick at which everything closes the case, if nothing but answers has come since.
 fn Roles.find_final_closing(self, timeline: Timeline) -> Int? {
+  proved require every event: Event { timeline.has(event) == @counts_in(timeline, event) }
+
+  claim if result is some(index) { 0 <= index < timeline.ticks.size }
+  claim every closing: Event {
+    @is_final_closing_in(timeline, closing)
+      == (result is some(index)
+        and timeline.has(closing)
+        and closing.at == timeline.ticks[index].at)
+  }
+
+  prove every tick in timeline.ticks {
+    every work in tick.work { @counts_in(timeline, Event { at: tick.at, work }) }
+  }
+
   index = try timeline.ticks.find_last_where(tick => not @all_have(tick, :answers))
+  prove every j, tick in timeline.ticks {
+    (j < index) == (tick.at < timeline.ticks[index].at)
+      and (j > index) == (tick.at > timeline.ticks[index].at)
+  }
+
+  prove every event: Event {
+    if timeline.has(event) and event.at > timeline.ticks[index].at {
+      @of(event.work.activity) is :answers
+    }
+  }
+
+  prove every event: Event {
+    if timeline.has(event) and event.at == timeline.ticks[index].at {
+      timeline.ticks[index].work.has(event.work)
+    }
+  }
+
   if @all_have(timeline.ticks[index], :closes) { index } else { none }
 }
+
+pub spec fn first_event(tick: Tick) -> Event { Event { at: tick.at, work: tick.work[0] } }
 
 spec fn has_step(steps: Steps, event: Event) -> Bool {
   steps is some(timeline) and timeline.has(event)
@@ -101,6 +142,27 @@ pub proof fn aside_is_optional(case: Timeline, roles: Roles) {
   claim roles.steps_in(case) == case
 
   same_steps(roles.steps_in(case), case)
+}
+
+// Whatever answers a case gets after its closing, the reports are given the same steps.
+pub proof fn late_answers_change_nothing(case: Timeline, later: Timeline, roles: Roles) {
+  require roles.steps_in(case) is some(steps)
+    and roles.all_have(steps.last(), :closes)
+    and every event: Event {
+      case.has(event) == later.has(event)
+        or (roles.of(event.work.activity) is :answers and event.at > steps.last().at)
+    }
+
+  claim roles.steps_in(later) == roles.steps_in(case)
+
+  if roles.steps_in(case) is some(steps) {
+    closing = first_event(steps.last())
+    prove steps.has(closing) and roles.is_step_in(case, closing)
+    prove roles.is_final_closing_in(case, closing)
+    prove roles.is_final_closing_in(later, closing)
+  }
+
+  same_steps(roles.steps_in(later), roles.steps_in(case))
 }
 
 proof fn same_steps(a: Steps, b: Steps) {

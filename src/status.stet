@@ -23,6 +23,24 @@ pub fn of(timeline: Timeline, roles: Roles) -> Status {
   if roles.any_has(timeline.first(), :opens) { :completed } else { :partial }
 }
 
+// Leaving out late answers hides no other work. If any of it comes after every closing, the case is
+// open, and all that isn't set aside is a step.
+pub proof fn other_steps_reopen(case: Timeline, roles: Roles, step: Event) {
+  require case.has(step), roles.of(step.work.activity) is not :answers | :aside
+  require every event: Event {
+    if case.has(event) and roles.of(event.work.activity) is :closes { event.at < step.at }
+  }
+
+  claim roles.steps_in(case) is some(steps) and of(steps, roles) is :open and every event: Event {
+    steps.has(event) == (case.has(event) and roles.of(event.work.activity) is not :aside)
+  }
+
+  if roles.steps_in(case) is some(steps) {
+    prove steps.has(step)
+    prove every work in steps.last().work { steps.has(Event { at: steps.last().at, work }) }
+  }
+}
+
 // A case isn't called completed while anything in it may have happened after its closing.
 pub proof fn nothing_is_left_after_completion(timeline: Timeline, roles: Roles, event: Event) {
   require timeline.has(event), roles.of(event.work.activity) is not :closes
