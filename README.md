@@ -46,14 +46,16 @@ A name is up to 100 bytes of letters, digits and `_ - . / :`. A time is in RFC 3
 
 **A new event from before `1971-01-01T00:00:00Z` gets `ERR too_old`,** even if a quota is used up too, since systems send such times when they have no date. A wrong date after that can't be told from a true one. An older event that's already stored stays in the reports, and gets `OK duplicate`, until its case is forgotten.
 
-**Mark the activities first,** or every case is open and all of its time is the agency's. The roles are `opens`, `asks` (the applicant for something), `answers` (or the agency stops waiting for that), `closes`, `aside`, and the default, `work`. Any step after a closing reopens the case, so mark a last step such as archiving `closes` too.
+**Mark the activities first,** or every case is open and all of its time is the agency's. The roles are `opens`, `asks` (the applicant for something), `answers` (or the agency stops waiting for that), `closes`, `aside`, and the default, `work`. Any step after a closing reopens the case, but a late answer isn't a step (see below). So mark a last step such as archiving `closes` too.
 
 **Set notes and calls aside,** as in `MARK notat aside`. Their events are still stored, count towards the quotas, and show in ACTIVITIES and CASE's list of events. But they aren't steps, so they're in no route, tie, wait or handoff, and neither open nor reopen a case. Give the activity its old mark back, with any topic, and every report is as if it had never been set aside.
 
 **Give topics to requests that can be out together,** as in `MARK be_lege asks lege` and `MARK lege_inn answers lege`. A topic is a name, and says what's asked for or supplied. It's optional, and after any role but `asks` and `answers` it gets `ERR bad_topic`. The price is that if an answer is missing, came before its request or has a misspelt topic, the time stays the applicant's until something else settles that request.
 
 ## Reading the reports
-All that follows goes by a case's *steps*, which are its events that aren't set aside.
+All that follows goes by a case's *steps*, which are its events that are neither set aside nor late answers.
+
+**An answer is *late*,** whatever its topic, if every step at some earlier timestamp closes the case, and every step after that timestamp is an answer. The reports treat it like an event that's set aside, so it's only in ACTIVITIES and CASE's list of events, and a letter that comes after the decision doesn't reopen the case. Once any other kind of step comes after that closing, those answers are steps again. The price is that a late answer that needs work shows no waiting until the agency takes a step.
 
 **A case's status** goes by what happened at its latest timestamp.
 - `completed`: all of that closes the case, and it was opened at its first timestamp.
@@ -116,7 +118,8 @@ The proofs trust the storage library. They don't show that a request gets a repl
 - A connection can send events only after it has signed in, and use any other command only if that was as staff. Signing in as staff needs a token that passed the check against staff's tokens, and likewise for systems.
 
 **Proved about the reports' numbers**
-- A case's steps are exactly its events that aren't set aside. So two cases that differ only in such events have the same steps, and while nothing is set aside, the steps are the whole case. The rest of this list is proved of those steps.
+- A case's steps are exactly its events that are neither set aside nor late answers. So two cases that differ only in such events have the same steps, and while nothing is set aside, the steps of a case with no late answer are the whole case. The rest of this list is proved of those steps.
+- If a step that isn't an answer comes after all of a case's closings, the case is open, and none of its answers is late.
 - A case with no steps is open, has an empty route, and has no waits or rounds.
 - A case is completed, partial, unclear or open exactly as described above. In a completed one, each step that isn't a closing is strictly before the last closing.
 - DURATIONS: the completion times are those of just the completed cases, from first step to last, and the ages are those of just the open ones that have a step. The counts are exact, and so are the shortest, median, p90 and longest.
@@ -137,7 +140,7 @@ The proofs trust the storage library. They don't show that a request gets a repl
 **Only tested**
 - Whole reports are compared with a plain model, line by line and in order, on generated events, marks (`aside` among them), topics and forgotten cases (src/model.tests). That covers how a report's parts are joined up, the lines' text and order, the means, which other topics are listed, ACTIVITIES and CASE.
 - On the same histories, forgetting the cases that have no opening changes only WORKFLOW's first line. On generated histories too, the `alone` and `shared` lines add up to the applicants' `waited` line in DELAYS, and topics don't change VARIATIONS, WORKFLOW or DURATIONS.
-- Generated histories also test that a case's further notes change only ACTIVITIES and CASE's list of events, and that every report comes back with an activity's old mark. Examples test that `aside` survives a restart, and that its events count towards the quotas.
+- Generated histories also test that a case's further notes and late answers change only ACTIVITIES and CASE's list of events, and that every report comes back with an activity's old mark. Examples test that `aside` survives a restart, and that its events count towards the quotas.
 - Simulations test that confirmed events, topics and FORGET survive crashes and disk faults, and that clients can act at once (src/main.tests).
 - Examples test `ERR too_old` in every short batch, on a full disk too, and on data that was saved before there was an earliest time (test/old_data).
 - Examples test which marks are refused for their topic, and that data from before there were topics opens with none (test/data_without_topics).
