@@ -46,9 +46,11 @@ A name is up to 100 bytes of letters, digits and `_ - . / :`. A time is in RFC 3
 
 **A new event from before `1971-01-01T00:00:00Z` gets `ERR too_old`,** even if a quota is used up too, since systems send such times when they have no date. A wrong date after that can't be told from a true one. An older event that's already stored stays in the reports, and gets `OK duplicate`, until its case is forgotten.
 
-**Mark the activities first,** or every case is open and all of its time is the agency's. The roles are `opens`, `asks` (the applicant for something), `answers` (or the agency stops waiting for that), `closes`, `aside`, and the default, `work`. Any step after a closing reopens the case, but a late answer isn't a step (see below). So mark a last step such as archiving `closes` too.
+**Mark the activities first,** or every case is open and all of its time is the agency's. The roles are `opens`, `asks` (the applicant for something), `answers` (or the agency stops waiting for that), `closes`, `aside`, and the default, `work`. Any step after a closing reopens the case, but a late answer isn't a step (see below).
 
 **Set notes and calls aside,** as in `MARK notat aside`. Their events are still stored, count towards the quotas, and show in ACTIVITIES and CASE's list of events. But they aren't steps, so they're in no route, tie, wait or handoff, and neither open nor reopen a case. Give the activity its old mark back, with any topic, and every report is as if it had never been set aside.
+
+**Set housekeeping aside too,** as in `MARK arkiv aside`. A case's time runs to its last step, so if archiving were marked `closes`, a case that was decided in 4 days and archived months later would have taken all those months. Left as `work`, archiving would reopen the case.
 
 **Give topics to requests that can be out together,** as in `MARK be_lege asks lege` and `MARK lege_inn answers lege`. A topic is a name, and says what's asked for or supplied. It's optional, and after any role but `asks` and `answers` it gets `ERR bad_topic`. The price is that if an answer is missing, came before its request or has a misspelt topic, the time stays the applicant's until something else settles that request.
 

@@ -1,3 +1,4 @@
+import ./roles { Role }
 import ./samples { state_of, state_with_answers, state_with_notes, state_with_topics }
 import ./timeline { Event }
 
@@ -709,4 +710,16 @@ test "an answer is late only after a closing that ties with no other step, and b
   state.mark("lege_inn", :work)
   expect variation_in(state, 1) == "status=open route=søknad>vedtak>lege_inn+svar"
   expect variation_in(state, 2) == "status=open route=vedtak>lege_inn"
+}
+
+test "archiving that's set aside, as README.md advises, neither lengthens nor reopens a case" {
+  var state = state_with_answers(["søknad 1, vedtak 5, lege_inn 7, arkiv 90"])
+  for (role, start) in [
+    (Role.aside, "completed cases=1 shortest=4d "),
+    (Role.closes, "completed cases=1 shortest=89d "),
+    (Role.work, "completed cases=0\nopen cases=1 "),
+  ] {
+    state.mark("arkiv", role)
+    expect ask(state, "DURATIONS").starts_with(start)
+  }
 }
