@@ -196,6 +196,19 @@ test "a line that isn't a command, or is too long, closes the connection" {
   })
 }
 
+const cut_off = "ERR cut_off the last line has no line ending\n"
+
+test "a last line with no line ending isn't carried out, and its sender is told" {
+  with_server(() => {
+    lines = "{as_staff}\nEVENT 12 søknad oslo 2026-01-01T00:00:00Z\nFORGET 12"
+    expect send_and_stop(lines) == "OK staff\nOK new\n{cut_off}"
+    expect send("staff", "CASE 12").starts_with("OK 2\n")
+
+    expect send("staff", "FORGET 12") == "OK"
+    expect send_and_stop("{lines}\n") == "OK staff\nOK new\nOK\n"
+  })
+}
+
 test "an event that can't be saved isn't confirmed" {
   with_server(() => {
     set_disk_fault(:full)
@@ -404,8 +417,13 @@ test "a stranger who keeps guessing is turned away, and doesn't lock out a real 
 // Sends lines from a public address, since only those are limited, and returns all the replies.
 fn send_from_outside(lines: Str) -> Text {
   fake_net.at(fake_net.nth_address(1))
+  send_and_stop("{lines}\n")
+}
+
+// Sends just these bytes on a new connection, closes its sending half, and returns all the replies.
+fn send_and_stop(bytes: [u8]) -> Text {
   :ok(socket) = Net.connect("127.0.0.1", 8090) else panic("the server isn't listening")
-  expect Net.write(socket, "{lines}\n") is :sent
+  expect Net.write(socket, bytes) is :sent
   Net.shutdown(socket)
   var replies = List<u8>()
   while Net.read(socket, edit replies, 1_024) is :ok(_) {}
