@@ -209,6 +209,43 @@ test "a last line with no line ending isn't carried out, and its sender is told"
   })
 }
 
+// Each of these lines begins with a shorter one that would be a request too.
+const lines_to_cut: [(Str, Str)] = [
+  ("FORGET 123\n", "OK\n"),
+  ("EVENT 2 søknad oslo 2026-01-05T09:00:00Z \n", "OK new\n"),
+  ("EVENT 3 søknad oslo 2026-01-05T09:00:00Z\r\n", "OK new\n"),
+  ("MARK be asks lege\n", "OK\n"),
+  ("VARIATIONS 00\n", "OK 1\ncases total=4 shown=0 left_out=4\n"),
+]
+
+test "wherever a caller stops sending, just its whole lines are carried out, and each line has a reply" {
+  (whole, hangs_up) = (each(0..lines_to_cut.size), each(true, false))
+  (done, next) = (lines_to_cut[..whole], lines_to_cut[whole].0.bytes)
+  rest = next[..each(0..next.size)]
+  with_server(() => {
+    for case in [1, 12, 123] {
+      expect send("system", "EVENT {case} receive oslo 2026-01-05T09:00:00Z") == "OK new"
+    }
+
+    bytes = concat(["{as_staff}\n", done.map(line => line.0).join(""), rest])
+    replies = if hangs_up {
+      send_and_stop(bytes)
+    } else {
+      scenarios.write_bytes_until("caller", bytes, 11m, got => got.is_closed()).bytes().utf8_lossy()
+    }
+
+    ending = if rest.is_empty() { "" } else { cut_off }
+    expect replies == "OK staff\n{done.map(line => line.1).join("")}{ending}"
+
+    kept = ["1", "12", "123", "2", "3"].map(case => {
+      visit("later-{case}", "CASE {case}").starts_with("OK ")
+    })
+
+    expect kept == [true, true, whole < 1, whole > 1, whole > 2]
+    expect send("later-1", "ACTIVITIES").contains("name=be ") == (whole > 3)
+  })
+}
+
 test "an event that can't be saved isn't confirmed" {
   with_server(() => {
     set_disk_fault(:full)
