@@ -29,6 +29,7 @@ None.
     after a closing still reopens the case.
 16. A case with no steps is counted in every total, as an `open` case with an empty route. It has no
     opening, no waits and no age, and DURATIONS says how many such cases there are.
+17. The server never carries out a line that was cut off.
 
 ## Other rules
 - An event doesn't say whether a case is finished or who has the next move. Staff's marks do, and
@@ -78,3 +79,5 @@ None.
 - A forgotten case begins again if more of its events arrive.
 - The server closes a connection after a failed sign-in, a line that isn't a command (even an empty
   one), a line of over 1,024 bytes, or ten minutes of silence.
+- A sign-in that's cut off gets no reply, and nor does a line that's still arriving when the server
+  shuts down. A line of over 1,024 bytes gets `ERR too_long` even if it's cut off too.

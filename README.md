@@ -26,6 +26,8 @@ For real use, make each token from 16 random bytes. Each variable takes `name:to
 ## The protocol
 A request is a line of UTF-8 words. The reply is `OK …` or `ERR reason explanation`, and a report is `OK n` followed by n lines. You can send many requests without waiting, as long as you read the replies meanwhile.
 
+Every line needs its line ending. If you've signed in, and close your side or go silent for ten minutes partway through a line, it isn't carried out, since `FORGET 12` may be the start of `FORGET 123`. After the earlier replies you get `ERR cut_off`, and the connection is closed.
+
 A connection begins with `AUTH system TOKEN` or `AUTH staff TOKEN`. A system may only send `EVENT`.
 
 | Request | What it does |
@@ -146,6 +148,7 @@ The proofs trust the storage library. They don't show that a request gets a repl
 - Simulations test that confirmed events, topics and FORGET survive crashes and disk faults, and that clients can act at once (src/main.tests).
 - Examples test `ERR too_old` in every short batch, on a full disk too, and on data that was saved before there was an earliest time (test/old_data).
 - Examples test which marks are refused for their topic, and that data from before there were topics opens with none (test/data_without_topics).
+- A few lines are cut off after each of their bytes, to test that only whole ones are carried out, and that the rest gets `ERR cut_off`.
 - Examples test parsing, gathering events into a batch and wording their replies, checking a token, the default limits and when a connection is closed. Generated times test that parsing keeps their order.
 - Examples test the replies when disk, memory or connections run out, when a report has to wait, and when a stranger keeps guessing at a token (src/main.tests, src/talk.tests and test/load.py).
 

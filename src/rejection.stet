@@ -4,6 +4,7 @@ pub table Rejection | explanation: Str {
   bad_token         | "the token isn't valid"
   busy              | "try again later"
   unknown           | "there's no such command"
+  cut_off           | "the last line has no line ending"
   arguments         | "the command has the wrong number of arguments"
   bad_name          | "a name is up to 100 bytes of letters, digits and _ - . / :"
   bad_time          | "a time is written like 2026-03-01T09:30:00+01:00"

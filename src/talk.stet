@@ -6,7 +6,7 @@ import server/listener
 import server/slots
 import ./access { Tokens }
 import ./commands
-import ./protocol { CaseEvent, Query }
+import ./protocol { CaseEvent, Query, Request }
 import ./rejection { Rejection }
 import ./reports
 import ./state { database }
@@ -31,7 +31,7 @@ pub fn handle_connection(edit connection: listener.Connection, tokens: Tokens) {
   connection.send("OK {caller.name}\n")
   loop {
     connection.mark_idle()  // A shutdown doesn't wait for a connection that is between requests.
-    match caller.screen(protocol.parse(connection.read_line(max_line_size))) {
+    match caller.screen(read_request(edit connection)) {
       :event(first) => {
         replies = commands.record(read_batch(edit connection, first))
         connection.send("{replies.join("\n")}\n")
@@ -44,11 +44,22 @@ pub fn handle_connection(edit connection: listener.Connection, tokens: Tokens) {
       :invalid(reason) => {
         connection.send("{reason.reply()}\n")
 
-        // The client may be speaking another protocol, so its later lines mustn't run as commands.
-        if reason is :unknown { return }
+        // A client may be speaking another protocol, so its later lines mustn't run as commands,
+        // and nor must the rest of a line that was cut off.
+        if reason is :unknown | :cut_off { return }
       }
     }
   }
+}
+
+// Part of a line is never a request, since `FORGET 12` may be the start of `FORGET 123`.
+fn read_request(edit connection: listener.Connection) -> Request {
+  line = connection.read_line(max_line_size) catch reason {
+    if reason is :closed | :idle and connection.buffered_size() > 0 { return :invalid(:cut_off) }
+    fail reason
+  }
+
+  protocol.parse(line)
 }
 
 // Returns `first` and the events that have already arrived right behind it, so that they can share
