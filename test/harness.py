@@ -1,0 +1,53 @@
+"""Starts the built server and talks to it. PROGRAM and PORT say what to run, and where."""
+import os, socket, subprocess, tempfile
+from contextlib import contextmanager
+
+PORT = int(os.environ["PORT"])
+TOKENS = {"system": "token-for-the-systems", "staff": "token-for-the-staff"}
+
+
+class Client:
+    def __init__(self, kind=None):
+        self.socket = socket.create_connection(("127.0.0.1", PORT), timeout=900)
+        self.replies = self.socket.makefile("r", encoding="utf-8")
+        if kind:
+            assert self.sign_in(kind) == f"OK {kind}"
+
+    def sign_in(self, kind):
+        return self.send(f"AUTH {kind} {TOKENS[kind]}")
+
+    def send(self, line):
+        self.socket.sendall(f"{line}\n".encode())
+        return self.replies.readline().rstrip("\n")
+
+    def report(self, line):
+        status = self.send(line)
+        assert status.startswith("OK "), f"{line} gave {status!r}"
+        return [self.replies.readline().rstrip("\n") for _ in range(int(status[3:]))]
+
+    def stream(self, lines):
+        self.socket.sendall("".join(lines).encode())
+        for _ in lines:
+            reply = self.replies.readline()
+            assert reply == "OK new\n", reply
+
+
+def start_server(data, prepare=None, **settings):
+    tokens = {f"{kind.upper()}_TOKENS": f"test:{token}" for kind, token in TOKENS.items()}
+    command = [os.environ["PROGRAM"], "--listen", f"127.0.0.1:{PORT}", "--data", data]
+    environment = os.environ | tokens | settings
+    server = subprocess.Popen(command, env=environment, stdout=subprocess.PIPE, preexec_fn=prepare)
+    assert server.stdout.readline().startswith(b"listening"), "the server didn't start"
+    return server
+
+
+@contextmanager
+def running_server(data=None, **settings):
+    """Runs a server on that folder, or else on an empty one, and kills it at the end."""
+    with tempfile.TemporaryDirectory() as empty:
+        server = start_server(data or empty, **settings)
+        try:
+            yield
+        finally:
+            server.kill()
+            server.wait()
