@@ -12,6 +12,8 @@ In another terminal, load 2,000 made-up cases and ask about them:
     demo/agency.py | demo/client.py 127.0.0.1:7400 staff | sort | uniq -c
     printf '%s\n' WORKFLOW 'VARIATIONS 3' DURATIONS DELAYS HANDOFFS REQUESTS | demo/client.py 127.0.0.1:7400 staff
 
+The client ends its input's last line if need be. If any line gets no whole reply, it says so on standard error and exits with 1. An `ERR` is a reply, so look for those in its output.
+
 Among the replies are these lines. Health and income are checked in either order, a quarter of the cases go back to assessment, and Bodø's cases take longest to reach the central office.
 
     cases total=2000 shown=1983 left_out=17 no_opening=0
@@ -149,6 +151,7 @@ The proofs trust the storage library. They don't show that a request gets a repl
 - Examples test `ERR too_old` in every short batch, on a full disk too, and on data that was saved before there was an earliest time (test/old_data).
 - Examples test which marks are refused for their topic, and that data from before there were topics opens with none (test/data_without_topics).
 - A few lines are cut off after each of their bytes, to test that only whole ones are carried out, and that the rest gets `ERR cut_off`.
+- The demo client's exit code is tested on every short input of a few kinds of line, and on replies that stop after any byte (test/client.py).
 - Examples test parsing, gathering events into a batch and wording their replies, checking a token, the default limits and when a connection is closed. Generated times test that parsing keeps their order.
 - Examples test the replies when disk, memory or connections run out, when a report has to wait, and when a stranger keeps guessing at a token (src/main.tests, src/talk.tests and test/load.py).
 

@@ -89,7 +89,7 @@ def run_broken_replies():
             assert result == ((0, "", "") if size == len(replies) else (1, "", UNANSWERED)), (size, result)
 
 
-run_broken_replies()
+run_examples()
 run_short_inputs()
 run_long_and_slow_inputs()
-run_examples()
+run_broken_replies()
