@@ -25,6 +25,11 @@ class Client:
         assert status.startswith("OK "), f"{line} gave {status!r}"
         return [self.replies.readline().rstrip("\n") for _ in range(int(status[3:]))]
 
+    def send_together(self, lines):
+        """Sends the lines in one write, and returns a reply of one line for each."""
+        self.socket.sendall("".join(f"{line}\n" for line in lines).encode())
+        return [self.replies.readline().rstrip("\n") for _ in lines]
+
     def stream(self, lines):
         self.socket.sendall("".join(lines).encode())
         for _ in lines:
