@@ -29,5 +29,42 @@ def run_backlog(memory, cases, events):
         assert replies == [TOO_OLD] + ["OK new"] * 200, replies
 
 
+def fill(client):
+    """Sends short cases until an event gets ERR full."""
+    for first in itertools.count(0, 20):
+        replies = client.send_together([event(case, hour) for case in range(first, first + 20) for hour in range(10)])
+        assert set(replies) <= {"OK new", FULL}, replies
+        if FULL in replies:
+            return
+
+
+def check_long_case(lines):
+    staff = Client("staff")
+    status = staff.send("CASE long")
+    assert status in ["OK 1001", FULL], status
+    if status != FULL:
+        assert all(staff.replies.readline().endswith("\n") for _ in range(1_001))
+
+    assert staff.send(lines[0]) == "OK duplicate"
+    assert staff.send("FORGET long") == "OK"
+    assert staff.send("CASE long").startswith("ERR no_such_case ")
+
+
+def run_long_case(restarts):
+    """On a full server, there's no room to copy a long case."""
+    lines = [event("long", hour, "a" * 100, "o" * 100) for hour in range(1_000)]
+    with tempfile.TemporaryDirectory() as data:
+        with running_server(data, STET_MEMORY="32M"):
+            store(Client("system"), lines)
+            fill(Client("system"))
+            if not restarts:
+                return check_long_case(lines)
+
+        with running_server(data, STET_MEMORY="32M"):
+            check_long_case(lines)
+
+
+run_long_case(restarts=False)
+run_long_case(restarts=True)
 run_backlog("64M", 200, 990)
 run_backlog("256M", 5_600, 300)
