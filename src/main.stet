@@ -9,6 +9,7 @@ import server/listener
 import server/saved_state
 import ./access { Tokens }
 import ./commands
+import ./reports
 import ./state { State, database }
 import ./talk
 
@@ -20,6 +21,9 @@ claim never uses State.mark except [commands.run]
 // There's no way to the data but through the functions that handle_connection's claims are about.
 claim never uses saved_state.Database.change except [commands.record, commands.run]
 claim never uses saved_state.Database.state except [commands.record, talk.compute_reply]
+
+// A report is only made where running out of memory can't end its connection.
+claim never uses reports.run except [talk.reply_if_it_fits]
 
 data Options is cli.Cli {
   listen: net.Address,  // where clients connect

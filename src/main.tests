@@ -1,8 +1,10 @@
 // These tests run the real main on a simulated network, disk and clock. The clock starts just after
 // 2027-03-01T09:00:00Z.
 import fake_net
+import runtime
 import tasks
 import server/scenarios { power_loss, set_disk_fault, start, wait, write_bytes }
+import ./rejection { Rejection }
 import ./samples
 
 with scenarios
@@ -275,6 +277,25 @@ test "on a full disk, just the saved events are confirmed, whatever they arrive 
     replies = send("system", lines.join("\n")).lines()
     expect replies.map(line => line.words().list()[..2].join(" "))
       == cases.map<Text>(case => if case == 1 { "OK duplicate" } else { "ERR full" })
+  })
+}
+
+test "when there's no room, each event in a batch gets the reply that it would get alone" {
+  lacks_memory = each(true, false)
+  kinds = [
+    (receipt, "OK duplicate"),
+    ("EVENT 1 check oslo 2026-01-05T09:00:00Z", no_room),
+    ("EVENT 1 check oslo 1970-01-01T00:00:00Z", too_old),
+    ("EVENT 1 check oslo 2099-01-01T00:00:00Z", Rejection.future.reply()[..]),
+  ]
+  batch = List.filled_by(3, _ => kinds[each(0..4)])
+  with_server(() => {
+    expect send("system", receipt) == "OK new"
+    if lacks_memory { runtime.simulate_memory_shortage(true) } else { set_disk_fault(:full) }
+    expect send("system", "EVENT 2 check oslo 2026-01-05T09:00:00Z") == no_room
+
+    replies = send("system", batch.map(kind => kind.0).join("\n"))
+    expect replies == batch.map(kind => kind.1).join("\n")
   })
 }
 

@@ -1,9 +1,20 @@
 """Starts the built server and talks to it. PROGRAM and PORT say what to run, and where."""
-import os, socket, subprocess, tempfile
+import os, socket, subprocess, tempfile, time
 from contextlib import contextmanager
+from functools import cache
 
 PORT = int(os.environ["PORT"])
 TOKENS = {"system": "token-for-the-systems", "staff": "token-for-the-staff"}
+FULL = "ERR full the server has no room for this"
+
+
+@cache
+def hours_into_2024(hours):
+    return time.strftime("%Y-%m-%dT%H:%M:%SZ", time.gmtime(1_704_067_200 + 3_600 * hours))
+
+
+def event(case, hour, activity="notat", office="oslo"):
+    return f"EVENT {case} {activity} {office} {hours_into_2024(hour)}"
 
 
 class Client:
@@ -29,6 +40,10 @@ class Client:
         """Sends the lines in one write, and returns a reply of one line for each."""
         self.socket.sendall("".join(f"{line}\n" for line in lines).encode())
         return [self.replies.readline().rstrip("\n") for _ in lines]
+
+    def store(self, lines):
+        replies = self.send_together(lines)
+        assert replies == ["OK new"] * len(lines), set(replies)
 
     def stream(self, lines):
         self.socket.sendall("".join(lines).encode())
