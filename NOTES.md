@@ -30,6 +30,8 @@ None.
 16. A case with no steps is counted in every total, as an `open` case with an empty route. It has no
     opening, no waits and no age, and DURATIONS says how many such cases there are.
 17. The server never carries out a line that was cut off.
+18. A shortage of memory never costs a request its reply, and gets an event `ERR full` only
+    if there's no room for it alone.
 
 ## Other rules
 - An event doesn't say whether a case is finished or who has the next move. Staff's marks do, and
@@ -75,7 +77,11 @@ None.
   Reports drop fractions of a second.
 - A case that's `unclear` has no wait that's still going on.
 - A report shows the data as it was when the report began. One WORKFLOW and one other report on all
-  cases run at once, and another waits up to two minutes for its turn before it gets `ERR busy`.
+  cases run at once, beside one CASE or ACTIVITIES. Another waits up to two minutes for its turn
+  before it gets `ERR busy`.
+- Once the disk has had no room for one event of a batch by itself, the batch's later new events get
+  `ERR full` without being tried.
+- If memory runs out just as a new event is saved, the event may get `OK duplicate`.
 - A forgotten case begins again if more of its events arrive.
 - The server closes a connection after a failed sign-in, a line that isn't a command (even an empty
   one), a line of over 1,024 bytes, or ten minutes of silence.

@@ -112,7 +112,7 @@ REQUESTS begins with a line such as `cases total=9 asked=7`, where `asked` count
 ## What's proved, and what's tested
 Each rule below is proved of the part of the program that does that job. **That the parts are joined up rightly is only tested:** that every EVENT, MARK and FORGET is passed on to be saved, that WORKFLOW is drawn from all the cases that it counts as shown, and that each wait and each number ends up on the right line of its report.
 
-The proofs trust the storage library. They don't show that a request gets a reply, as when memory runs out.
+The proofs trust the storage library, and the one that passes each MARK and FORGET to the task that saves it. They don't show that a request gets a reply, as when memory runs out.
 
 **Proved about events**
 - Recording an event adds just that event. One that's sent again or refused changes nothing.
@@ -154,11 +154,18 @@ The proofs trust the storage library. They don't show that a request gets a repl
 - The demo client's exit code is tested on every short input of a few kinds of line, and on replies that stop after any byte (test/client.py).
 - Examples test parsing, gathering events into a batch and wording their replies, checking a token, the default limits and when a connection is closed. Generated times test that parsing keeps their order.
 - Examples test the replies when disk, memory or connections run out, when a report has to wait, and when a stranger keeps guessing at a token (src/main.tests, src/talk.tests and test/load.py).
+- The built server is filled to its memory limit, and sent each kind of request about the longest cases, before and after a restart (test/long_case.py and test/memory.py). It's also tested with 200 callers at once, with staff who are slow to read large reports, and with batches that don't fit (test/backlog.py).
 
 **Checked on every change,** and not proved: the saved totals of events match the cases.
 
 ## Size
-The server holds up to ten million events of 1,000 activities. A case may have 1,000 events, and 50 at one timestamp. With a million cases of ten events, it used about 350 MB, restarted in 3 seconds, and made each report in 1 to 6 seconds while it went on answering systems. If those cases all take different routes, VARIATIONS and WORKFLOW need 1.9 GB. A report that doesn't fit in memory, or in `STET_MEMORY` if that's set, gets `ERR full`.
+The server holds up to ten million events of 1,000 activities. A case may have 1,000 events, and 50 at one timestamp. With a million cases of ten events, it used about 350 MB, restarted in 3 seconds, and made each report in 1 to 6 seconds while it went on answering systems. If those cases all take different routes, VARIATIONS and WORKFLOW need 1.9 GB.
+
+**Give the server at least 32 MB,** whether by `STET_MEMORY` or by its container's limit, and never less than it had when its data was stored. The data may fill three quarters of that. A shortage of memory then costs no request its reply:
+- A report that doesn't fit gets `ERR full`. That goes for CASE and ACTIVITIES too.
+- A new event gets `ERR full` only if there's no room for it alone, whatever it was sent with. One that's already stored gets `OK duplicate`.
+- FORGET works on a full server, however long the case is. If many others are busy there too, it may get `ERR full` or `ERR down`, so send it again.
+- The server takes one connection for each MB, so that it has room to answer them all, and tells any more `ERR busy`.
 
 Large ties are the slow input: with 400 cases of twenty 50-way ties, `WORKFLOW 0` took 48 seconds. With the quota full of such cases, `WORKFLOW` took 23 minutes on a busy machine, and the other reports under 5 seconds.
 

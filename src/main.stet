@@ -6,20 +6,22 @@ import net
 import system
 import tasks
 import server/listener
+import server/mailbox
 import server/saved_state
 import ./access { Tokens }
-import ./commands
+import ./commands { Writer }
 import ./reports
 import ./state { State, database }
 import ./talk
 
-// Cases are forgotten and marks are changed only by a command, which handle_connection keeps for
-// staff.
-claim never uses State.forget except [commands.run]
-claim never uses State.mark except [commands.run]
+// Cases are forgotten and marks are changed only by the Writer. Only `commands.run` gives it a
+// command, and handle_connection keeps that for staff.
+claim never uses State.forget except [commands.run_writer]
+claim never uses State.mark except [commands.run_writer]
+claim never uses Writer except [commands.run, commands.run_writer]
 
 // There's no way to the data but through the functions that handle_connection's claims are about.
-claim never uses saved_state.Database.change except [commands.record, commands.run]
+claim never uses saved_state.Database.change except [commands.record, commands.run_writer]
 claim never uses saved_state.Database.state except [commands.record, talk.compute_reply]
 
 // A report is only made where running out of memory can't end its connection.
@@ -49,7 +51,9 @@ fn main() {
   options = cli.read<Options>("caseflow")
   tokens = Tokens.from_env()
   data: Path = options.data?.path() else "data"
-  with saved_state.Store = database.open_in(data) {
-    database.upkeep().run(() => run_listener(options.listen, tokens))
+  with saved_state.Store = database.open_in(data), Writer = mailbox.new() {
+    database.upkeep().run(() => {
+      tasks.cancel_when(() => run_listener(options.listen, tokens), commands.run_writer)
+    })
   }
 }

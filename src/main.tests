@@ -347,6 +347,16 @@ test "a duplicate isn't confirmed while the first copy is still being saved" {
   })
 }
 
+test "a command that's being saved when the server is told to stop still gets its reply" {
+  with_server(() => {
+    expect send("system", receipt) == "OK new"
+    set_disk_fault(:slow(500ms))
+    expect write_bytes("staff", "FORGET 1\n", 200ms).bytes().is_empty()
+    scenarios.send_sigterm()
+    expect write_bytes("staff", "", 5s).bytes() == "OK\n".bytes
+  })
+}
+
 test "whatever fails, a case is forgotten whole or not at all, and for good once that's confirmed" {
   expect_forgotten_whole(() => simulate(() => send("staff", "FORGET 1")))
 }

@@ -16,7 +16,7 @@ const earliest = Moment.epoch() + 365 * 24h
 // These quotas bound the time and the memory that a report takes.
 const max_events = 10_000_000
 const max_activities = 1_000
-const max_case_events = 1_000
+pub const max_case_events = 1_000
 const max_tied_events = 50
 
 // An activity is listed while it has events or a mark.
@@ -99,7 +99,11 @@ pub spec fn State.has_walked(self, done: Int, left: SpecMap<Name, Timeline>) -> 
 pub fn State.is_duplicate(self, case: Name, event: Event) -> Bool {
   claim result == @has_event(case, event)
 
-  @cases.get(case) is some(timeline) and timeline.has(event)
+  @cases.read(case, timeline => timeline.has(event)) == true
+}
+
+pub fn State.event_count_of(self, case: Name) -> Int {
+  @cases.read(case, timeline => timeline.event_count()) else 0
 }
 
 // An event that was stored before there was an earliest time stays, and is a duplicate if it's sent
@@ -133,21 +137,29 @@ pub fn State.record(edit self, case: Name, event: Event, now: Moment) -> Recorde
   claim (fails Rejection.too_old)
     == (not (old self).has_event(case, event) and is_before_1971(event))
 
-  if @is_too_old(case, event) { fail Rejection.too_old }
+  if @admit(case, event, now) is :duplicate { return :duplicate }
 
   var known = @cases.get(case)
-  if known is some(timeline) and timeline.has(event) { return :duplicate }
-  if event.at > now + max_clock_skew { fail Rejection.future }
-  if @event_count >= max_events { fail Rejection.full }
-  @check_room_for_activity(event.work.activity)
-  if edit known is some(timeline) {
-    if is_full(timeline, event.at) { fail Rejection.case_full }
-    timeline.add(event)
-  }
-
+  if edit known is some(timeline) { timeline.add(event) }
   @cases.put(case, known else Timeline(event))
   @change_activity(event.work.activity, activity => { activity.events += 1 })
   @event_count += 1
+  :new
+}
+
+// Decides what `record` would do. It doesn't copy the case, since there may be no memory for that.
+pub fn State.admit(self, case: Name, event: Event, now: Moment) -> Recorded {
+  if @is_too_old(case, event) { fail Rejection.too_old }
+
+  (is_known, is_case_full) = @cases.read(
+    case,
+    timeline => (timeline.has(event), is_full(timeline, event.at)),
+  ) else (false, false)
+  if is_known { return :duplicate }
+  if event.at > now + max_clock_skew { fail Rejection.future }
+  if @event_count >= max_events { fail Rejection.full }
+  @check_room_for_activity(event.work.activity)
+  if is_case_full { fail Rejection.case_full }
   :new
 }
 
@@ -171,8 +183,14 @@ pub fn State.forget(edit self, case: Name) {
   claim @has_same_marks(old self)
 
   timeline = @cases.get(case) else fail Rejection.no_such_case
-  for work in timeline.ticks.flat_map(tick => tick.work) {
-    @change_activity(work.activity, activity => { activity.events -= 1 })
+  for tick in timeline.ticks {
+    invariant @has_same_marks(old self)
+
+    for work in tick.work {
+      invariant @has_same_marks(old self)
+
+      @change_activity(work.activity, activity => { activity.events -= 1 })
+    }
   }
 
   @cases.remove(case)

@@ -14,7 +14,14 @@ import ./state { database }
 const max_line_size = 1_024
 const max_batch_size = 200
 
-pub const options: listener.Options = listener.Options { idle_timeout: 10m, shutdown_timeout: 4s }
+// The listener shares half of the memory limit among its connections, but the data may take three
+// quarters of it. So each is counted at several times what it holds, and a full server still has
+// room to answer them all.
+pub const options: listener.Options = listener.Options {
+  idle_timeout: 10m,
+  shutdown_timeout: 4s,
+  memory_per_connection: 512 << 10,
+}
 
 pub fn handle_connection(edit connection: listener.Connection, tokens: Tokens) {
   // Only staff can read a report, mark or forget, and nobody can send events without signing in.
@@ -76,42 +83,47 @@ fn read_batch(edit connection: listener.Connection, take first: CaseEvent) -> Li
   batch
 }
 
-fn answer(query: Query) -> Text {
-  // A report on every case may need far more memory than the cases do, so those take turns. Only a
-  // workflow can take minutes, so it has a line of its own.
-  reply = match query {
-    :activities | :case(_) => compute_reply(query)
-    :workflow(_) => reply_in_turn("workflows", query)
-    :variations(_) | :durations | :delays(_) | :handoffs(_) | :requests =>
-      reply_in_turn("reports", query)
+// A Frozen value counts as the store's data does. So while a client is slow to read its report, new
+// events can't take the last of the memory.
+type Reply = Frozen<Text>
+
+fn refusal(reason: Rejection) -> Reply { Frozen.of("{reason.reply()}\n") }
+
+fn answer(query: Query) -> Reply {
+  // A report may need far more memory than its cases do, so reports take turns. A workflow can take
+  // minutes and a lookup only a moment, so each of those has a line of its own.
+  line = match query {
+    :activities | :case(_) => "lookups"
+    :workflow(_) => "workflows"
+    :variations(_) | :durations | :delays(_) | :handoffs(_) | :requests => "reports"
   }
 
-  reply else "{Rejection.busy.reply()}\n"
-}
-
-fn reply_in_turn(line: Str, query: Query) -> Text? {
-  slots.run_when_free(line, () => 1, 2m, () => reply_if_it_fits(query)) else none
+  reply_if_it_fits(line, query) else refusal(:busy)
 }
 
 // A report that runs out of memory would otherwise end its connection without a reply.
-fn reply_if_it_fits(query: Query) -> Text? {
-  tasks.isolated(() => compute_reply(query)) catch tasks.StopReport(stop) {
+fn reply_if_it_fits(line: Str, query: Query) -> Reply? {
+  tasks.isolated(() => reply_in_turn(line, query)) catch tasks.StopReport(stop) {
     match stop.reason {
-      :memory => "{Rejection.full.reply()}\n"
+      :memory => refusal(:full)
       :canceled | :shutdown => none
       :panic | :cpu => panic("a report was stopped: {stop}")
     }
   }
 }
 
+fn reply_in_turn(line: Str, query: Query) -> Reply? {
+  slots.run_when_free(line, () => 1, 2m, () => compute_reply(query)) else none
+}
+
 // Works on the state as it is now, while other clients go on changing it.
-fn compute_reply(query: Query) -> Text? {
+fn compute_reply(query: Query) -> Reply? {
   (snapshot, now) = (database.state(), Clock.now())
   cores.compute(() => {
-    lines = reports.run(snapshot, query, now) catch reason { return "{reason.reply()}\n" }
+    lines = reports.run(snapshot, query, now) catch reason { return refusal(reason) }
     var reply = "OK {lines.size}\n"
     for line in lines { reply.add("{line}\n") }
-    reply
+    Frozen.of(reply)
   })
 }
 

@@ -71,7 +71,7 @@ pub fn Timeline.event_count_at(self, at: Moment) -> Int {
 }
 
 pub fn Timeline.add(edit self, event: Event) {
-  require not @has(event)
+  proved require not @has(event)
 
   // The event is added, and no other is lost or made up.
   claim every other: Event { @has(other) == (other == event or (old self).has(other)) }

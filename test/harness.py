@@ -1,5 +1,5 @@
 """Starts the built server and talks to it. PROGRAM and PORT say what to run, and where."""
-import os, socket, subprocess, tempfile, time
+import itertools, os, socket, subprocess, tempfile, time
 from contextlib import contextmanager
 from functools import cache
 
@@ -71,3 +71,42 @@ def running_server(data=None, **settings):
         finally:
             server.kill()
             server.wait()
+
+
+def fill(client, make_event):
+    """Sends cases of ten events until one gets ERR full, and returns how many events were confirmed."""
+    confirmed = 0
+    for first in itertools.count(0, 20):
+        replies = client.send_together([make_event(case, hour) for case in range(first, first + 20) for hour in range(10)])
+        assert set(replies) <= {"OK new", FULL}, replies
+        confirmed += replies.count("OK new")
+        if FULL in replies:
+            return confirmed
+
+
+def read_report_or_full(staff, status):
+    if status != FULL:
+        assert status.startswith("OK "), status
+        assert all(staff.replies.readline().endswith("\n") for _ in range(int(status[3:]))), status
+
+
+def expect_report_or_full(staff, request):
+    read_report_or_full(staff, staff.send(request))
+
+
+def run_full(memory, filler, prepare, check, restarts):
+    """Prepares a server, fills its memory, and then checks it."""
+    with tempfile.TemporaryDirectory() as data:
+        with running_server(data, STET_MEMORY=memory):
+            prepare(Client("staff"))
+            fill(Client("system"), filler)
+            if not restarts:
+                return check(Client("staff"))
+
+        with running_server(data, STET_MEMORY=memory):
+            check(Client("staff"))
+
+
+def expect_forgotten(staff, case):
+    assert staff.send(f"FORGET {case}") == "OK", case
+    assert staff.send(f"CASE {case}").startswith("ERR no_such_case "), case

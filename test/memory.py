@@ -1,11 +1,16 @@
 #!/usr/bin/env python3
-"""Checks that every request gets its reply from a server that's full at the least memory limit."""
-import itertools, tempfile
+"""Checks that every request gets its reply from a server that's full.
+
+Usage: memory.py [LIMIT]. PROGRAM and PORT say what to run, and where.
+"""
+import sys, tempfile
 from collections import Counter
 from concurrent.futures import ThreadPoolExecutor
-from harness import FULL, Client, event, running_server
+from harness import FULL, Client, event, expect_forgotten, expect_report_or_full, fill, read_report_or_full, run_full, running_server
 
-LEAST_MEMORY = "32M"
+# Without --thorough, stet test runs a development build, whose code takes nearly twice the memory.
+# slow/largest.sh gives the real build the least limit, of 32M.
+MEMORY = sys.argv[1] if len(sys.argv) > 1 else "64M"
 REPORTS = ["ACTIVITIES", "VARIATIONS 9999", "WORKFLOW 0", "DURATIONS", "DELAYS 9999", "HANDOFFS 9999", "REQUESTS"]
 
 
@@ -17,59 +22,13 @@ def long_event(case, hour, activity="step", office="office"):
     return event(long_name(case), hour, long_name(activity), long_name(office))
 
 
-# Each has the most events that a case may have, and the longest names. With `notat`, they use up the
-# quota of activities.
+# Each has the most events that a case may have, and the longest names. They nearly use up the quota
+# of activities.
 LONGEST_CASES = {
     "varied": [long_event("varied", n, n % 998, n) for n in range(1_000)],
     "tied": [long_event("tied", n // 50, n % 998, n) for n in range(1_000)],
     "repeated": [long_event("repeated", n) for n in range(1_000)],
 }
-
-
-def fill(client):
-    """Sends short cases until an event gets ERR full, and returns how many events were confirmed."""
-    confirmed = 0
-    for first in itertools.count(0, 20):
-        replies = client.send_together([event(case, hour) for case in range(first, first + 20) for hour in range(10)])
-        assert set(replies) <= {"OK new", FULL}, replies
-        confirmed += replies.count("OK new")
-        if FULL in replies:
-            return confirmed
-
-
-def expect_report_or_full(staff, request):
-    status = staff.send(request)
-    if status != FULL:
-        assert status.startswith("OK "), (request, status)
-        assert all(staff.replies.readline().endswith("\n") for _ in range(int(status[3:]))), request
-
-
-def run_full(prepare, check, restarts):
-    with tempfile.TemporaryDirectory() as data:
-        with running_server(data, STET_MEMORY=LEAST_MEMORY):
-            prepare(Client("staff"))
-            fill(Client("system"))
-            if not restarts:
-                return check(Client("staff"))
-
-        with running_server(data, STET_MEMORY=LEAST_MEMORY):
-            check(Client("staff"))
-
-
-def expect_forgotten(staff, case):
-    assert staff.send(f"FORGET {case}") == "OK", case
-    assert staff.send(f"CASE {case}").startswith("ERR no_such_case "), case
-
-
-def run_long_case(restarts):
-    lines = [event("long", hour, "a" * 100, "o" * 100) for hour in range(1_000)]
-
-    def check(staff):
-        expect_report_or_full(staff, "CASE long")
-        assert staff.send(lines[0]) == "OK duplicate"
-        expect_forgotten(staff, "long")
-
-    run_full(lambda staff: staff.store(lines), check, restarts)
 
 
 def run_every_request(restarts):
@@ -92,7 +51,7 @@ def run_every_request(restarts):
         for case in LONGEST_CASES:
             expect_forgotten(staff, long_name(case))
 
-    run_full(prepare, check, restarts)
+    run_full(MEMORY, long_event, prepare, check, restarts)
 
 
 def run_crowd(callers):
@@ -108,13 +67,13 @@ def run_crowd(callers):
         assert staff.send_together(known[:100]) == ["OK duplicate"] * 100
         replies.update(staff.send_together([long_event(f"{number}-{n}", 0) for n in range(200)]))
         replies.update(staff.send_together([event(f"{number}-{n}", 0) for n in range(400)]))
-        assert staff.send(f"FORGET {number}") == "OK"
+        assert staff.send(f"FORGET {long_name(number)}") == "OK"
         return replies + Counter(forgotten=10)
 
     with tempfile.TemporaryDirectory() as data, ThreadPoolExecutor(callers) as pool:
-        with running_server(data, STET_MEMORY=LEAST_MEMORY):
+        with running_server(data, STET_MEMORY=MEMORY):
             Client("system").store(known)
-            before = len(known) + fill(Client("system"))
+            before = len(known) + fill(Client("system"), long_event)
             replies = sum(pool.map(call, range(callers)), Counter())
             assert "forgotten" in replies and set(replies) <= {"OK new", FULL, "forgotten"}, replies
 
@@ -123,7 +82,23 @@ def run_crowd(callers):
             assert events == before + replies["OK new"] - replies["forgotten"], (events, before, replies)
 
 
-for restarts in [False, True]:
-    run_long_case(restarts)
-    run_every_request(restarts)
+def run_unread_reports():
+    """Reports that are still on their way out don't take the room that others need for a reply."""
+    with running_server(STET_MEMORY=MEMORY):
+        system, readers = Client("system"), [Client("staff") for _ in range(4)]
+        for case in range(int(MEMORY.removesuffix("M")) * 40):
+            system.store([long_event(f"moved-{case}", hour, office=f"{case}-{hour}") for hour in range(10)])
+
+        for staff in readers:
+            staff.socket.sendall(b"HANDOFFS 999999\n" * 3)
+            staff.replies.buffer.peek(1)
+
+        fill(system, long_event)
+        for staff in readers * 3:
+            read_report_or_full(staff, staff.replies.readline().rstrip("\n"))
+
+
+run_every_request(restarts=False)
+run_every_request(restarts=True)
 run_crowd(200)
+run_unread_reports()
