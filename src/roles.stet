@@ -85,16 +85,10 @@ fn Roles.find_final_closing(self, timeline: Timeline) -> Int? {
     }
   }
 
-  prove every event: Event {
-    if timeline.has(event) and event.at == timeline.ticks[index].at {
-      timeline.ticks[index].work.has(event.work)
-    }
-  }
-
   if @all_have(timeline.ticks[index], :closes) { index } else { none }
 }
 
-pub spec fn first_event(tick: Tick) -> Event { Event { at: tick.at, work: tick.work[0] } }
+spec fn first_event(tick: Tick) -> Event { Event { at: tick.at, work: tick.work[0] } }
 
 spec fn has_step(steps: Steps, event: Event) -> Bool {
   steps is some(timeline) and timeline.has(event)
@@ -159,7 +153,6 @@ pub proof fn late_answers_change_nothing(case: Timeline, later: Timeline, roles:
     closing = first_event(steps.last())
     prove steps.has(closing) and roles.is_step_in(case, closing)
     prove roles.is_final_closing_in(case, closing)
-    prove roles.is_final_closing_in(later, closing)
   }
 
   same_steps(roles.steps_in(later), roles.steps_in(case))

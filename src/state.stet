@@ -187,8 +187,6 @@ pub fn State.forget(edit self, case: Name) {
     invariant @has_same_marks(old self)
 
     for work in tick.work {
-      invariant @has_same_marks(old self)
-
       @change_activity(work.activity, activity => { activity.events -= 1 })
     }
   }

@@ -36,7 +36,6 @@ pub proof fn other_steps_reopen(case: Timeline, roles: Roles, step: Event) {
   }
 
   if roles.steps_in(case) is some(steps) {
-    prove steps.has(step)
     prove every work in steps.last().work { steps.has(Event { at: steps.last().at, work }) }
   }
 }
