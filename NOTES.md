@@ -30,8 +30,8 @@ None.
 16. A case with no steps is counted in every total, as an `open` case with an empty route. It has no
     opening, no waits and no age, and DURATIONS says how many such cases there are.
 17. The server never carries out a line that was cut off.
-18. A shortage of memory never costs a request its reply, and gets an event `ERR full` only
-    if there's no room for it alone.
+18. A shortage of memory never costs a request its reply. An event is refused for lack of memory only
+    if there's no room for it alone either.
 
 ## Other rules
 - An event doesn't say whether a case is finished or who has the next move. Staff's marks do, and
