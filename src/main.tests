@@ -6,6 +6,7 @@ import tasks
 import server/scenarios { power_loss, set_disk_fault, start, wait, write_bytes }
 import ./rejection { Rejection }
 import ./samples
+import ./timeline { Event }
 
 with scenarios
 
@@ -196,6 +197,24 @@ test "a line that isn't a command, or is too long, closes the connection" {
 
     expect send("system", receipt) == "OK new"
   })
+}
+
+test "a line may have 1,024 bytes, and a longer one is too long even if it's cut off" {
+  too_long = "ERR too_long a line is up to 1024 bytes\n"
+  with_server(() => {
+    for (size, ending, reply) in [
+      (1_024, "\n", "OK 0\n"),
+      (1_025, "\n", too_long),
+      (2_000, "", too_long),
+    ] {
+      line = "ACTIVITIES".pad_end(size)
+      expect send_and_stop("{as_staff}\n{line}{ending}") == "OK staff\n{reply}"
+    }
+  })
+}
+
+test "a sign-in that's cut off gets no reply" {
+  with_server(() => { expect send_and_stop(as_staff) == "" })
 }
 
 const cut_off = "ERR cut_off the last line has no line ending\n"
@@ -442,6 +461,24 @@ test "lines that are sent together each get their own reply, in order" {
     )
     expect replies.lines().map(line => line.words().list()[..2].join(" "))
       == ["OK new", "ERR future", "OK duplicate", "ERR bad_time", "OK new"]
+  })
+}
+
+test "events, commands and reports that are sent together are carried out in order" {
+  application = "EVENT 1 søknad oslo 2026-01-01T00:00:00Z"
+  exchanges = [
+    (application, "OK new"),
+    ("FORGET 1", "OK"),
+    (application, "OK new"),
+    (application, "OK duplicate"),
+    ("MARK søknad opens", "OK"),
+    ("ACTIVITIES", "OK 1\nactivity name=søknad role=opens events=1"),
+    ("FORGET 1", "OK"),
+    ("CASE 1", "ERR no_such_case no event has that case number"),
+  ]
+  with_server(() => {
+    replies = send("staff", exchanges.map(exchange => exchange.0).join("\n"))
+    expect replies == exchanges.map(exchange => exchange.1).join("\n")
   })
 }
 
@@ -765,6 +802,39 @@ test "an activity in data that an older build saved can be set aside" {
   with_server_on(data_without_topics, () => {
     expect send("staff", "MARK be_inntekt aside\nMARK inntekt_inn aside") == "OK\nOK"
     expect send("staff", "VARIATIONS").ends_with(" route=søknad>be_lege>lege_inn>vedtak")
+  })
+}
+
+test "a late answer makes no handoff after a restart, until the decision no longer closes the case" {
+  with_server(() => {
+    mark_topics()
+    for Event { at, work } in samples.dated_events("søknad@bodø 1, vedtak 5, lege_inn@alta 7") {
+      expect send("system", "EVENT 1 {work.activity} {work.office} {at}") == "OK new"
+    }
+
+    scenarios.kill()
+    start([])
+    expect visit("later", "CASE 1").lines()[1]
+      == "case number=1 status=completed route=søknad>vedtak"
+    expect send("later", "HANDOFFS") == """
+      OK 3
+      cases total=1 shown=1 partly_shown=0 left_out=0 unaffected=0
+      between_offices cases=1 waits=1 time=4d mean=4d
+      handoff from=bodø to=oslo cases=1 waits=1 time=4d mean=4d
+      """
+
+    expect send("later", "MARK vedtak work") == "OK"
+    expect has_line("later", "CASE 1", "case number=1 status=open route=søknad>vedtak>lege_inn")
+    expect has_line(
+      "later",
+      "HANDOFFS",
+      "handoff from=bodø to=oslo cases=1 waits=1 time=4d mean=4d",
+    )
+    expect has_line(
+      "later",
+      "HANDOFFS",
+      "handoff from=oslo to=alta cases=1 waits=1 time=2d mean=2d",
+    )
   })
 }
 

@@ -121,6 +121,17 @@ test "a loop between parallel steps is still rework" {
     == "rework from=b to=a cases=1 times=1"
 }
 
+test "branches of two steps that swap are neither parallel nor rework" {
+  state = state_with_topics([
+    "søknad 1, be_lege 2, lege_inn 3, be_inntekt 4, inntekt_inn 5, vedtak 6",
+    "søknad 1, be_inntekt 2, inntekt_inn 3, be_lege 4, lege_inn 5, vedtak 6",
+  ])
+  lines = ask(state, "WORKFLOW 0").lines()
+  expect not lines.any(line => line.starts_with("either ") or line.starts_with("rework "))
+  expect lines.has("next from=lege_inn to=be_inntekt cases=1 times=1")
+  expect lines.has("next from=inntekt_inn to=be_lege cases=1 times=1")
+}
+
 test "rare routes are folded away, and their cases are counted" {
   state = state_of([
     (96, "receive decide"),
@@ -243,6 +254,19 @@ test "only completed cases count toward the time that a case takes" {
     partial cases=3
     """
   expect ask(State.new(), "DURATIONS").starts_with("completed cases=0\nopen cases=0\n")
+}
+
+test "a second application under one number is the same case, whose time includes the closed days" {
+  state = state_with_topics(["søknad 1, vedtak 5, søknad 20, vedtak 24"])
+  for (request, line) in [
+    ("DURATIONS", "completed cases=1 shortest=23d median=23d p90=23d longest=23d"),
+    ("DELAYS", "waited on=agency cases=1 waits=2 time=8d mean=4d"),
+    ("DELAYS", "waited on=nobody cases=1 waits=1 time=15d mean=15d"),
+    ("WORKFLOW", "next from=søknad to=vedtak cases=1 times=2"),
+    ("WORKFLOW", "rework from=vedtak to=søknad cases=1 times=1"),
+  ] {
+    expect ask(state, request).lines().has(line)
+  }
 }
 
 test "a case from a clock that's ahead of ours doesn't have a negative age" {

@@ -7,6 +7,8 @@ PORT = int(os.environ["PORT"])
 TOKENS = {"system": "token-for-the-systems", "staff": "token-for-the-staff"}
 FULL = "ERR full the server has no room for this"
 
+BUSY = "ERR busy try again later"
+
 
 @cache
 def hours_into_2024(hours):
@@ -23,6 +25,10 @@ class Client:
         self.replies = self.socket.makefile("r", encoding="utf-8")
         if kind:
             assert self.sign_in(kind) == f"OK {kind}"
+
+    def close(self):
+        self.replies.close()
+        self.socket.close()
 
     def sign_in(self, kind):
         return self.send(f"AUTH {kind} {TOKENS[kind]}")
@@ -52,11 +58,16 @@ class Client:
             assert reply == "OK new\n", reply
 
 
-def start_server(data, prepare=None, **settings):
+def launch(data, port=PORT, prepare=None, **settings):
+    """Starts the program with these environment variables, and doesn't wait for it to listen."""
     tokens = {f"{kind.upper()}_TOKENS": f"test:{token}" for kind, token in TOKENS.items()}
-    command = [os.environ["PROGRAM"], "--listen", f"127.0.0.1:{PORT}", "--data", data]
+    command = [os.environ["PROGRAM"], "--listen", f"127.0.0.1:{port}", "--data", data]
     environment = os.environ | tokens | settings
-    server = subprocess.Popen(command, env=environment, stdout=subprocess.PIPE, preexec_fn=prepare)
+    return subprocess.Popen(command, env=environment, stdout=subprocess.PIPE, preexec_fn=prepare)
+
+
+def start_server(data, prepare=None, **settings):
+    server = launch(data, prepare=prepare, **settings)
     assert server.stdout.readline().startswith(b"listening"), "the server didn't start"
     return server
 
@@ -67,7 +78,7 @@ def running_server(data=None, **settings):
     with tempfile.TemporaryDirectory() as empty:
         server = start_server(data or empty, **settings)
         try:
-            yield
+            yield server
         finally:
             server.kill()
             server.wait()

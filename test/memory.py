@@ -3,10 +3,10 @@
 
 Usage: memory.py [LIMIT]. PROGRAM and PORT say what to run, and where.
 """
-import sys, tempfile
+import sys, tempfile, time
 from collections import Counter
 from concurrent.futures import ThreadPoolExecutor
-from harness import FULL, Client, event, expect_forgotten, expect_report_or_full, fill, read_report_or_full, run_full, running_server
+from harness import BUSY, FULL, Client, event, expect_forgotten, expect_report_or_full, fill, read_report_or_full, run_full, running_server
 
 # Without --thorough, stet test runs a development build, whose code takes nearly twice the memory.
 # slow/largest.sh gives the real build the least limit, of 32M.
@@ -60,7 +60,7 @@ def run_crowd(callers):
 
     def call(number):
         staff, replies = Client(), Counter()
-        if staff.sign_in("staff") == "ERR busy try again later":
+        if staff.sign_in("staff") == BUSY:
             return replies
 
         expect_report_or_full(staff, f"CASE {long_name('repeated')}")
@@ -98,7 +98,22 @@ def run_unread_reports():
             read_report_or_full(staff, staff.replies.readline().rstrip("\n"))
 
 
+def run_one_connection_per_mb():
+    """A caller too many is turned away until another has left, and the rest are still answered."""
+    with running_server(STET_MEMORY="64M"):
+        staff = [Client("staff") for _ in range(64)]
+        assert Client().sign_in("staff") == BUSY
+        assert all(client.send("ACTIVITIES") == "OK 0" for client in staff)
+
+        staff[0].close()
+        deadline = time.monotonic() + 10
+        while (reply := Client().sign_in("staff")) == BUSY and time.monotonic() < deadline:
+            time.sleep(0.05)
+        assert reply == "OK staff", reply
+
+
 run_every_request(restarts=False)
 run_every_request(restarts=True)
 run_crowd(200)
 run_unread_reports()
+run_one_connection_per_mb()
