@@ -9,20 +9,21 @@ import server/listener
 import server/mailbox
 import server/saved_state
 import ./access { Tokens }
-import ./commands { Writer }
+import ./intake
 import ./reports
 import ./state { State, database }
 import ./talk
+import ./writer { Writer }
 
-// Cases are forgotten and marks are changed only by the Writer. Only `commands.run` gives it a
+// Cases are forgotten and marks are changed only by the Writer. Only `writer.submit` gives it a
 // command, and handle_connection keeps that for staff.
-claim never uses State.forget except [commands.run_writer]
-claim never uses State.mark except [commands.run_writer]
-claim never uses Writer except [commands.run, commands.run_writer]
+claim never uses State.forget except [writer.serve]
+claim never uses State.mark except [writer.serve]
+claim never uses Writer except [writer.submit, writer.serve]
 
 // There's no way to the data but through the functions that handle_connection's claims are about.
-claim never uses saved_state.Database.change except [commands.record, commands.run_writer]
-claim never uses saved_state.Database.state except [commands.record, talk.compute_reply]
+claim never uses saved_state.Database.change except [intake.save_batch, writer.serve]
+claim never uses saved_state.Database.state except [intake.save_batch, talk.compute_reply]
 
 // A report is only made where running out of memory can't end its connection.
 claim never uses reports.run except [talk.reply_if_it_fits]
@@ -53,7 +54,7 @@ fn main() {
   data: Path = options.data?.path() else "data"
   with saved_state.Store = database.open_in(data), Writer = mailbox.new() {
     database.upkeep().run(() => {
-      tasks.cancel_when(() => run_listener(options.listen, tokens), commands.run_writer)
+      tasks.cancel_when(() => run_listener(options.listen, tokens), writer.serve)
     })
   }
 }

@@ -68,6 +68,8 @@ pub fn State.new() -> State { State {} }
 
 pub type Recorded = new | duplicate
 
+pub fn Recorded.reply(self) -> Text { "OK {@name}" }
+
 pub spec fn State.has_event(self, case: Name, event: Event) -> Bool {
   @cases.row(case) is some(timeline) and timeline.has(event)
 }
@@ -96,7 +98,7 @@ pub spec fn State.has_walked(self, done: Int, left: SpecMap<Name, Timeline>) -> 
     and every i, entry in @cases.entries() { left.has(entry.0) == (i >= done) }
 }
 
-pub fn State.is_duplicate(self, case: Name, event: Event) -> Bool {
+fn State.is_duplicate(self, case: Name, event: Event) -> Bool {
   claim result == @has_event(case, event)
 
   @cases.read(case, timeline => timeline.has(event)) == true
@@ -108,7 +110,7 @@ pub fn State.event_count_of(self, case: Name) -> Int {
 
 // An event that was stored before there was an earliest time stays, and is a duplicate if it's sent
 // again.
-pub fn State.is_too_old(self, case: Name, event: Event) -> Bool {
+fn State.is_too_old(self, case: Name, event: Event) -> Bool {
   claim result == (is_before_1971(event) and not @has_event(case, event))
 
   event.at < earliest and not @is_duplicate(case, event)

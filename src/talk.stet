@@ -5,11 +5,12 @@ import tasks
 import server/listener
 import server/slots
 import ./access { Tokens }
-import ./commands
+import ./intake
 import ./protocol { CaseEvent, Query, Request }
 import ./rejection { Rejection }
 import ./reports
 import ./state { database }
+import ./writer
 
 const max_line_size = 1_024
 const max_batch_size = 200
@@ -26,8 +27,8 @@ pub const options: listener.Options = listener.Options {
 pub fn handle_connection(edit connection: listener.Connection, tokens: Tokens) {
   // Only staff can read a report, mark or forget, and nobody can send events without signing in.
   claim before reports.run(_, _, _) { Tokens.sign_in returned :staff }
-  claim before commands.run(_) { Tokens.sign_in returned :staff }
-  claim before commands.record(_) { Tokens.sign_in returned _ }
+  claim before writer.submit(_) { Tokens.sign_in returned :staff }
+  claim before intake.save_batch(_) { Tokens.sign_in returned _ }
 
   connection.mark_idle()
   greeting = connection.read_line(max_line_size)
@@ -40,10 +41,10 @@ pub fn handle_connection(edit connection: listener.Connection, tokens: Tokens) {
     connection.mark_idle()  // A shutdown doesn't wait for a connection that is between requests.
     match caller.screen(read_request(edit connection)) {
       :event(first) => {
-        replies = commands.record(read_batch(edit connection, first))
+        replies = intake.save_batch(read_batch(edit connection, first))
         connection.send("{replies.join("\n")}\n")
       }
-      :command(command) => connection.send("{commands.run(command)}\n")
+      :command(command) => connection.send("{writer.submit(command)}\n")
       :query(query) => {
         connection.flush()  // Earlier replies needn't wait for a long report.
         connection.send(answer(query))
