@@ -26,7 +26,7 @@ claim never uses saved_state.Database.change except [intake.save_batch, writer.s
 claim never uses saved_state.Database.state except [intake.save_batch, talk.compute_reply]
 
 // A report is only made where running out of memory can't end its connection.
-claim never uses reports.run except [talk.reply_if_it_fits]
+claim never uses reports.run except [talk.answer]
 
 data Options is cli.Cli {
   listen: net.Address,  // where clients connect

@@ -90,31 +90,32 @@ type Reply = Frozen<Text>
 
 fn refusal(reason: Rejection) -> Reply { Frozen.of("{reason.reply()}\n") }
 
-fn answer(query: Query) -> Reply {
-  // A report may need far more memory than its cases do, so reports take turns. A workflow can take
-  // minutes and a lookup only a moment, so each of those has a line of its own.
-  line = match query {
-    :activities | :case(_) => "lookups"
-    :workflow(_) => "workflows"
-    :variations(_) | :durations | :delays(_) | :handoffs(_) | :requests => "reports"
-  }
+// A report may need far more memory than its cases do, so reports take turns. A workflow can take
+// minutes and a lookup only a moment, so each of those has a queue of its own.
+type Queue = lookups | workflows | reports
 
-  reply_if_it_fits(line, query) else refusal(:busy)
+fn queue_for(query: Query) -> Queue {
+  match query {
+    :activities | :case(_) => :lookups
+    :workflow(_) => :workflows
+    :variations(_) | :durations | :delays(_) | :handoffs(_) | :requests => :reports
+  }
 }
 
-// A report that runs out of memory would otherwise end its connection without a reply.
-fn reply_if_it_fits(line: Str, query: Query) -> Reply? {
-  tasks.isolated(() => reply_in_turn(line, query)) catch tasks.StopReport(stop) {
+// Makes the report when its turn comes. It's isolated, since running out of memory would otherwise
+// end its connection without a reply.
+fn answer(query: Query) -> Reply {
+  reply = tasks.isolated(() => {
+    slots.run_when_free(queue_for(query).name, () => 1, 2m, () => compute_reply(query)) else none
+  }) catch tasks.StopReport(stop) {
     match stop.reason {
       :memory => refusal(:full)
       :canceled | :shutdown => none
       :panic | :cpu => panic("a report was stopped: {stop}")
     }
   }
-}
 
-fn reply_in_turn(line: Str, query: Query) -> Reply? {
-  slots.run_when_free(line, () => 1, 2m, () => compute_reply(query)) else none
+  reply else refusal(:busy)
 }
 
 // Works on the state as it is now, while other clients go on changing it.
