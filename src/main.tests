@@ -635,7 +635,7 @@ fn mark_topics() {
 }
 
 fn send_two_requests() {
-  for event in samples.dated_events(two_requests) {
+  for event in samples.events_of(two_requests) {
     expect send("system", "EVENT 1 {event.work.activity} oslo {event.at}") == "OK new"
   }
 }
@@ -750,7 +750,7 @@ fn send_cases_with_notes() {
   }
 
   for i, case in samples.cases_with_notes_around {
-    for event in samples.dated_events(case) {
+    for event in samples.events_of(case) {
       expect send("system", "EVENT {i + 1} {event.work.activity} oslo {event.at}") == "OK new"
     }
   }
@@ -808,7 +808,7 @@ test "an activity in data that an older build saved can be set aside" {
 test "a late answer makes no handoff after a restart, until the decision no longer closes the case" {
   with_server(() => {
     mark_topics()
-    for Event { at, work } in samples.dated_events("søknad@bodø 1, vedtak 5, lege_inn@alta 7") {
+    for Event { at, work } in samples.events_of("søknad@bodø 1, vedtak 5, lege_inn@alta 7") {
       expect send("system", "EVENT 1 {work.activity} {work.office} {at}") == "OK new"
     }
 

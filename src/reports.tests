@@ -11,7 +11,7 @@ fn ask(state: State, line: Str, now: Moment = samples.now) -> Text {
 }
 
 test "a case is shown in order of time, with its status" {
-  state = state_of([(1, "receive medical@bodø+income decide")])
+  state = state_of([(1, "receive, medical@bodø+income, decide")])
   expect ask(state, "CASE 2") fails Rejection.no_such_case
   expect ask(state, "CASE 1") == """
     case number=1 status=completed route=receive>income+medical>decide
@@ -24,11 +24,11 @@ test "a case is shown in order of time, with its status" {
 
 test "the commonest variations come first, and the cases in the rest are counted" {
   state = state_of([
-    (1, "receive income medical decide"),
-    (2, "receive medical+income decide"),
-    (2, "receive income+medical@bodø+medical - decide"),
-    (3, "receive income"),
-    (2, "receive medical income decide"),
+    (1, "receive, income, medical, decide"),
+    (2, "receive, medical+income, decide"),
+    (2, "receive, income+medical@bodø+medical, decide 4"),
+    (3, "receive, income"),
+    (2, "receive, medical, income, decide"),
   ])
   expect ask(state, "VARIATIONS 2") == """
     cases total=10 shown=7 left_out=3
@@ -44,17 +44,17 @@ expect protocol.parse("VARIATIONS {each("-1", "x", "99999999999999999999")}")
   == :invalid(:bad_limit)
 
 // Returns the lines of the whole workflow that begin with one of these words.
-fn workflow_lines(stories: [(Int, Str)], kinds: [Str]) -> Text {
-  report = ask(state_of(stories), "WORKFLOW 0")
+fn workflow_lines(cases: [(Int, Str)], kinds: [Str]) -> Text {
+  report = ask(state_of(cases), "WORKFLOW 0")
   report.lines().filter(line => kinds.has(line.cut(' ').0)).join("\n")
 }
 
 test "a workflow has its steps, parallel steps, links, loops and ties" {
   state = state_of([
-    (4, "receive income medical decide"),
-    (2, "receive medical income decide"),
-    (1, "receive income+medical decide"),
-    (1, "receive income ask answer income ask answer income medical"),
+    (4, "receive, income, medical, decide"),
+    (2, "receive, medical, income, decide"),
+    (1, "receive, income+medical, decide"),
+    (1, "receive, income, ask, answer, income, ask, answer, income, medical"),
   ])
   expect ask(state, "WORKFLOW") == """
     cases total=8 shown=8 left_out=0 no_opening=0
@@ -78,10 +78,10 @@ test "a workflow has its steps, parallel steps, links, loops and ties" {
 
 test "each step of a tie starts or ends the case, and only a closed case has ended" {
   var state = state_of([
-    (1, "receive+check decide"),
-    (2, "check decide"),
-    (4, "receive decide+check"),
-    (8, "receive check"),
+    (1, "receive+check, decide"),
+    (2, "check, decide"),
+    (4, "receive, decide+check"),
+    (8, "receive, check"),
   ])
   state.mark("receive", :work)  // so that the cases with no opening are shown too
   steps = ask(state, "WORKFLOW 0").lines().filter(line => line.starts_with("step "))
@@ -93,8 +93,8 @@ test "each step of a tie starts or ends the case, and only a closed case has end
 }
 
 test "going back and forth is rework, and not either order" {
-  stories: [(Int, Str)] = [(3, "receive draft review draft review")]
-  expect workflow_lines(stories, ["either", "next", "rework"]) == """
+  cases: [(Int, Str)] = [(3, "receive, draft, review, draft, review")]
+  expect workflow_lines(cases, ["either", "next", "rework"]) == """
     next from=receive to=draft cases=3 times=3
     next from=draft to=review cases=3 times=6
     rework from=review to=draft cases=3 times=3
@@ -102,8 +102,8 @@ test "going back and forth is rework, and not either order" {
 }
 
 test "ties don't make steps parallel, however they're sent" {
-  stories: [(Int, Str)] = [(5, "receive a+b"), (5, "receive b+a"), (1, "receive a b")]
-  expect workflow_lines(stories, ["either", "next", "rework", "tied"]) == """
+  cases: [(Int, Str)] = [(5, "receive, a+b"), (5, "receive, b+a"), (1, "receive, a, b")]
+  expect workflow_lines(cases, ["either", "next", "rework", "tied"]) == """
     next from=receive to=a cases=11 times=11
     next from=receive to=b cases=10 times=10
     next from=a to=b cases=1 times=1
@@ -112,12 +112,12 @@ test "ties don't make steps parallel, however they're sent" {
 }
 
 test "redoing parallel steps in the other order is one loop" {
-  stories: [(Int, Str)] = [(1, "receive a b review b a review"), (1, "receive b a review")]
-  expect workflow_lines(stories, ["rework"]) == "rework from=review to=b cases=1 times=1"
+  cases: [(Int, Str)] = [(1, "receive, a, b, review, b, a, review"), (1, "receive, b, a, review")]
+  expect workflow_lines(cases, ["rework"]) == "rework from=review to=b cases=1 times=1"
 }
 
 test "a loop between parallel steps is still rework" {
-  expect workflow_lines([(1, "receive a b a"), (1, "receive b a")], ["rework"])
+  expect workflow_lines([(1, "receive, a, b, a"), (1, "receive, b, a")], ["rework"])
     == "rework from=b to=a cases=1 times=1"
 }
 
@@ -134,10 +134,10 @@ test "branches of two steps that swap are neither parallel nor rework" {
 
 test "rare routes are folded away, and their cases are counted" {
   state = state_of([
-    (96, "receive decide"),
-    (1, "receive check decide"),
-    (1, "receive check check decide"),
-    (1, "receive lose"),
+    (96, "receive, decide"),
+    (1, "receive, check, decide"),
+    (1, "receive, check, check, decide"),
+    (1, "receive, lose"),
     (1, "receive+decide"),
   ])
   expect ask(state, "WORKFLOW") == """
@@ -157,7 +157,7 @@ test "rare routes are folded away, and their cases are counted" {
 }
 
 test "one stray case doesn't make two steps parallel" {
-  state = state_of([(99, "receive a b"), (1, "receive b a")])
+  state = state_of([(99, "receive, a, b"), (1, "receive, b, a")])
   expect not ask(state, "WORKFLOW").contains("either")
   expect ask(state, "WORKFLOW 0").contains("either a=a b=b a_first=99 b_first=1")
 }
@@ -165,10 +165,10 @@ test "one stray case doesn't make two steps parallel" {
 // Collection began while the last two kinds of case were under way.
 test "a case that's first seen in the middle of a loop doesn't make the loop's steps parallel" {
   state = state_of([
-    (80, "receive draft review decide"),
-    (15, "receive draft review draft review decide"),
-    (4, "review decide"),
-    (1, "review draft review{each(" decide", "")}"),
+    (80, "receive, draft, review, decide"),
+    (15, "receive, draft, review, draft, review, decide"),
+    (4, "review, decide"),
+    (1, "review, draft, review{each(", decide", "")}"),
   ])
   report = ask(state, "WORKFLOW")
   expect report.starts_with("cases total=100 shown=95 left_out=5 no_opening=5\n")
@@ -178,7 +178,7 @@ test "a case that's first seen in the middle of a loop doesn't make the loop's s
 
 // The last five cases were under way before collection began.
 fn state_as_collection_begins() -> State {
-  state_of([(95, "receive draft review decide"), (5, "- - review draft review decide")])
+  state_of([(95, "receive, draft, review, decide"), (5, "review 3, draft, review, decide")])
 }
 
 test "cases that were already under way are left out, and don't turn a loop backwards" {
@@ -196,7 +196,7 @@ test "cases that were already under way are left out, and don't turn a loop back
 
 test "a case joins the workflow when its opening arrives, and all do if no opening is marked" {
   var state = state_as_collection_begins()
-  for event in samples.events_of("receive draft") { _ = state.record("96", event, samples.now) }
+  for event in samples.events_of("receive, draft") { _ = state.record("96", event, samples.now) }
   whole = ask(state, "WORKFLOW 0").lines()
   expect whole[0] == "cases total=100 shown=96 left_out=4 no_opening=4"
   expect whole.has("next from=draft to=review cases=96 times=97")
@@ -210,7 +210,7 @@ test "a case joins the workflow when its opening arrives, and all do if no openi
 }
 
 test "cases with no opening don't make a link rare, and stay in the other reports" {
-  state = state_of([(9, "receive draft decide"), (1, "receive decide"), (10, "draft")])
+  state = state_of([(9, "receive, draft, decide"), (1, "receive, decide"), (10, "draft")])
   expect ask(state, "WORKFLOW 10").lines()[0] == "cases total=20 shown=10 left_out=10 no_opening=10"
   expect ask(state, "WORKFLOW 10.01").lines()[0]
     == "cases total=20 shown=9 left_out=11 no_opening=10"
@@ -219,17 +219,17 @@ test "cases with no opening don't make a link rare, and stay in the other report
 }
 
 test "a case with an event before its opening is left out, and one with an event beside it isn't" {
-  expect ask(state_of([(1, "call receive decide")]), "WORKFLOW")
+  expect ask(state_of([(1, "call, receive, decide")]), "WORKFLOW")
     == "cases total=1 shown=0 left_out=1 no_opening=1"
 
   lines =
-    ask(state_of([(1, "call receive decide"), (1, "draft+receive decide")]), "WORKFLOW").lines()
+    ask(state_of([(1, "call, receive, decide"), (1, "draft+receive, decide")]), "WORKFLOW").lines()
   expect lines[0] == "cases total=2 shown=1 left_out=1 no_opening=1"
   expect lines.has("tied a=draft b=receive cases=1 times=1")
 }
 
 test "any case can show parallel steps until an activity is marked as opening one" {
-  var state = state_of([(2, "a b"), (1, "b a")])
+  var state = state_of([(2, "a, b"), (1, "b, a")])
   expect not ask(state, "WORKFLOW").contains("either")
   state.mark("receive", :work)
   expect ask(state, "WORKFLOW").contains("either a=a b=b a_first=2 b_first=1")
@@ -239,12 +239,12 @@ expect protocol.parse("WORKFLOW {each("-1", "100.01", "0.001", "5%")}") == :inva
 
 test "only completed cases count toward the time that a case takes" {
   state = state_of([
-    (5, "receive - decide"),
-    (4, "receive - - decide"),
-    (1, "receive decide appeal - - decide"),
-    (20, "receive check"),
-    (1, "- - receive decide appeal"),
-    (2, "receive decide+appeal"),
+    (5, "receive, decide 3"),
+    (4, "receive, decide 4"),
+    (1, "receive, decide, appeal, decide 6"),
+    (20, "receive, check"),
+    (1, "receive 3, decide, appeal"),
+    (2, "receive, decide+appeal"),
     (3, "decide"),
   ])
   expect ask(state, "DURATIONS") == """
@@ -278,10 +278,10 @@ test "a case from a clock that's ahead of ours doesn't have a negative age" {
 
 test "delays are split between applicant and agency, and waits that go on are kept apart" {
   state = state_of([
-    (2, "receive ask - - answer ask - - - - answer - - decide"),
-    (1, "receive ask"),
-    (1, "receive - - - - - - decide - appeal decide"),
-    (1, "receive ask+answer decide"),
+    (2, "receive, ask, answer 5, ask, answer 11, decide 14"),
+    (1, "receive, ask"),
+    (1, "receive, decide 8, appeal 10, decide"),
+    (1, "receive, ask+answer, decide"),
   ])
   expect ask(state, "DELAYS 3") == """
     cases total=5 shown=0 partly_shown=4 left_out=1 unaffected=0
@@ -303,7 +303,7 @@ test "delays are split between applicant and agency, and waits that go on are ke
 }
 
 test "an event with a missing date doesn't swamp the delays" {
-  var state = state_of([(1_000, "receive draft review decide")])
+  var state = state_of([(1_000, "receive, draft, review, decide")])
   at = each("0001-01-01T00:00:00Z", "1900-01-01T00:00:00Z", "1970-01-01T00:00:00Z")
   :event(sent) = protocol.parse("EVENT 1 call oslo {at}") else panic("that isn't an event")
   _ = state.record(sent.case, sent.event, samples.now) catch _ {}
@@ -313,10 +313,10 @@ test "an event with a missing date doesn't swamp the delays" {
 
 test "time between offices leaves out the applicant's, and any that a tie makes unclear" {
   state = state_of([
-    (2, "receive - - check@bodø+file@bodø check@bodø decide"),
-    (1, "receive - - - - decide@alta"),
-    (1, "receive ask - - answer@bodø decide@bodø"),
-    (1, "receive check@bodø+check@alta decide"),
+    (2, "receive, check@bodø+file@bodø 4, check@bodø, decide"),
+    (1, "receive, decide@alta 6"),
+    (1, "receive, ask, answer@bodø 5, decide@bodø"),
+    (1, "receive, check@bodø+check@alta, decide"),
   ])
   expect ask(state, "HANDOFFS 2") == """
     cases total=5 shown=1 partly_shown=2 left_out=0 unaffected=2
@@ -334,13 +334,13 @@ test "time between offices leaves out the applicant's, and any that a tie makes 
 
 test "what ranks equally is listed by its alphabetically first case number, whichever came first" {
   var state = state_of([])
-  for (case, story) in [
-    ("9", "receive a@alta+decide@alta"),
-    ("b", "receive b@bodø+decide@bodø"),
-    ("10", "receive c@førde+decide@førde"),
-    ("C", "receive d@drammen+decide@drammen"),
+  for (number, case) in [
+    ("9", "receive, a@alta+decide@alta"),
+    ("b", "receive, b@bodø+decide@bodø"),
+    ("10", "receive, c@førde+decide@førde"),
+    ("C", "receive, d@drammen+decide@drammen"),
   ] {
-    for event in samples.events_of(story) { _ = state.record(case, event, samples.now) }
+    for event in samples.events_of(case) { _ = state.record(number, event, samples.now) }
   }
 
   expect ask(state, "VARIATIONS 3") == """
@@ -356,13 +356,13 @@ test "what ranks equally is listed by its alphabetically first case number, whic
 }
 
 test "one case's equal handoffs are listed in the order that they happened" {
-  expect ask(state_of([(1, "a@oslo b@bodø c@alta")]), "HANDOFFS 1")
+  expect ask(state_of([(1, "a@oslo, b@bodø, c@alta")]), "HANDOFFS 1")
     .ends_with("\nhandoff from=oslo to=bodø cases=1 waits=1 time=1d mean=1d")
 }
 
 test "ten of each are listed unless the request says how many" {
-  stories = List.filled_by(11, i => "receive step-{i}@office-{i}")
-  state = state_of(stories.map(story => (1, story[..])))
+  cases = List.filled_by(11, i => "receive, step-{i}@office-{i}")
+  state = state_of(cases.map(case => (1, case[..])))
   for request in ["VARIATIONS", "DELAYS", "HANDOFFS"] {
     expect ask(state, request) == ask(state, "{request} 10")
     expect ask(state, request) != ask(state, "{request} 11")
@@ -397,7 +397,7 @@ test "an answer that ties with a request about something else leaves no doubt" {
     .lines()
     .has("topic name=lege cases=1 answered=0 closed=1 waiting=0 unclear=0")
 
-  _ = state.record("1", samples.dated_events("lege_inn 9")[0], samples.now)
+  _ = state.record("1", samples.events_of("lege_inn 9")[0], samples.now)
   expect ask(state, "DELAYS").lines().has("waited on=applicant cases=1 waits=2 time=7d mean=3d12h")
   expect ask(state, "REQUESTS") == """
     cases total=1 asked=1
@@ -557,7 +557,7 @@ test "a note before the opening or after the closing doesn't change how long a c
     partial cases=0
     """
 
-  _ = state.record("1", samples.dated_events("klage 15")[0], samples.now)
+  _ = state.record("1", samples.events_of("klage 15")[0], samples.now)
   expect ask(state, "CASE 1").lines()[0] == "case number=1 status=open route=søknad>vedtak>klage"
   expect ask(state, "DURATIONS", first_of_february).lines()[1]
     == "open cases=1 shortest_so_far=29d median_so_far=29d p90_so_far=29d longest_so_far=29d"
@@ -572,7 +572,7 @@ test "a case with only notes is counted as open, and has no age until its first 
     partial cases=0
     """
 
-  _ = state.record("2", samples.dated_events("søknad 30")[0], samples.now)
+  _ = state.record("2", samples.events_of("søknad 30")[0], samples.now)
   expect ask(state, "DURATIONS", first_of_february).lines()[1]
     == "open cases=2 shortest_so_far=2d median_so_far=2d p90_so_far=2d longest_so_far=2d no_steps=1"
 }
@@ -591,7 +591,7 @@ test "the time between two steps is one wait, and a note outside them adds none"
 
 test "a case that's reopened has waited since its last step, and not since a later note" {
   var state = state_with_notes(samples.cases_with_notes_around)
-  _ = state.record("1", samples.dated_events("klage 15")[0], samples.now)
+  _ = state.record("1", samples.events_of("klage 15")[0], samples.now)
   delays = ask(state, "DELAYS", first_of_february).lines()
   expect delays.has("waited on=nobody cases=1 waits=1 time=5d mean=5d")
   expect delays.has("pending after=klage on=agency cases=1 waits=1 time=17d mean=17d")
@@ -652,7 +652,7 @@ test "a case with only notes is counted, and has no waits or requests" {
 test "a note from a clock that's ahead of ours doesn't make an open case wait longer" {
   var state = state_with_notes(["søknad 1, be_lege 2"])
   without = every_report(state)[2..]
-  note = samples.dated_events("notat 1")[0]
+  note = samples.events_of("notat 1")[0]
   _ = state.record("1", Event { ..note, at: first_of_february + 4m }, first_of_february)
   expect every_report(state)[2..] == without
 }
@@ -690,7 +690,7 @@ test "an answer that comes after the decision is listed, and doesn't reopen the 
 }
 
 fn add_events(edit state: State, events: Str) {
-  for event in samples.dated_events(events) { _ = state.record("1", event, samples.now) }
+  for event in samples.events_of(events) { _ = state.record("1", event, samples.now) }
 }
 
 // Returns a case's status and route.

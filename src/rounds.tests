@@ -31,7 +31,7 @@ test "a round that had a request in doubt is unclear, whether or not it has ende
 }
 
 test "a request from a clock that's ahead of ours has waited no time" {
-  timeline = samples.timeline_of("receive ask")
+  timeline = samples.timeline_of("receive, ask")
   [round] = of(timeline, samples.usual_roles()) else panic("there's one round")
   expect round.length(timeline, timeline.last().at - 4m) == 0s
 }

@@ -49,16 +49,23 @@ pub const cases_with_notes_around: [Str] = [
   "søknad 1, vedtak+notat 5",
 ]
 
-// Reads a case such as "søknad 1, be_lege+be_inntekt@bodø 2", whose numbers are days of January
-// 2026. The office is oslo unless `@` says.
-pub fn dated_events(case: Str) -> List<Event> {
-  var events = List<Event>()
+// Reads a case such as "receive, check+ask@bodø, answer 9", which is a list of timestamps. Each is
+// midnight on the day of January 2026 that's given, or else on the next day. `+` joins events with
+// the same timestamp, and the office is oslo unless `@` says.
+pub fn events_of(case: Str) -> List<Event> {
+  var events = List<Event>(), day = 0
   for stage in case.split(',') {
-    [activities, day] = stage.words().list() else panic("that isn't a stage")
-    at = first_day + ((day.to_int() else panic("that isn't a day")) - 1) * 24h
+    (activities, date) = stage.trim().cut(' ')
+    day = if date is some(digits) {
+      digits.to_int() else panic("that isn't a day")
+    } else {
+      day + 1
+    }
+
     for part in activities.split('+') {
       (activity, office) = part.cut('@')
-      events.push(Event { at, work: Work { activity, office: office else "oslo" } })
+      work = Work { activity, office: office else "oslo" }
+      events.push(Event { at: first_day + (day - 1) * 24h, work })
     }
   }
 
@@ -78,43 +85,27 @@ fn dated_state(all_marks: [(Name, Role, Topic)], cases: [Str]) -> State {
   var state = State.new()
   for (activity, role, topic) in all_marks { state.mark(activity, role, topic) }
   for i, case in cases {
-    for event in dated_events(case) { _ = state.record("{i + 1}", event, now) }
+    for event in events_of(case) { _ = state.record("{i + 1}", event, now) }
   }
 
   state
 }
 
-// Reads a story such as "receive check+ask@bodø - answer", in which each word is one day. `+` joins
-// events with the same timestamp, `-` is a day with none, and the office is oslo unless `@` says.
-pub fn events_of(story: Str) -> List<Event> {
-  var events = List<Event>()
-  for day, word in story.words().list() {
-    if word == "-" { continue }
-    for part in word.split('+') {
-      (activity, office) = part.cut('@')
-      work = Work { activity, office: office else "oslo" }
-      events.push(Event { at: first_day + day * 24h, work })
-    }
-  }
-
-  events
-}
-
-pub fn timeline_of(story: Str) -> Timeline {
-  events = events_of(story)
+pub fn timeline_of(case: Str) -> Timeline {
+  events = events_of(case)
   var timeline = Timeline(events[0])
   for event in events[1..] { timeline.add(event) }
   timeline
 }
 
-// Returns a State with the usual marks, and that many cases of each story, numbered from 1.
-pub fn state_of(stories: [(Int, Str)]) -> State {
+// Returns a State with the usual marks, and that many cases of each case, numbered from 1.
+pub fn state_of(cases: [(Int, Str)]) -> State {
   var state = State.new()
   for (activity, role) in marks { state.mark(activity, role) }
-  for (count, story) in stories {
+  for (count, case) in cases {
     for _ in 0..count {
-      case: Name = "{state.cases.size() + 1}"
-      for event in events_of(story) { _ = state.record(case, event, now) }
+      number: Name = "{state.cases.size() + 1}"
+      for event in events_of(case) { _ = state.record(number, event, now) }
     }
   }
 
