@@ -615,8 +615,6 @@ test "whatever fails, a role and its topic change together, and for good once th
   })
 }
 
-const two_requests = "søknad 1, be_lege 2, be_inntekt 3, inntekt_inn 6, lege_inn 22, vedtak 25"
-
 const two_requests_report = """
   OK 7
   cases total=1 asked=1
@@ -628,22 +626,22 @@ const two_requests_report = """
   shared cases=1 waits=1 time=3d mean=3d
   """
 
-fn mark_topics() {
-  for (activity, role, topic) in samples.topic_marks {
+// Gives the server the welfare agency's marks, and then these cases, numbered from 1.
+fn send_welfare_agency(cases: [Str]) {
+  for (activity, role, topic) in samples.welfare_marks {
     expect send("staff", "MARK {activity} {role.name} {topic else ""}") == "OK"
   }
-}
 
-fn send_two_requests() {
-  for event in samples.events_of(two_requests) {
-    expect send("system", "EVENT 1 {event.work.activity} oslo {event.at}") == "OK new"
+  for i, case in cases {
+    for Event { at, work } in samples.events_of(case) {
+      expect send("system", "EVENT {i + 1} {work.activity} {work.office} {at}") == "OK new"
+    }
   }
 }
 
 test "REQUESTS is for staff, is the same after a restart, and follows the latest marks" {
   with_server(() => {
-    mark_topics()
-    send_two_requests()
+    send_welfare_agency([samples.two_requests])
     expect send("staff", "MARK be_lege closes lege").starts_with("ERR bad_topic ")
     expect send("staff", "MARK be_lege asks *").starts_with("ERR bad_name ")
     expect send("staff", "MARK be_lege asks lege inntekt").starts_with("ERR arguments ")
@@ -670,8 +668,8 @@ fn has_line(connection: Str, request: Str, line: Str) -> Bool {
   send(connection, request).lines().has(line)
 }
 
-// A build that had no topics saved this, after `samples.topic_marks` without their topics, and
-// `two_requests`. The zeros that padded the end of its log are cut off.
+// A build that had no topics saved this, after `samples.two_requests` and the welfare agency's
+// roles for its activities and `purr_lege`. The zeros that padded the end of its log are cut off.
 const data_without_topics: [(Str, [u8])] = [
   ("data/state.0", without_topics_0),
   ("data/state.1", without_topics_1),
@@ -693,7 +691,7 @@ test "data from before there were topics opens with none, and topics then apply 
       alone topic=* cases=1 waits=2 time=4d mean=2d
       """
 
-    mark_topics()
+    send_welfare_agency([])
     expect send("staff", "REQUESTS") == two_requests_report
     for (request, line) in [
       ("DELAYS", "waited on=applicant cases=1 waits=3 time=20d mean=6d16h"),
@@ -710,8 +708,7 @@ test "data from before there were topics opens with none, and topics then apply 
 
 test "REQUESTS goes by the old topic or the new one throughout, while a mark changes it" {
   with_server(() => {
-    mark_topics()
-    send_two_requests()
+    send_welfare_agency([samples.two_requests])
     requests = ["REQUESTS", "MARK lege_inn answers inntekt", "REQUESTS"]
     replies = simulate(only: [], () => tasks.map_index(3, i => visit("client-{i}", requests[i])))
     after = send("staff", "REQUESTS")
@@ -744,18 +741,6 @@ test "aside is a role that takes no topic, survives a restart and is replaced by
   })
 }
 
-fn send_cases_with_notes() {
-  for (activity, role, topic) in samples.aside_marks {
-    expect send("staff", "MARK {activity} {role.name} {topic else ""}") == "OK"
-  }
-
-  for i, case in samples.cases_with_notes_around {
-    for event in samples.events_of(case) {
-      expect send("system", "EVENT {i + 1} {event.work.activity} oslo {event.at}") == "OK new"
-    }
-  }
-}
-
 const notes_aside = """
   OK 2
   cases total=2 shown=2 left_out=0
@@ -771,7 +756,7 @@ const notes_as_work = """
 
 test "notes stay aside after a restart, and are steps again once they're marked as work" {
   with_server(() => {
-    send_cases_with_notes()
+    send_welfare_agency(samples.cases_with_notes_around)
     requests = "DURATIONS\nWORKFLOW\nDELAYS\nCASE 1"
     before = send("staff", requests)
     expect before.contains("\ncompleted cases=2 shortest=4d median=4d p90=7d longest=7d\n")
@@ -790,7 +775,7 @@ test "notes stay aside after a restart, and are steps again once they're marked 
 
 test "a report has all the notes aside or none, while a mark changes that" {
   with_server(() => {
-    send_cases_with_notes()
+    send_welfare_agency(samples.cases_with_notes_around)
     requests = ["VARIATIONS", "MARK notat work", "VARIATIONS"]
     replies = simulate(only: [], () => tasks.map_index(3, i => visit("client-{i}", requests[i])))
     expect replies[1] == "OK" and send("staff", "VARIATIONS") == notes_as_work
@@ -807,10 +792,7 @@ test "an activity in data that an older build saved can be set aside" {
 
 test "a late answer makes no handoff after a restart, until the decision no longer closes the case" {
   with_server(() => {
-    mark_topics()
-    for Event { at, work } in samples.events_of("søknad@bodø 1, vedtak 5, lege_inn@alta 7") {
-      expect send("system", "EVENT 1 {work.activity} {work.office} {at}") == "OK new"
-    }
+    send_welfare_agency(["søknad@bodø 1, vedtak 5, lege_inn@alta 7"])
 
     scenarios.kill()
     start([])

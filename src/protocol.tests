@@ -11,7 +11,7 @@ test "a case that's closed in a leap second, and reopened just after it, is open
   var timeline = Timeline(event_of("receive", "2016-12-01T09:00:00Z"))
   timeline.add(event_of("decide", "2016-12-31T23:59:60.8Z"))
   timeline.add(event_of("appeal", "2017-01-01T00:00:00.1Z"))
-  expect status.of(timeline, samples.usual_roles()) == :open
+  expect status.of(timeline, samples.simple_roles()) == :open
 }
 
 // A time near the end of a year that has a leap second. Second 60 is that, and 61 is midnight.

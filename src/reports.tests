@@ -1,5 +1,5 @@
 import ./roles { Role }
-import ./samples { state_of, state_with_answers, state_with_notes, state_with_topics }
+import ./samples { add_events, simple_agency, welfare_agency }
 import ./timeline { Event }
 
 const first_of_february = samples.first_day + 31 * 24h
@@ -11,7 +11,7 @@ fn ask(state: State, line: Str, now: Moment = samples.now) -> Text {
 }
 
 test "a case is shown in order of time, with its status" {
-  state = state_of([(1, "receive, medical@bodø+income, decide")])
+  state = simple_agency([(1, "receive, medical@bodø+income, decide")])
   expect ask(state, "CASE 2") fails Rejection.no_such_case
   expect ask(state, "CASE 1") == """
     case number=1 status=completed route=receive>income+medical>decide
@@ -23,7 +23,7 @@ test "a case is shown in order of time, with its status" {
 }
 
 test "the commonest variations come first, and the cases in the rest are counted" {
-  state = state_of([
+  state = simple_agency([
     (1, "receive, income, medical, decide"),
     (2, "receive, medical+income, decide"),
     (2, "receive, income+medical@bodø+medical, decide 4"),
@@ -45,12 +45,12 @@ expect protocol.parse("VARIATIONS {each("-1", "x", "99999999999999999999")}")
 
 // Returns the lines of the whole workflow that begin with one of these words.
 fn workflow_lines(cases: [(Int, Str)], kinds: [Str]) -> Text {
-  report = ask(state_of(cases), "WORKFLOW 0")
+  report = ask(simple_agency(cases), "WORKFLOW 0")
   report.lines().filter(line => kinds.has(line.cut(' ').0)).join("\n")
 }
 
 test "a workflow has its steps, parallel steps, links, loops and ties" {
-  state = state_of([
+  state = simple_agency([
     (4, "receive, income, medical, decide"),
     (2, "receive, medical, income, decide"),
     (1, "receive, income+medical, decide"),
@@ -77,7 +77,7 @@ test "a workflow has its steps, parallel steps, links, loops and ties" {
 }
 
 test "each step of a tie starts or ends the case, and only a closed case has ended" {
-  var state = state_of([
+  var state = simple_agency([
     (1, "receive+check, decide"),
     (2, "check, decide"),
     (4, "receive, decide+check"),
@@ -122,7 +122,7 @@ test "a loop between parallel steps is still rework" {
 }
 
 test "branches of two steps that swap are neither parallel nor rework" {
-  state = state_with_topics([
+  state = welfare_agency([
     "søknad 1, be_lege 2, lege_inn 3, be_inntekt 4, inntekt_inn 5, vedtak 6",
     "søknad 1, be_inntekt 2, inntekt_inn 3, be_lege 4, lege_inn 5, vedtak 6",
   ])
@@ -133,7 +133,7 @@ test "branches of two steps that swap are neither parallel nor rework" {
 }
 
 test "rare routes are folded away, and their cases are counted" {
-  state = state_of([
+  state = simple_agency([
     (96, "receive, decide"),
     (1, "receive, check, decide"),
     (1, "receive, check, check, decide"),
@@ -157,14 +157,14 @@ test "rare routes are folded away, and their cases are counted" {
 }
 
 test "one stray case doesn't make two steps parallel" {
-  state = state_of([(99, "receive, a, b"), (1, "receive, b, a")])
+  state = simple_agency([(99, "receive, a, b"), (1, "receive, b, a")])
   expect not ask(state, "WORKFLOW").contains("either")
   expect ask(state, "WORKFLOW 0").contains("either a=a b=b a_first=99 b_first=1")
 }
 
 // Collection began while the last two kinds of case were under way.
 test "a case that's first seen in the middle of a loop doesn't make the loop's steps parallel" {
-  state = state_of([
+  state = simple_agency([
     (80, "receive, draft, review, decide"),
     (15, "receive, draft, review, draft, review, decide"),
     (4, "review, decide"),
@@ -178,7 +178,7 @@ test "a case that's first seen in the middle of a loop doesn't make the loop's s
 
 // The last five cases were under way before collection began.
 fn state_as_collection_begins() -> State {
-  state_of([(95, "receive, draft, review, decide"), (5, "review 3, draft, review, decide")])
+  simple_agency([(95, "receive, draft, review, decide"), (5, "review 3, draft, review, decide")])
 }
 
 test "cases that were already under way are left out, and don't turn a loop backwards" {
@@ -196,7 +196,7 @@ test "cases that were already under way are left out, and don't turn a loop back
 
 test "a case joins the workflow when its opening arrives, and all do if no opening is marked" {
   var state = state_as_collection_begins()
-  for event in samples.events_of("receive, draft") { _ = state.record("96", event, samples.now) }
+  add_events(edit state, "96", "receive, draft")
   whole = ask(state, "WORKFLOW 0").lines()
   expect whole[0] == "cases total=100 shown=96 left_out=4 no_opening=4"
   expect whole.has("next from=draft to=review cases=96 times=97")
@@ -210,7 +210,7 @@ test "a case joins the workflow when its opening arrives, and all do if no openi
 }
 
 test "cases with no opening don't make a link rare, and stay in the other reports" {
-  state = state_of([(9, "receive, draft, decide"), (1, "receive, decide"), (10, "draft")])
+  state = simple_agency([(9, "receive, draft, decide"), (1, "receive, decide"), (10, "draft")])
   expect ask(state, "WORKFLOW 10").lines()[0] == "cases total=20 shown=10 left_out=10 no_opening=10"
   expect ask(state, "WORKFLOW 10.01").lines()[0]
     == "cases total=20 shown=9 left_out=11 no_opening=10"
@@ -219,17 +219,19 @@ test "cases with no opening don't make a link rare, and stay in the other report
 }
 
 test "a case with an event before its opening is left out, and one with an event beside it isn't" {
-  expect ask(state_of([(1, "call, receive, decide")]), "WORKFLOW")
+  expect ask(simple_agency([(1, "call, receive, decide")]), "WORKFLOW")
     == "cases total=1 shown=0 left_out=1 no_opening=1"
 
-  lines =
-    ask(state_of([(1, "call, receive, decide"), (1, "draft+receive, decide")]), "WORKFLOW").lines()
+  lines = ask(
+    simple_agency([(1, "call, receive, decide"), (1, "draft+receive, decide")]),
+    "WORKFLOW",
+  ).lines()
   expect lines[0] == "cases total=2 shown=1 left_out=1 no_opening=1"
   expect lines.has("tied a=draft b=receive cases=1 times=1")
 }
 
 test "any case can show parallel steps until an activity is marked as opening one" {
-  var state = state_of([(2, "a, b"), (1, "b, a")])
+  var state = simple_agency([(2, "a, b"), (1, "b, a")])
   expect not ask(state, "WORKFLOW").contains("either")
   state.mark("receive", :work)
   expect ask(state, "WORKFLOW").contains("either a=a b=b a_first=2 b_first=1")
@@ -238,7 +240,7 @@ test "any case can show parallel steps until an activity is marked as opening on
 expect protocol.parse("WORKFLOW {each("-1", "100.01", "0.001", "5%")}") == :invalid(:bad_percent)
 
 test "only completed cases count toward the time that a case takes" {
-  state = state_of([
+  state = simple_agency([
     (5, "receive, decide 3"),
     (4, "receive, decide 4"),
     (1, "receive, decide, appeal, decide 6"),
@@ -257,7 +259,7 @@ test "only completed cases count toward the time that a case takes" {
 }
 
 test "a second application under one number is the same case, whose time includes the closed days" {
-  state = state_with_topics(["søknad 1, vedtak 5, søknad 20, vedtak 24"])
+  state = welfare_agency(["søknad 1, vedtak 5, søknad 20, vedtak 24"])
   for (request, line) in [
     ("DURATIONS", "completed cases=1 shortest=23d median=23d p90=23d longest=23d"),
     ("DELAYS", "waited on=agency cases=1 waits=2 time=8d mean=4d"),
@@ -277,7 +279,7 @@ test "a case from a clock that's ahead of ours doesn't have a negative age" {
 }
 
 test "delays are split between applicant and agency, and waits that go on are kept apart" {
-  state = state_of([
+  state = simple_agency([
     (2, "receive, ask, answer 5, ask, answer 11, decide 14"),
     (1, "receive, ask"),
     (1, "receive, decide 8, appeal 10, decide"),
@@ -303,7 +305,7 @@ test "delays are split between applicant and agency, and waits that go on are ke
 }
 
 test "an event with a missing date doesn't swamp the delays" {
-  var state = state_of([(1_000, "receive, draft, review, decide")])
+  var state = simple_agency([(1_000, "receive, draft, review, decide")])
   at = each("0001-01-01T00:00:00Z", "1900-01-01T00:00:00Z", "1970-01-01T00:00:00Z")
   :event(sent) = protocol.parse("EVENT 1 call oslo {at}") else panic("that isn't an event")
   _ = state.record(sent.case, sent.event, samples.now) catch _ {}
@@ -312,7 +314,7 @@ test "an event with a missing date doesn't swamp the delays" {
 }
 
 test "time between offices leaves out the applicant's, and any that a tie makes unclear" {
-  state = state_of([
+  state = simple_agency([
     (2, "receive, check@bodø+file@bodø 4, check@bodø, decide"),
     (1, "receive, decide@alta 6"),
     (1, "receive, ask, answer@bodø 5, decide@bodø"),
@@ -333,14 +335,14 @@ test "time between offices leaves out the applicant's, and any that a tie makes 
 }
 
 test "what ranks equally is listed by its alphabetically first case number, whichever came first" {
-  var state = state_of([])
+  var state = simple_agency([])
   for (number, case) in [
     ("9", "receive, a@alta+decide@alta"),
     ("b", "receive, b@bodø+decide@bodø"),
     ("10", "receive, c@førde+decide@førde"),
     ("C", "receive, d@drammen+decide@drammen"),
   ] {
-    for event in samples.events_of(case) { _ = state.record(number, event, samples.now) }
+    add_events(edit state, number, case)
   }
 
   expect ask(state, "VARIATIONS 3") == """
@@ -356,13 +358,13 @@ test "what ranks equally is listed by its alphabetically first case number, whic
 }
 
 test "one case's equal handoffs are listed in the order that they happened" {
-  expect ask(state_of([(1, "a@oslo, b@bodø, c@alta")]), "HANDOFFS 1")
+  expect ask(simple_agency([(1, "a@oslo, b@bodø, c@alta")]), "HANDOFFS 1")
     .ends_with("\nhandoff from=oslo to=bodø cases=1 waits=1 time=1d mean=1d")
 }
 
 test "ten of each are listed unless the request says how many" {
   cases = List.filled_by(11, i => "receive, step-{i}@office-{i}")
-  state = state_of(cases.map(case => (1, case[..])))
+  state = simple_agency(cases.map(case => (1, case[..])))
   for request in ["VARIATIONS", "DELAYS", "HANDOFFS"] {
     expect ask(state, request) == ask(state, "{request} 10")
     expect ask(state, request) != ask(state, "{request} 11")
@@ -370,8 +372,7 @@ test "ten of each are listed unless the request says how many" {
 }
 
 test "the first of two answers doesn't end the applicant's wait" {
-  state =
-    state_with_topics(["søknad 1, be_lege 2, be_inntekt 3, inntekt_inn 6, lege_inn 22, vedtak 25"])
+  state = welfare_agency([samples.two_requests])
   delays = ask(state, "DELAYS").lines()
   expect delays.has("waited on=applicant cases=1 waits=3 time=20d mean=6d16h")
   expect delays.has(
@@ -390,14 +391,14 @@ test "the first of two answers doesn't end the applicant's wait" {
 }
 
 test "an answer that ties with a request about something else leaves no doubt" {
-  var state = state_with_topics(["søknad 1, be_inntekt 2, inntekt_inn+be_lege 5, vedtak 10"])
+  var state = welfare_agency(["søknad 1, be_inntekt 2, inntekt_inn+be_lege 5, vedtak 10"])
   expect ask(state, "DELAYS").lines().has("waited on=applicant cases=1 waits=2 time=8d mean=4d")
   expect not ask(state, "DELAYS").contains("unknown")
   expect ask(state, "REQUESTS")
     .lines()
     .has("topic name=lege cases=1 answered=0 closed=1 waiting=0 unclear=0")
 
-  _ = state.record("1", samples.events_of("lege_inn 9")[0], samples.now)
+  add_events(edit state, "1", "lege_inn 9")
   expect ask(state, "DELAYS").lines().has("waited on=applicant cases=1 waits=2 time=7d mean=3d12h")
   expect ask(state, "REQUESTS") == """
     cases total=1 asked=1
@@ -411,7 +412,7 @@ test "an answer that ties with a request about something else leaves no doubt" {
 }
 
 test "a request that's in doubt makes a wait unknown only while no other is out" {
-  state = state_with_topics([
+  state = welfare_agency([
     "søknad 1, be_lege 2, be_inntekt+inntekt_inn 4, lege_inn 8, vedtak 13",
     "søknad 1, be_lege 2, lege_inn+vedtak 3",
   ])
@@ -429,7 +430,7 @@ test "a request that's in doubt makes a wait unknown only while no other is out"
 }
 
 test "a reminder that ties with its answer is in doubt" {
-  state = state_with_topics([
+  state = welfare_agency([
     "søknad 1, be_lege 2, purr_lege+lege_inn 5, be_lege 7, lege_inn 11, be_lege 12, lege_inn 13, vedtak 14",
   ])
   expect ask(state, "DELAYS").lines().has("waited on=unknown cases=1 waits=1 time=2d mean=2d")
@@ -441,13 +442,13 @@ test "a reminder that ties with its answer is in doubt" {
 }
 
 test "a round that's closed or waiting isn't among the answered ones" {
-  state = state_with_topics([
+  state = welfare_agency([
     "søknad 1, be_lege 2, purr_lege 9, lege_inn 12, be_lege 14, lege_inn 16, vedtak 20",
     "søknad 1, be_lege 2, vedtak 5, klage 10, lege_inn 12",
     "søknad 1, be_lege 2, purr_lege 20",
     "søknad 1, lege_inn 2, vedtak 3",
   ])
-  expect run(state, :requests, first_of_february).join("\n") == """
+  expect ask(state, "REQUESTS", first_of_february) == """
     cases total=4 asked=3
     topic name=inntekt cases=0 answered=0 closed=0 waiting=0 unclear=0
     topic name=lege cases=3 answered=2 closed=1 waiting=1 unclear=0
@@ -458,9 +459,8 @@ test "a round that's closed or waiting isn't among the answered ones" {
 }
 
 test "any answer settles a request with no topic, and an answer with none settles any request" {
-  var state = state_with_topics(["søknad 1, etterspør+be_lege 2, inntekt_inn 4, svar 7, vedtak 8"])
+  var state = welfare_agency(["søknad 1, etterspør+be_lege 2, inntekt_inn 4, svar 7, vedtak 8"])
   state.mark("etterspør", :asks)
-  state.mark("svar", :answers)
   expect ask(state, "REQUESTS") == """
     cases total=1 asked=1
     topic name=* cases=1 answered=1 closed=0 waiting=0 unclear=0
@@ -493,7 +493,7 @@ const cases_with_notes_between: [Str] = [
 ]
 
 test "the steps before and after a note follow straight on each other, and it ties with nothing" {
-  state = state_with_notes(cases_with_notes_between)
+  state = welfare_agency(cases_with_notes_between)
   expect ask(state, "VARIATIONS") == """
     cases total=3 shown=3 left_out=0
     variation cases=3 status=completed route=søknad>vurdering>vedtak
@@ -509,7 +509,7 @@ test "the steps before and after a note follow straight on each other, and it ti
 }
 
 test "a note before the opening or after the closing is listed, and doesn't change the status" {
-  state = state_with_notes(samples.cases_with_notes_around)
+  state = welfare_agency(samples.cases_with_notes_around)
   expect ask(state, "WORKFLOW").lines()[0] == "cases total=2 shown=2 left_out=0 no_opening=0"
   expect ask(state, "CASE 1") == """
     case number=1 status=completed route=søknad>vedtak
@@ -523,7 +523,7 @@ test "a note before the opening or after the closing is listed, and doesn't chan
 const cases_with_only_notes: [Str] = ["søknad 1, vedtak 3", "notat 2", "notat+telefon 4, notat 5"]
 
 test "a case with only notes is open, in a variation with an empty route" {
-  state = state_with_notes(cases_with_only_notes)
+  state = welfare_agency(cases_with_only_notes)
   expect ask(state, "VARIATIONS") == """
     cases total=3 shown=3 left_out=0
     variation cases=2 status=open route=
@@ -536,7 +536,7 @@ test "a case with only notes is open, in a variation with an empty route" {
 }
 
 test "a case with only notes has no opening, and adds nothing to the workflow" {
-  var state = state_with_notes(cases_with_only_notes)
+  var state = welfare_agency(cases_with_only_notes)
   drawn = """
     step name=søknad cases=1 starts=1 ends=0 stands=0 repeats=0
     step name=vedtak cases=1 starts=0 ends=1 stands=0 repeats=0
@@ -549,7 +549,7 @@ test "a case with only notes has no opening, and adds nothing to the workflow" {
 }
 
 test "a note before the opening or after the closing doesn't change how long a case took" {
-  var state = state_with_notes(samples.cases_with_notes_around)
+  var state = welfare_agency(samples.cases_with_notes_around)
   expect ask(state, "DURATIONS") == """
     completed cases=2 shortest=4d median=4d p90=7d longest=7d
     open cases=0
@@ -557,14 +557,14 @@ test "a note before the opening or after the closing doesn't change how long a c
     partial cases=0
     """
 
-  _ = state.record("1", samples.events_of("klage 15")[0], samples.now)
+  add_events(edit state, "1", "klage 15")
   expect ask(state, "CASE 1").lines()[0] == "case number=1 status=open route=søknad>vedtak>klage"
   expect ask(state, "DURATIONS", first_of_february).lines()[1]
     == "open cases=1 shortest_so_far=29d median_so_far=29d p90_so_far=29d longest_so_far=29d"
 }
 
 test "a case with only notes is counted as open, and has no age until its first step" {
-  var state = state_with_notes(cases_with_only_notes)
+  var state = welfare_agency(cases_with_only_notes)
   expect ask(state, "DURATIONS") == """
     completed cases=1 shortest=2d median=2d p90=2d longest=2d
     open cases=2 no_steps=2
@@ -572,7 +572,7 @@ test "a case with only notes is counted as open, and has no age until its first 
     partial cases=0
     """
 
-  _ = state.record("2", samples.events_of("søknad 30")[0], samples.now)
+  add_events(edit state, "2", "søknad 30")
   expect ask(state, "DURATIONS", first_of_february).lines()[1]
     == "open cases=2 shortest_so_far=2d median_so_far=2d p90_so_far=2d longest_so_far=2d no_steps=1"
 }
@@ -583,23 +583,22 @@ fn party_lines(state: State) -> List<Text> {
 }
 
 test "the time between two steps is one wait, and a note outside them adds none" {
-  expect party_lines(state_with_notes(cases_with_notes_between))
+  expect party_lines(welfare_agency(cases_with_notes_between))
     == ["waited on=agency cases=3 waits=6 time=14d mean=2d8h"]
-  expect party_lines(state_with_notes(samples.cases_with_notes_around))
+  expect party_lines(welfare_agency(samples.cases_with_notes_around))
     == ["waited on=agency cases=2 waits=2 time=11d mean=5d12h"]
 }
 
 test "a case that's reopened has waited since its last step, and not since a later note" {
-  var state = state_with_notes(samples.cases_with_notes_around)
-  _ = state.record("1", samples.events_of("klage 15")[0], samples.now)
+  var state = welfare_agency(samples.cases_with_notes_around)
+  add_events(edit state, "1", "klage 15")
   delays = ask(state, "DELAYS", first_of_february).lines()
   expect delays.has("waited on=nobody cases=1 waits=1 time=5d mean=5d")
   expect delays.has("pending after=klage on=agency cases=1 waits=1 time=17d mean=17d")
 }
 
 test "a note's office plays no part in a handoff" {
-  state =
-    state_with_notes(["søknad@bodø 1, notat 3, vurdering@sentral+telefon 9, vedtak@sentral 10"])
+  state = welfare_agency(["søknad@bodø 1, notat 3, vurdering@sentral+telefon 9, vedtak@sentral 10"])
   expect ask(state, "HANDOFFS") == """
     cases total=1 shown=1 partly_shown=0 left_out=0 unaffected=0
     between_offices cases=1 waits=1 time=8d mean=8d
@@ -615,7 +614,7 @@ fn every_report(state: State) -> List<Text> {
 }
 
 test "a request that's set aside asks nothing, until it has its old mark back" {
-  var state = state_with_notes(["søknad 1, be_lege 2, telefon 5, lege_inn 12, notat 20"])
+  var state = welfare_agency(["søknad 1, be_lege 2, telefon 5, lege_inn 12, notat 20"])
   at_first = every_report(state)
   for line in [
     "delay from=be_lege to=lege_inn on=applicant cases=1 waits=1 time=10d mean=10d",
@@ -638,7 +637,7 @@ test "a request that's set aside asks nothing, until it has its old mark back" {
 }
 
 test "a case with only notes is counted, and has no waits or requests" {
-  state = state_with_notes(cases_with_only_notes)
+  state = welfare_agency(cases_with_only_notes)
   expect party_lines(state) == ["waited on=agency cases=1 waits=1 time=2d mean=2d"]
   for (request, line) in [
     ("DELAYS", "cases total=3 shown=1 partly_shown=0 left_out=0 unaffected=2"),
@@ -650,7 +649,7 @@ test "a case with only notes is counted, and has no waits or requests" {
 }
 
 test "a note from a clock that's ahead of ours doesn't make an open case wait longer" {
-  var state = state_with_notes(["søknad 1, be_lege 2"])
+  var state = welfare_agency(["søknad 1, be_lege 2"])
   without = every_report(state)[2..]
   note = samples.events_of("notat 1")[0]
   _ = state.record("1", Event { ..note, at: first_of_february + 4m }, first_of_february)
@@ -668,7 +667,7 @@ const delays_without_letter = """
   """
 
 test "an answer that comes after the decision is listed, and doesn't reopen the case" {
-  state = state_with_answers([decided_without_letter])
+  state = welfare_agency([decided_without_letter])
   expect ask(state, "CASE 1") == """
     case number=1 status=completed route=søknad>be_lege>vedtak
     event at=2026-01-01T00:00:00.000Z activity=søknad office=oslo
@@ -689,27 +688,23 @@ test "an answer that comes after the decision is listed, and doesn't reopen the 
   expect ask(state, "DELAYS") == delays_without_letter
 }
 
-fn add_events(edit state: State, events: Str) {
-  for event in samples.events_of(events) { _ = state.record("1", event, samples.now) }
-}
-
 // Returns a case's status and route.
 fn variation_in(state: State, number: Int) -> Text {
   copy ask(state, "CASE {number}").lines()[0].trim_prefix("case number={number} ")
 }
 
 test "late answers are steps again once another kind of step comes after the closing" {
-  var state = state_with_answers([decided_without_letter])
-  add_events(edit state, "notat 23, svar 25")
+  var state = welfare_agency([decided_without_letter])
+  add_events(edit state, "1", "notat 23, svar 25")
   expect variation_in(state, 1) == "status=completed route=søknad>be_lege>vedtak"
   expect ask(state, "DELAYS") == delays_without_letter
 
-  add_events(edit state, "vurdering 24")
+  add_events(edit state, "1", "vurdering 24")
   reopened = "søknad>be_lege>vedtak>lege_inn>vurdering>svar"
   expect variation_in(state, 1) == "status=open route={reopened}"
   expect ask(state, "DELAYS").lines().has("waited on=nobody cases=1 waits=1 time=2d mean=2d")
 
-  add_events(edit state, "vedtak 28, lege_inn 30")
+  add_events(edit state, "1", "vedtak 28, lege_inn 30")
   expect variation_in(state, 1) == "status=completed route={reopened}>vedtak"
   expect ask(state, "DURATIONS").starts_with("completed cases=1 shortest=27d ")
 }
@@ -726,7 +721,7 @@ test "an answer is late only after a closing that ties with no other step, and b
     ("søknad 1, svar+vedtak 5, lege_inn 7", "open", "søknad>svar+vedtak>lege_inn"),
     ("søknad 1, vedtak 3, svar+vedtak 5", "unclear", "søknad>vedtak>svar+vedtak"),
   ]
-  var state = state_with_answers(cases.map(case => case.0))
+  var state = welfare_agency(cases.map(case => case.0))
   for i, (_, status, route) in cases {
     expect variation_in(state, i + 1) == "status={status} route={route}"
   }
@@ -737,7 +732,7 @@ test "an answer is late only after a closing that ties with no other step, and b
 }
 
 test "archiving that's set aside, as README.md advises, neither lengthens nor reopens a case" {
-  var state = state_with_answers(["søknad 1, vedtak 5, lege_inn 7, arkiv 90"])
+  var state = welfare_agency(["søknad 1, vedtak 5, lege_inn 7, arkiv 90"])
   for (role, start) in [
     (Role.aside, "completed cases=1 shortest=4d "),
     (Role.closes, "completed cases=1 shortest=89d "),

@@ -1,7 +1,7 @@
 import ./samples
 
 fn rounds_in(case: Str) -> Text {
-  state = samples.state_with_topics([case])
+  state = samples.welfare_agency([case])
   timeline = state.cases.get("1") else panic("the case is stored")
   of(timeline, state.roles())
     .map(round => {
@@ -32,6 +32,6 @@ test "a round that had a request in doubt is unclear, whether or not it has ende
 
 test "a request from a clock that's ahead of ours has waited no time" {
   timeline = samples.timeline_of("receive, ask")
-  [round] = of(timeline, samples.usual_roles()) else panic("there's one round")
+  [round] = of(timeline, samples.simple_roles()) else panic("there's one round")
   expect round.length(timeline, timeline.last().at - 4m) == 0s
 }

@@ -7,48 +7,6 @@ import ./timeline { Event, Timeline, Work }
 pub const first_day = Moment.from_seconds(1_767_225_600)  // 2026-01-01
 pub const now = first_day + 100 * 24h
 
-pub const marks: List<(Name, Role)> = [
-  ("receive", :opens),
-  ("ask", :asks),
-  ("answer", :answers),
-  ("decide", :closes),
-]
-
-pub fn usual_roles() -> Roles { Roles { marked: Map.of_pairs(marks) } }
-
-pub const topic_marks: List<(Name, Role, Topic)> = [
-  ("søknad", :opens, none),
-  ("vedtak", :closes, none),
-  ("be_lege", :asks, "lege"),
-  ("purr_lege", :asks, "lege"),
-  ("lege_inn", :answers, "lege"),
-  ("be_inntekt", :asks, "inntekt"),
-  ("inntekt_inn", :answers, "inntekt"),
-]
-
-pub const aside_marks: List<(Name, Role, Topic)> = [
-  ("søknad", :opens, none),
-  ("vedtak", :closes, none),
-  ("be_lege", :asks, "lege"),
-  ("lege_inn", :answers, "lege"),
-  ("notat", :aside, none),
-  ("telefon", :aside, none),
-]
-
-pub const late_marks: List<(Name, Role, Topic)> = [
-  ("søknad", :opens, none),
-  ("vedtak", :closes, none),
-  ("be_lege", :asks, "lege"),
-  ("lege_inn", :answers, "lege"),
-  ("svar", :answers, none),
-  ("notat", :aside, none),
-]
-
-pub const cases_with_notes_around: [Str] = [
-  "notat 1, søknad 3, vedtak 10, telefon 20",
-  "søknad 1, vedtak+notat 5",
-]
-
 // Reads a case such as "receive, check+ask@bodø, answer 9", which is a list of timestamps. Each is
 // midnight on the day of January 2026 that's given, or else on the next day. `+` joins events with
 // the same timestamp, and the office is oslo unless `@` says.
@@ -72,25 +30,6 @@ pub fn events_of(case: Str) -> List<Event> {
   events
 }
 
-// Returns a State with the marks that have topics, and these cases, numbered from 1.
-pub fn state_with_topics(cases: [Str]) -> State { dated_state(topic_marks, cases) }
-
-// The same, with the marks that set notes and calls aside.
-pub fn state_with_notes(cases: [Str]) -> State { dated_state(aside_marks, cases) }
-
-// The same, with answers that have a topic and answers that have none.
-pub fn state_with_answers(cases: [Str]) -> State { dated_state(late_marks, cases) }
-
-fn dated_state(all_marks: [(Name, Role, Topic)], cases: [Str]) -> State {
-  var state = State.new()
-  for (activity, role, topic) in all_marks { state.mark(activity, role, topic) }
-  for i, case in cases {
-    for event in events_of(case) { _ = state.record("{i + 1}", event, now) }
-  }
-
-  state
-}
-
 pub fn timeline_of(case: Str) -> Timeline {
   events = events_of(case)
   var timeline = Timeline(events[0])
@@ -98,16 +37,57 @@ pub fn timeline_of(case: Str) -> Timeline {
   timeline
 }
 
-// Returns a State with the usual marks, and that many cases of each case, numbered from 1.
-pub fn state_of(cases: [(Int, Str)]) -> State {
+// Adds events to the case with that number, which may be new.
+pub fn add_events(edit state: State, number: Name, events: Str) {
+  for event in events_of(events) { _ = state.record(number, event, now) }
+}
+
+// A simple agency, which has no topics and sets nothing aside.
+const simple_marks: List<(Name, Role)> = [
+  ("receive", :opens),
+  ("ask", :asks),
+  ("answer", :answers),
+  ("decide", :closes),
+]
+
+pub fn simple_roles() -> Roles { Roles { marked: Map.of_pairs(simple_marks) } }
+
+// Returns the simple agency with that many of each case, numbered from 1.
+pub fn simple_agency(cases: [(Int, Str)]) -> State {
   var state = State.new()
-  for (activity, role) in marks { state.mark(activity, role) }
+  for (activity, role) in simple_marks { state.mark(activity, role) }
   for (count, case) in cases {
-    for _ in 0..count {
-      number: Name = "{state.cases.size() + 1}"
-      for event in events_of(case) { _ = state.record(number, event, now) }
-    }
+    for _ in 0..count { add_events(edit state, "{state.cases.size() + 1}", case) }
   }
 
   state
 }
+
+// A welfare agency, which asks about a doctor's letter and income, and sets notes and calls aside.
+pub const welfare_marks: List<(Name, Role, Topic)> = [
+  ("søknad", :opens, none),
+  ("vedtak", :closes, none),
+  ("be_lege", :asks, "lege"),
+  ("purr_lege", :asks, "lege"),
+  ("lege_inn", :answers, "lege"),
+  ("be_inntekt", :asks, "inntekt"),
+  ("inntekt_inn", :answers, "inntekt"),
+  ("svar", :answers, none),
+  ("notat", :aside, none),
+  ("telefon", :aside, none),
+]
+
+// Returns the welfare agency with these cases, numbered from 1.
+pub fn welfare_agency(cases: [Str]) -> State {
+  var state = State.new()
+  for (activity, role, topic) in welfare_marks { state.mark(activity, role, topic) }
+  for i, case in cases { add_events(edit state, "{i + 1}", case) }
+  state
+}
+
+pub const two_requests = "søknad 1, be_lege 2, be_inntekt 3, inntekt_inn 6, lege_inn 22, vedtak 25"
+
+pub const cases_with_notes_around: [Str] = [
+  "notat 1, søknad 3, vedtak 10, telefon 20",
+  "søknad 1, vedtak+notat 5",
+]

@@ -1,6 +1,6 @@
-import ./samples { timeline_of, usual_roles }
+import ./samples { simple_roles, timeline_of }
 
-fn status_of(case: Str) -> Status { of(timeline_of(case), usual_roles()) }
+fn status_of(case: Str) -> Status { of(timeline_of(case), simple_roles()) }
 
 expect status_of("receive, check, decide") == :completed
 expect status_of("check+receive, decide@oslo+decide@bodø") == :completed

@@ -1,8 +1,8 @@
-import ./samples { timeline_of, usual_roles }
+import ./samples { simple_roles, timeline_of }
 
 fn waits_in(case: Str) -> Text {
   timeline = timeline_of(case)
-  waits = of(timeline, usual_roles(), samples.now)
+  waits = of(timeline, simple_roles(), samples.now)
   waits.map(wait => "{wait.party.name}:{wait.length / 24h}").join(" ")
 }
 
