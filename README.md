@@ -147,13 +147,13 @@ The proofs trust the storage library, and the one that passes each MARK and FORG
 - Whole reports are compared with a plain model, line by line and in order, on generated events, marks (`aside` among them), topics and forgotten cases (src/model.tests). That covers how a report's parts are joined up, the lines' text and order, the means, which other topics are listed, ACTIVITIES and CASE.
 - On the same histories, forgetting the cases that have no opening changes only WORKFLOW's first line. On generated histories too, the `alone` and `shared` lines add up to the applicants' `waited` line in DELAYS, and topics don't change VARIATIONS, WORKFLOW or DURATIONS.
 - Generated histories also test that a case's further notes and late answers change only ACTIVITIES and CASE's list of events, and that every report comes back with an activity's old mark. Examples test that `aside` survives a restart, and that its events count towards the quotas.
-- Simulations test that confirmed events, topics and FORGET survive crashes and disk faults, and that clients can act at once (src/main.tests).
+- Simulations test that confirmed events, topics and FORGET survive crashes and disk faults, and that clients can act at once (src/server_tests/).
 - Examples test `ERR too_old` in every short batch, on a full disk too, and on data that was saved before there was an earliest time (test/old_data).
 - Examples test which marks are refused for their topic, and that data from before there were topics opens with none (test/data_without_topics).
 - A few lines are cut off after each of their bytes, to test that only whole ones are carried out, and that the rest gets `ERR cut_off`.
 - The demo client's exit code is tested on every short input of a few kinds of line, and on replies that stop after any byte (test/client.py).
 - Examples test parsing, gathering events into a batch and wording their replies, checking a token, the default limits and when a connection is closed. Generated times test that parsing keeps their order.
-- Examples test the replies when disk, memory or connections run out, when a report has to wait, and when a stranger keeps guessing at a token (src/main.tests, src/talk.tests and test/load.py).
+- Examples test the replies when disk, memory or connections run out, when a report has to wait, and when a stranger keeps guessing at a token (src/server_tests/, src/talk.tests and test/load.py).
 - The built server is filled to its memory limit, and sent each kind of request about the longest cases, before and after a restart (test/long_case.py and test/memory.py). It's also tested with 200 callers at once, with staff who are slow to read large reports, and with batches that don't fit (test/backlog.py).
 
 **Checked on every change,** and not proved: the saved totals of events match the cases.
