@@ -91,3 +91,15 @@ pub const cases_with_notes_around: [Str] = [
   "notat 1, søknad 3, vedtak 10, telefon 20",
   "søknad 1, vedtak+notat 5",
 ]
+
+pub const cases_with_notes_between: [Str] = [
+  "søknad 1, notat 2, vurdering 4, vedtak 6",
+  "søknad 1, vurdering+telefon 3, notat 4, notat 5, vedtak 8",
+  "søknad 1, vurdering 2, vedtak 3",
+]
+
+pub const cases_with_only_notes: [Str] = [
+  "søknad 1, vedtak 3",
+  "notat 2",
+  "notat+telefon 4, notat 5",
+]
