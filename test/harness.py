@@ -51,11 +51,8 @@ class Client:
         replies = self.send_together(lines)
         assert replies == ["OK new"] * len(lines), set(replies)
 
-    def stream(self, lines):
-        self.socket.sendall("".join(lines).encode())
-        for _ in lines:
-            reply = self.replies.readline()
-            assert reply == "OK new\n", reply
+    def mark(self, marks):
+        assert all(self.send(f"MARK {mark}") == "OK" for mark in marks)
 
 
 def launch(data, port=PORT, prepare=None, **settings):
@@ -66,22 +63,15 @@ def launch(data, port=PORT, prepare=None, **settings):
     return subprocess.Popen(command, env=environment, stdout=subprocess.PIPE, preexec_fn=prepare)
 
 
-def start_server(data, prepare=None, **settings):
-    server = launch(data, prepare=prepare, **settings)
-    assert server.stdout.readline().startswith(b"listening"), "the server didn't start"
-    return server
-
-
 @contextmanager
-def running_server(data=None, **settings):
+def running_server(data=None, **options):
     """Runs a server on that folder, or else on an empty one, and kills it at the end."""
-    with tempfile.TemporaryDirectory() as empty:
-        server = start_server(data or empty, **settings)
+    with tempfile.TemporaryDirectory() as empty, launch(data or empty, **options) as server:
         try:
+            assert server.stdout.readline().startswith(b"listening"), "the server didn't start"
             yield server
         finally:
             server.kill()
-            server.wait()
 
 
 def fill(client, make_event):

@@ -1,95 +1,46 @@
 #!/usr/bin/env python3
-"""Loads the built server from several systems at once, kills it, and then runs every report.
+"""Loads the built server with many cases, and checks its reports and how long they take.
 
-Usage: load.py [SHAPE CASES]. PROGRAM and PORT say what to run, and where.
+Usage: load.py [RUN SIZE], with a name from RUNS. PROGRAM and PORT say what to run, and where.
 """
-import random, resource, select, sys, tempfile, time
+import resource, select, sys, tempfile, time
 from concurrent.futures import ThreadPoolExecutor
-from harness import Client, start_server
+from functools import partial
+import shapes
+from harness import BUSY, Client, running_server
+from shapes import MARKS, TOPIC_MARKS, TOPICS, send_cases
 
-MARKS = ["receive opens", "ask asks", "answer answers", "decide closes"]
 SENDERS = 4
 
-# With these, the marks fill the quota of activities. The names are as long as they can be.
-TOPICS = [f"{n:t>100}" for n in range(498)]
-TOPIC_MARKS = [f"{role}-{n} {role} {topic}" for n, topic in enumerate(TOPICS) for role in ["asks", "answers"]]
+
+def print_time(label, began):
+    seconds = time.monotonic() - began
+    print(f"{label}: {seconds:.1f} s", flush=True)
+    return seconds
 
 
-def usual_case(rng):
-    """Ten events, each with a timestamp of its own."""
-    checks = rng.sample(["income", "medical", "residence"], 3)
-    extra = rng.choice([["ask", "answer"], ["review", "assess"], ["review", f"rare-{rng.randrange(200)}"]])
-    return [[step] for step in ["receive", "sort", *checks, "assess", *extra, "sign", "decide"]]
-
-
-def wandering_case(rng):
-    """Ten events, on a route that no other case takes."""
-    return [["receive"], *([f"step-{rng.randrange(30)}"] for _ in range(8)), ["decide"]]
-
-
-def tangled_case(rng):
-    """The most events and ties that a case may have, on a route that no other case takes."""
-    ties = [[f"step-{n}" for n in rng.sample(range(996), 50)] for _ in range(20)]
-    return [["receive"], *ties[:-1], ties[-1][:48], ["decide"]]
-
-
-def noted_case(rng):
-    """Ten events, of which two are notes that come at any point or tie with a step."""
-    stages = [[step] for step in ["receive", "sort", *rng.sample(["income", "medical"], 2), "ask", "answer", "sign", "decide"]]
-    rng.choice(stages).append("call")
-    stages.insert(rng.randrange(len(stages) + 1), ["note"])
-    return stages
-
-
-def asking_case(rng):
-    """Ten events, in which four of the many topics are asked for and answered in any order."""
-    topics = rng.sample(range(len(TOPICS)), 4)
-    steps = [f"{role}-{n}" for role in ["asks", "answers"] for n in rng.sample(topics, len(topics))]
-    return [["receive"], *([step] for step in steps), ["decide"]]
-
-
-def demanding_case(rng):
-    """The most events that a case may have, with every topic out at once."""
-    topics = range(len(TOPICS))
-    steps = [f"{role}-{n}" for role in ["asks", "answers"] for n in rng.sample(topics, len(topics))]
-    return [["receive"], ["ask"], *([step] for step in steps), ["answer"], ["decide"]]
-
-
-def doubtful_case(rng):
-    """The most events and ties that a case may have, nearly all of them requests and answers."""
-    return [[f"{role}-{n}" for role in ["asks", "answers"] for n in rng.sample(range(len(TOPICS)), 25)]
-            for _ in range(20)]
-
-
-def event_lines(shape, case):
-    rng = random.Random(case)
-    second = 1_600_000_000 + case
-    lines = []
-    stages = shape(rng)
-    longest_gap = min(1_000_000, 100_000_000 // len(stages))  # so that a long case ends in the past
-    for stage in stages:
-        second += rng.randrange(1, longest_gap)
-        at = time.strftime("%Y-%m-%dT%H:%M:%SZ", time.gmtime(second))
-        lines += [f"EVENT {case} {step} office-{rng.randrange(40)} {at}\n" for step in stage]
-    rng.shuffle(lines)
-    return lines
-
-
-def send_cases(shape, cases):
-    client, lines = Client("system"), []
-    for case in cases:
-        lines += event_lines(shape, case)
-        if len(lines) >= 1_000:
-            client.stream(lines)
-            lines = []
-    client.stream(lines)
-
-
-def timed(label, work):
+def load(shape, cases, marks=MARKS):
+    """Marks the activities, and sends the cases from several systems at once."""
+    Client("staff").mark(marks)
     began = time.monotonic()
-    result = work()
-    print(f"{label}: {time.monotonic() - began:.1f} s", flush=True)
-    return result
+    with ThreadPoolExecutor(SENDERS) as pool:
+        list(pool.map(lambda first: send_cases(shape, range(first, cases, SENDERS)), range(SENDERS)))
+    print_time("load", began)
+
+
+def time_reports(requests, note=""):
+    """Returns each request's report, and the seconds that each took."""
+    staff, reports, seconds = Client("staff"), {}, {}
+    for request in requests:
+        began = time.monotonic()
+        reports[request] = staff.report(request)
+        seconds[request] = print_time(request + note, began)
+    return reports, seconds
+
+
+def count_of(field, lines, starts):
+    words = [word for line in lines if line.startswith(starts) for word in line.split()]
+    return sum(int(word.removeprefix(field)) for word in words if word.startswith(field))
 
 
 def longest_pause_during(running):
@@ -104,172 +55,124 @@ def longest_pause_during(running):
     return longest
 
 
-def check_reports(pool, cases):
-    staff = Client("staff")
+def check_every_report(cases):
     for request in ["VARIATIONS", "WORKFLOW", "WORKFLOW 0", "DELAYS", "HANDOFFS", "DURATIONS", "REQUESTS"]:
-        running = pool.submit(timed, request, lambda: staff.report(request))
-        pause = longest_pause_during(running)
+        with ThreadPoolExecutor(1) as pool:
+            running = pool.submit(time_reports, [request])
+            pause = longest_pause_during(running)
         assert pause < 10, f"{request} held up a system for {pause:.1f} s"
         print(f"  longest pause for a system: {pause:.2f} s")
-        first_line = running.result()[0]
+        reports, _ = running.result()
         expected = "completed cases" if request == "DURATIONS" else "cases total"
-        assert first_line.startswith(f"{expected}={cases} "), first_line
+        assert reports[request][0].startswith(f"{expected}={cases} "), reports[request][0]
 
-    coverage, *variations = staff.report(f"VARIATIONS {cases}")
+    coverage, *variations = Client("staff").report(f"VARIATIONS {cases}")
     assert coverage == f"cases total={cases} shown={cases} left_out=0", coverage
-    assert sum(int(line.split()[1].removeprefix("cases=")) for line in variations) == cases
+    assert count_of("cases=", variations, "variation ") == cases
 
 
-def run(shape, cases):
-    with tempfile.TemporaryDirectory() as data, ThreadPoolExecutor(SENDERS) as pool:
-        server = start_server(data)
-        try:
-            staff = Client("staff")
-            assert all(staff.send(f"MARK {mark}") == "OK" for mark in MARKS)
-            shares = [range(first, cases, SENDERS) for first in range(SENDERS)]
-            timed("load", lambda: list(pool.map(lambda share: send_cases(shape, share), shares)))
+def run_with_restart(shape, cases):
+    """After a kill, every report covers every case, and none holds up a system."""
+    with tempfile.TemporaryDirectory() as data:
+        with running_server(data):
+            load(shape, cases)
 
-            server.kill()
-            server.wait()
-            server = timed("restart", lambda: start_server(data))
-            check_reports(pool, cases)
-
+        began = time.monotonic()
+        with running_server(data) as server:
+            print_time("restart", began)
+            check_every_report(cases)
             server.terminate()
             assert server.wait(30) == 0, "the server didn't stop cleanly"
-        finally:
-            server.kill()
-
-
-def count_of(field, lines, starts):
-    words = [word for line in lines if line.startswith(starts) for word in line.split()]
-    return sum(int(word.removeprefix(field)) for word in words if word.startswith(field))
 
 
 def run_with_topics(shape, cases):
     """However many topics there are, REQUESTS agrees with DELAYS and takes about as long."""
-    with tempfile.TemporaryDirectory() as data, ThreadPoolExecutor(SENDERS) as pool:
-        server = start_server(data)
-        try:
-            staff = Client("staff")
-            assert all(staff.send(f"MARK {mark}") == "OK" for mark in MARKS + TOPIC_MARKS)
-            shares = [range(first, cases, SENDERS) for first in range(SENDERS)]
-            timed("load", lambda: list(pool.map(lambda share: send_cases(shape, share), shares)))
+    with running_server():
+        load(shape, cases, MARKS + TOPIC_MARKS)
+        reports, seconds = time_reports(["DELAYS", "HANDOFFS", "REQUESTS"])
 
-            replies, seconds = {}, {}
-            for request in ["DELAYS", "HANDOFFS", "REQUESTS"]:
-                began = time.monotonic()
-                replies[request] = timed(request, lambda: staff.report(request))
-                seconds[request] = time.monotonic() - began
-
-            assert replies["REQUESTS"][0] == f"cases total={cases} asked={cases}"
-            assert sum(line.startswith("topic ") for line in replies["REQUESTS"]) == len(TOPICS) + 1
-            waits = count_of("waits=", replies["REQUESTS"], ("alone ", "shared "))
-            assert waits == count_of("waits=", replies["DELAYS"], "waited on=applicant ") > 0
-            assert seconds["REQUESTS"] < 2 * seconds["DELAYS"] + 2, seconds
-        finally:
-            server.kill()
-            server.wait()
+    assert reports["REQUESTS"][0] == f"cases total={cases} asked={cases}"
+    assert sum(line.startswith("topic ") for line in reports["REQUESTS"]) == len(TOPICS) + 1
+    waits = count_of("waits=", reports["REQUESTS"], ("alone ", "shared "))
+    assert waits == count_of("waits=", reports["DELAYS"], "waited on=applicant ") > 0
+    assert seconds["REQUESTS"] < 2 * seconds["DELAYS"] + 2, seconds
 
 
 def run_with_notes(cases):
     """Setting notes aside leaves the two true routes, and no report gets much slower."""
-    with tempfile.TemporaryDirectory() as data, ThreadPoolExecutor(SENDERS) as pool:
-        server = start_server(data)
-        try:
-            staff = Client("staff")
-            assert all(staff.send(f"MARK {mark}") == "OK" for mark in MARKS)
-            shares = [range(first, cases, SENDERS) for first in range(SENDERS)]
-            timed("load", lambda: list(pool.map(lambda share: send_cases(noted_case, share), shares)))
+    requests = ["VARIATIONS", "WORKFLOW", "DURATIONS", "DELAYS", "HANDOFFS", "REQUESTS"]
+    with running_server():
+        load(shapes.noted_case, cases)
+        _, as_work = time_reports(requests, ", notes as work")
+        Client("staff").mark(["note aside", "call aside"])
+        reports, aside = time_reports(requests, ", notes aside")
 
-            replies, seconds = {}, {}
-            for role in ["work", "aside"]:
-                assert all(staff.send(f"MARK {name} {role}") == "OK" for name in ["note", "call"])
-                for request in ["VARIATIONS", "WORKFLOW", "DURATIONS", "DELAYS", "HANDOFFS", "REQUESTS"]:
-                    began = time.monotonic()
-                    replies[request] = timed(f"{request}, notes as {role}", lambda: staff.report(request))
-                    seconds[request, role] = time.monotonic() - began
-
-            coverage, *variations = replies["VARIATIONS"]
-            assert coverage == f"cases total={cases} shown={cases} left_out=0" and len(variations) == 2
-            assert replies["DURATIONS"][0].startswith(f"completed cases={cases} ")
-            assert count_of("waits=", replies["DELAYS"], "waited ") == 7 * cases
-            assert all(seconds[request, "aside"] < 2 * seconds[request, "work"] + 2 for request in replies), seconds
-        finally:
-            server.kill()
-            server.wait()
+    coverage, *variations = reports["VARIATIONS"]
+    assert coverage == f"cases total={cases} shown={cases} left_out=0" and len(variations) == 2
+    assert reports["DURATIONS"][0].startswith(f"completed cases={cases} ")
+    assert count_of("waits=", reports["DELAYS"], "waited ") == 7 * cases
+    assert all(aside[request] < 2 * as_work[request] + 2 for request in requests), (aside, as_work)
 
 
 def run_behind_slow_workflows(cases):
     """Tangled cases make WORKFLOW slow, and the other reports don't wait for it."""
-    with tempfile.TemporaryDirectory() as data:
-        server = start_server(data)
-        try:
-            send_cases(tangled_case, range(cases))
-            slow = [Client("staff").socket for _ in range(5)]
-            for connection in slow:
-                connection.sendall(b"WORKFLOW 0\n")
-            time.sleep(0.2)
+    with running_server():
+        send_cases(shapes.tangled_case, range(cases))
+        slow = [Client("staff").socket for _ in range(5)]
+        for connection in slow:
+            connection.sendall(b"WORKFLOW 0\n")
+        time.sleep(0.2)
 
-            staff = Client("staff")
-            for request in ["ACTIVITIES", "CASE 0", "VARIATIONS", "DURATIONS", "DELAYS", "HANDOFFS", "REQUESTS"]:
-                staff.report(request)
-                assert not select.select(slow, [], [], 0)[0], f"{request} waited for a workflow"
-        finally:
-            server.kill()
-            server.wait()
+        staff = Client("staff")
+        for request in ["ACTIVITIES", "CASE 0", "VARIATIONS", "DURATIONS", "DELAYS", "HANDOFFS", "REQUESTS"]:
+            staff.report(request)
+            assert not select.select(slow, [], [], 0)[0], f"{request} waited for a workflow"
 
 
 def run_short_of_memory(cases):
     """The cases fit in memory, but a list of their variations doesn't."""
-    with tempfile.TemporaryDirectory() as data:
-        server = start_server(data, STET_MEMORY="64M")
-        try:
-            send_cases(wandering_case, range(cases))
-            staff = Client("staff")
-            for request in ["VARIATIONS", "WORKFLOW"]:
-                reply = staff.send(request)
-                assert reply.startswith("ERR full "), f"{request} gave {reply!r}"
+    with running_server(STET_MEMORY="64M"):
+        send_cases(shapes.wandering_case, range(cases))
+        staff = Client("staff")
+        for request in ["VARIATIONS", "WORKFLOW"]:
+            reply = staff.send(request)
+            assert reply.startswith("ERR full "), f"{request} gave {reply!r}"
 
-            send_cases(wandering_case, [cases])
-            assert staff.report("DURATIONS")[1].startswith(f"open cases={cases + 1} ")
-        finally:
-            server.kill()
-            server.wait()
+        send_cases(shapes.wandering_case, [cases])
+        assert staff.report("DURATIONS")[1].startswith(f"open cases={cases + 1} ")
 
 
-def run_short_of_connections(files):
+def run_short_of_files(files):
     """A client that there's no room for is told so, and those that had signed in carry on."""
-    with tempfile.TemporaryDirectory() as data:
-        server = start_server(data, lambda: resource.setrlimit(resource.RLIMIT_NOFILE, (files, files)))
-        try:
-            clients = []
-            for _ in range(files):
-                clients.append(Client())
-                reply = clients[-1].sign_in("staff")
-                if reply != "OK staff":
-                    break
-            assert reply == "ERR busy try again later", reply
-            assert all(client.report("ACTIVITIES") == [] for client in clients[:-1])
-        finally:
-            server.kill()
-            server.wait()
+    with running_server(prepare=lambda: resource.setrlimit(resource.RLIMIT_NOFILE, (files, files))):
+        clients = []
+        for _ in range(files):
+            clients.append(Client())
+            reply = clients[-1].sign_in("staff")
+            if reply != "OK staff":
+                break
+        assert reply == BUSY, reply
+        assert all(client.report("ACTIVITIES") == [] for client in clients[:-1])
 
 
-SHAPES = {"usual": usual_case, "wandering": wandering_case, "tangled": tangled_case}
-TOPIC_SHAPES = {"asking": asking_case, "demanding": demanding_case, "doubtful": doubtful_case}
-if len(sys.argv) > 1 and sys.argv[1] in TOPIC_SHAPES:
-    run_with_topics(TOPIC_SHAPES[sys.argv[1]], int(sys.argv[2]))
-elif len(sys.argv) > 1 and sys.argv[1] == "noted":
-    run_with_notes(int(sys.argv[2]))
-elif len(sys.argv) > 1:
-    run(SHAPES[sys.argv[1]], int(sys.argv[2]))
+# Each run, and the size that it's given when none is named. slow/largest.sh gives larger ones.
+RUNS = {
+    "usual": (partial(run_with_restart, shapes.usual_case), 20_000),
+    "wandering": (partial(run_with_restart, shapes.wandering_case), 1_000),
+    "tangled": (partial(run_with_restart, shapes.tangled_case), 10),
+    "asking": (partial(run_with_topics, shapes.asking_case), 10_000),
+    "demanding": (partial(run_with_topics, shapes.demanding_case), 200),
+    "doubtful": (partial(run_with_topics, shapes.doubtful_case), 100),
+    "noted": (run_with_notes, 10_000),
+    "slow-workflows": (run_behind_slow_workflows, 100),
+    "little-memory": (run_short_of_memory, 50_000),
+    "few-files": (run_short_of_files, 256),
+}
+
+if sys.argv[1:]:
+    name, size = sys.argv[1:]
+    run, _ = RUNS[name]
+    run(int(size))
 else:
-    run(usual_case, 20_000)
-    run(tangled_case, 10)
-    run_with_topics(asking_case, 10_000)
-    run_with_topics(demanding_case, 200)
-    run_with_topics(doubtful_case, 100)
-    run_with_notes(10_000)
-    run_behind_slow_workflows(100)
-    run_short_of_memory(50_000)
-    run_short_of_connections(256)
+    for run, size in RUNS.values():
+        run(size)
