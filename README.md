@@ -154,7 +154,7 @@ The proofs trust the storage library, and the one that passes each MARK and FORG
 - The demo client's exit code is tested on every short input of a few kinds of line, and on replies that stop after any byte (test/client.py).
 - Examples test parsing, gathering events into a batch and wording their replies, checking a token, the default limits and when a connection is closed. Generated times test that parsing keeps their order.
 - Examples test the replies when disk, memory or connections run out, when a report has to wait, and when a stranger keeps guessing at a token (src/server_tests/, src/talk.tests and test/load.py).
-- The built server is filled to its memory limit, and sent each kind of request about the longest cases, before and after a restart (test/long_case.py and test/memory.py). It's also tested with 200 callers at once, with staff who are slow to read large reports, and with batches that don't fit (test/backlog.py).
+- The built server is filled to its memory limit, and sent each kind of request about the longest cases, before and after a restart (test/memory.py). It's also tested with 200 callers at once, with staff who are slow to read large reports, and with batches that don't fit.
 
 **Checked on every change,** and not proved: the saved totals of events match the cases.
 

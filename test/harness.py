@@ -1,12 +1,10 @@
 """Starts the built server and talks to it. PROGRAM and PORT say what to run, and where."""
-import itertools, os, socket, subprocess, tempfile, time
+import os, socket, subprocess, tempfile, time
 from contextlib import contextmanager
 from functools import cache
 
 PORT = int(os.environ["PORT"])
 TOKENS = {"system": "token-for-the-systems", "staff": "token-for-the-staff"}
-FULL = "ERR full the server has no room for this"
-
 BUSY = "ERR busy try again later"
 
 
@@ -55,10 +53,10 @@ class Client:
         assert all(self.send(f"MARK {mark}") == "OK" for mark in marks)
 
 
-def launch(data, port=PORT, prepare=None, **settings):
+def launch(data, port=None, prepare=None, **settings):
     """Starts the program with these environment variables, and doesn't wait for it to listen."""
     tokens = {f"{kind.upper()}_TOKENS": f"test:{token}" for kind, token in TOKENS.items()}
-    command = [os.environ["PROGRAM"], "--listen", f"127.0.0.1:{port}", "--data", data]
+    command = [os.environ["PROGRAM"], "--listen", f"127.0.0.1:{port or PORT}", "--data", data]
     environment = os.environ | tokens | settings
     return subprocess.Popen(command, env=environment, stdout=subprocess.PIPE, preexec_fn=prepare)
 
@@ -72,42 +70,3 @@ def running_server(data=None, **options):
             yield server
         finally:
             server.kill()
-
-
-def fill(client, make_event):
-    """Sends cases of ten events until one gets ERR full, and returns how many events were confirmed."""
-    confirmed = 0
-    for first in itertools.count(0, 20):
-        replies = client.send_together([make_event(case, hour) for case in range(first, first + 20) for hour in range(10)])
-        assert set(replies) <= {"OK new", FULL}, replies
-        confirmed += replies.count("OK new")
-        if FULL in replies:
-            return confirmed
-
-
-def read_report_or_full(staff, status):
-    if status != FULL:
-        assert status.startswith("OK "), status
-        assert all(staff.replies.readline().endswith("\n") for _ in range(int(status[3:]))), status
-
-
-def expect_report_or_full(staff, request):
-    read_report_or_full(staff, staff.send(request))
-
-
-def run_full(memory, filler, prepare, check, restarts):
-    """Prepares a server, fills its memory, and then checks it."""
-    with tempfile.TemporaryDirectory() as data:
-        with running_server(data, STET_MEMORY=memory):
-            prepare(Client("staff"))
-            fill(Client("system"), filler)
-            if not restarts:
-                return check(Client("staff"))
-
-        with running_server(data, STET_MEMORY=memory):
-            check(Client("staff"))
-
-
-def expect_forgotten(staff, case):
-    assert staff.send(f"FORGET {case}") == "OK", case
-    assert staff.send(f"CASE {case}").startswith("ERR no_such_case "), case

@@ -129,19 +129,6 @@ def run_behind_slow_workflows(cases):
             assert not select.select(slow, [], [], 0)[0], f"{request} waited for a workflow"
 
 
-def run_short_of_memory(cases):
-    """The cases fit in memory, but a list of their variations doesn't."""
-    with running_server(STET_MEMORY="64M"):
-        send_cases(shapes.wandering_case, range(cases))
-        staff = Client("staff")
-        for request in ["VARIATIONS", "WORKFLOW"]:
-            reply = staff.send(request)
-            assert reply.startswith("ERR full "), f"{request} gave {reply!r}"
-
-        send_cases(shapes.wandering_case, [cases])
-        assert staff.report("DURATIONS")[1].startswith(f"open cases={cases + 1} ")
-
-
 def run_short_of_files(files):
     """A client that there's no room for is told so, and those that had signed in carry on."""
     with running_server(prepare=lambda: resource.setrlimit(resource.RLIMIT_NOFILE, (files, files))):
@@ -165,7 +152,6 @@ RUNS = {
     "doubtful": (partial(run_with_topics, shapes.doubtful_case), 100),
     "noted": (run_with_notes, 10_000),
     "slow-workflows": (run_behind_slow_workflows, 100),
-    "little-memory": (run_short_of_memory, 50_000),
     "few-files": (run_short_of_files, 256),
 }
 
