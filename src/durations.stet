@@ -1,8 +1,9 @@
 // How long cases take. An open case has only an age so far, which is kept apart from the times that
 // completed cases took.
-import ./roles { Roles, Steps }
+import ./roles { Roles }
 import ./state { State }
 import ./status { Status }
+import ./steps { Steps }
 import ./timeline { Timeline }
 
 pub data Durations {
@@ -74,12 +75,12 @@ pub fn measure(state: State, now: Moment) -> Durations {
     prove state.cases.entries()[done].0 == row.key()
     prove identical(state.timelines()[done], row.value())
 
-    steps = roles.steps_in(row.value())
-    prove identical(cases[done], steps)
-    durations.add(steps, roles, now)
+    case = steps.of(row.value(), roles)
+    prove identical(cases[done], case)
+    durations.add(case, roles, now)
     prove every wanted: Status {
       with_status(cases[..done + 1], roles, wanted)
-        == with_status(cases[..done], roles, wanted) + with_status([steps], roles, wanted)
+        == with_status(cases[..done], roles, wanted) + with_status([case], roles, wanted)
     }
   }
 

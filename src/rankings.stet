@@ -1,7 +1,8 @@
 // Adds up the waits of all cases by where they happened, and picks the places that cost most time.
 import ./elapsed { Elapsed }
-import ./roles { Roles, Steps }
+import ./roles { Roles }
 import ./state { State }
+import ./steps { Steps }
 import ./waits { Wait }
 
 // A wait, with the place that it's counted at.
@@ -53,7 +54,7 @@ pub fn add_up<P: Key + Copy + Owned>(
     prove state.cases.entries()[done].0 == row.key()
     prove identical(state.timelines()[done], row.value())
 
-    stops = stops_of(roles.steps_in(row.value()), roles, now, place_of)
+    stops = stops_of(steps.of(row.value(), roles), roles, now, place_of)
     prove identical(cases[done], stops)
     add_case(edit totals, stops)
     prove cases[..done + 1] == cases[..done] + [cases[done]]
@@ -183,7 +184,7 @@ fn coverage_of<P: Key + Copy + Owned>(
     prove state.cases.entries()[done].0 == row.key()
     prove identical(state.timelines()[done], row.value())
 
-    stops = stops_of(roles.steps_in(row.value()), roles, now, place_of)
+    stops = stops_of(steps.of(row.value(), roles), roles, now, place_of)
     coverage.add(stops, listed)
   }
 

@@ -10,6 +10,7 @@ import ./rankings { Coverage, Total }
 import ./rejection { Rejection }
 import ./routes { Stage }
 import ./state { State }
+import ./steps
 import ./topics { Tally }
 import ./variations { Variation }
 import ./waits { Party, Wait }
@@ -39,7 +40,7 @@ fn list_activities(state: State) -> List<Text> {
 fn show_case(state: State, number: Name) -> List<Text> {
   timeline = state.cases.get(number) else fail Rejection.no_such_case
   roles = state.roles()
-  Variation { route, status } = variations.variation_of(roles.steps_in(timeline), roles)
+  Variation { route, status } = variations.variation_of(steps.of(timeline, roles), roles)
   var lines: List<Text> = ["case number={number} status={status.name} route={route.text()}"]
   for tick in timeline.ticks {
     for work in tick.work {

@@ -3,7 +3,8 @@ import server/saved_state
 import server/store
 import ./names { Name }
 import ./rejection { Rejection }
-import ./roles { Role, Roles, Steps, Topic }
+import ./roles { Role, Roles, Topic }
+import ./steps { Steps }
 import ./timeline { Event, Timeline }
 
 // How far a sender's clock may be ahead of ours. Anything later hasn't happened yet.
@@ -89,7 +90,7 @@ pub spec fn State.has_events_of(self, earlier: State) -> Bool {
 pub spec fn State.timelines(self) -> [Timeline] { @cases.entries().map(entry => entry.1) }
 
 // The steps of each of those cases. The reports' claims are about this list.
-pub spec fn State.steps(self) -> [Steps] { @timelines().map(case => @roles().steps_in(case)) }
+pub spec fn State.steps(self) -> [Steps] { @timelines().map(case => steps.of(case, @roles())) }
 
 // Whether a walk over the cases has been through just the first `done` of them.
 pub spec fn State.has_walked(self, done: Int, left: SpecMap<Name, Timeline>) -> Bool {

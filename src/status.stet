@@ -1,5 +1,6 @@
 // Whether a case is finished.
 import ./roles { Roles }
+import ./steps
 import ./timeline { Event, Timeline }
 
 pub type Status =
@@ -31,12 +32,12 @@ pub proof fn other_steps_reopen(case: Timeline, roles: Roles, step: Event) {
     if case.has(event) and roles.of(event.work.activity) is :closes { event.at < step.at }
   }
 
-  claim roles.steps_in(case) is some(steps) and of(steps, roles) is :open and every event: Event {
-    steps.has(event) == (case.has(event) and roles.of(event.work.activity) is not :aside)
+  claim steps.of(case, roles) is some(kept) and of(kept, roles) is :open and every event: Event {
+    kept.has(event) == (case.has(event) and roles.of(event.work.activity) is not :aside)
   }
 
-  if roles.steps_in(case) is some(steps) {
-    prove every work in steps.last().work { steps.has(Event { at: steps.last().at, work }) }
+  if steps.of(case, roles) is some(kept) {
+    prove every work in kept.last().work { kept.has(Event { at: kept.last().at, work }) }
   }
 }
 

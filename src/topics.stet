@@ -1,8 +1,9 @@
 // Adds up the rounds of all cases by topic. Only an answered round has an answer's time, which is
 // kept apart from the ages of those that are still waiting.
-import ./roles { Roles, Steps, Topic }
+import ./roles { Roles, Topic }
 import ./rounds { Outcome }
 import ./state { State }
+import ./steps { Steps }
 
 pub data Tally {
   cases: Int = 0,
@@ -56,7 +57,7 @@ pub fn measure(state: State, now: Moment) -> Tallies {
     prove state.cases.entries()[done].0 == row.key()
     prove identical(state.timelines()[done], row.value())
 
-    case = timed_rounds(roles.steps_in(row.value()), roles, now)
+    case = timed_rounds(steps.of(row.value(), roles), roles, now)
     prove identical(cases[done], case)
     spec before = tallies.by_topic
     if not case.is_empty() { tallies.asked += 1 }

@@ -1,8 +1,9 @@
 // Sorts cases into variations. Two cases are in the same one if they took the same route.
-import ./roles { Roles, Steps }
+import ./roles { Roles }
 import ./routes { Route }
 import ./state { State }
 import ./status { Status }
+import ./steps { Steps }
 
 pub data Variation { route: Route, status: Status }
 pub data Group { variation: Variation, cases: Int }
@@ -88,9 +89,9 @@ pub fn count_where(state: State, keep: pure fn(Steps) -> Bool) -> Census {
     prove state.cases.entries()[done].0 == row.key()
     prove identical(state.timelines()[done], row.value())
 
-    steps = roles.steps_in(row.value())  // This is the slow part, so it's done only once.
-    prove identical(state.steps()[done], steps)
-    if keep(steps) { census.add(variation_of(steps, roles)) }
+    case = steps.of(row.value(), roles)  // This is the slow part, so it's done only once.
+    prove identical(state.steps()[done], case)
+    if keep(case) { census.add(variation_of(case, roles)) }
     spec done += 1
   }
 

@@ -4,9 +4,10 @@ part proofs/workflow
 import ./folding { Percent }
 import ./moves { Link, Move }
 import ./names { Name }
-import ./roles { Roles, Steps }
+import ./roles { Roles }
 import ./routes { Route }
 import ./state { State }
+import ./steps { Steps }
 import ./variations { Group, Variation, cases_where }
 
 // Each field but the last is a number of cases.
