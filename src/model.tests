@@ -198,7 +198,7 @@ fn Case.began_with(self, a: Activity, b: Activity) -> Bool {
   @gaps_from(a, b).any(gap => gap == (@days_of(a)[0], @days_of(b)[0]))
 }
 
-fn Case.round(self, activity: Activity, day: Int) -> Int {
+fn Case.times_by(self, activity: Activity, day: Int) -> Int {
   @days_of(activity).count(each => each <= day)
 }
 
@@ -294,7 +294,7 @@ fn relations_between(
   }
 
   rework = cases.map(case => case.gaps_from(a, b).count(((before, after)) => {
-    if is_parallel { return case.round(b, after) > case.round(a, before) }
+    if is_parallel { return case.times_by(b, after) > case.times_by(a, before) }
     a == b or case.days_of(b)[0] < case.days_of(a)[0]
   }))
 
@@ -650,19 +650,19 @@ const reports_on_steps: [Str] = [
   "VARIATIONS 100", "WORKFLOW 0", "WORKFLOW 30", "DURATIONS", "DELAYS 5", "HANDOFFS", "REQUESTS",
 ]
 
-test "however many notes a case gets, and whenever, its reports stay the same" (notes: List<Sent>) {
-  actions = busy_history(seed: notes.size) + [:mark(:check, :aside, none)]
+test "events that are set aside change no report, whenever they come" (extra: List<Sent>) {
+  actions = busy_history(seed: extra.size) + [:mark(:check, :aside, none)]
   numbers = agency_after(actions).cases().map(case => case.number)
-  sends = notes
+  sends = extra
     .filter(sent => numbers.has(sent.case))
     .map(sent => Action.send(Sent { ..sent, activity: :check }))
-  (without, with_notes) = (state_after(actions), state_after(actions + sends))
+  (without, with_aside) = (state_after(actions), state_after(actions + sends))
   for request in reports_on_steps {
-    expect report(with_notes, request) == report(without, request)
+    expect report(with_aside, request) == report(without, request)
   }
 
   for number in numbers {
-    expect report(with_notes, "CASE {number}")[0] == report(without, "CASE {number}")[0]
+    expect report(with_aside, "CASE {number}")[0] == report(without, "CASE {number}")[0]
   }
 }
 

@@ -6,8 +6,9 @@ import ./names { Name }
 import ./routes { Route }
 import ./timeline { Timeline }
 
-// One time that a case took a step. `round` counts from 1, and `first_stage` is where round 1 was.
-pub data Visit { activity: Name, round: Int, first_stage: Int }
+// One time that a case took a step. `occurrence` is 1 the first time, and `first_stage` is where
+// that was.
+pub data Visit { activity: Name, occurrence: Int, first_stage: Int }
 
 // `to` is in the stage numbered `stage`, and `from` is in the one before it.
 pub data Move { from: Visit, to: Visit, stage: Int }
@@ -19,7 +20,7 @@ pub fn Link.reversed(self) -> Link { Link { from: @to, to: @from } }
 
 // Only such a move shows which of two steps a case began with. One that goes from A to B and back
 // to A has made both moves, but that's rework, and not a free choice of order.
-pub fn Move.is_first_pass(self) -> Bool { @from.round == 1 and @to.round == 1 }
+pub fn Move.is_first_pass(self) -> Bool { @from.occurrence == 1 and @to.occurrence == 1 }
 
 // Whether the case repeats a step, or returns to one that it first took before the one it's
 // leaving.
@@ -65,8 +66,13 @@ pub fn visits_of(route: Route) -> List<List<Visit>> {
       }
 
       prove not stage.activities[..at].has(activity)
-      previous = latest.get(activity) else Visit { activity, round: 0, first_stage: index }
-      visit = Visit { activity, round: previous.round + 1, first_stage: previous.first_stage }
+      previous = latest.get(activity) else Visit { activity, occurrence: 0, first_stage: index }
+      visit = Visit {
+        activity,
+        occurrence: previous.occurrence + 1,
+        first_stage: previous.first_stage,
+      }
+
       latest[activity] = visit
       visits.push(visit)
     }
@@ -86,16 +92,16 @@ pub spec fn are_visits_at(visits: [Visit], route: Route, stage: Int) -> Bool {
 }
 
 pub spec fn Visit.is_at(self, route: Route, stage: Int) -> Bool {
-  @round == route.rounds(@activity, stage + 1)
+  @occurrence == route.times_within(@activity, stage + 1)
     and route.has_at(@first_stage, @activity)
-    and route.rounds(@activity, @first_stage) == 0
+    and route.times_within(@activity, @first_stage) == 0
 }
 
 spec fn is_latest(visit: Visit?, step: Name, route: Route, stages: Int) -> Bool {
   if visit is some(found) {
     found.activity == step and found.is_at(route, stages - 1)
   } else {
-    route.rounds(step, stages) == 0
+    route.times_within(step, stages) == 0
   }
 }
 
@@ -186,8 +192,8 @@ pub spec fn Link.is_in(self, route: Route) -> Bool {
 // Whether this is the first time that the route has either of the link's steps.
 pub spec fn Link.begins_at(self, route: Route, stage: Int) -> Bool {
   @arrives_at(route, stage)
-    and route.rounds(@from, stage) == 1
-    and route.rounds(@to, stage + 1) == 1
+    and route.times_within(@from, stage) == 1
+    and route.times_within(@to, stage + 1) == 1
 }
 
 pub spec fn Link.is_first_pass_of(self, route: Route) -> Bool {
@@ -197,7 +203,7 @@ pub spec fn Link.is_first_pass_of(self, route: Route) -> Bool {
 // Whether the route has the link's second step strictly before it ever has the first.
 pub spec fn Link.is_backward_in(self, route: Route) -> Bool {
   any stage in 0..route.stages.size {
-    route.has_at(stage, @to) and route.rounds(@from, stage + 1) == 0
+    route.has_at(stage, @to) and route.times_within(@from, stage + 1) == 0
   }
 }
 

@@ -1,9 +1,11 @@
-// The names of cases, activities and offices.
+// The names of cases, activities, offices and topics.
 import unicode
 
 const max_name_size = 100
 
-// A name can't hold a space, `=` or `+`, so a reply can use those to separate names.
+// A name can't hold a space, `=`, `+` or `>`. So a reply can use those to separate its fields, a
+// key from its value, the steps of a tie, and the stages of a route. Nor can it hold `*`, which
+// REQUESTS uses for requests that have no topic.
 pub type Name = Text where is_name(it)
 
 fn is_name(text: Str) -> Bool {
@@ -19,5 +21,5 @@ pub fn parse(word: Str) -> Name? { Name.of(unicode.nfc(word)) }
 
 expect parse("søknad_mottatt") == "søknad_mottatt"
 expect parse("a\u{30a}pnet") == "åpnet"
-expect parse(each("", "a b", "a+b", "a=b", "a\u{1b}")) is none
+expect parse(each("", "a b", "a+b", "a=b", "a>b", "*", "a\u{1b}")) is none
 expect parse("x".repeat(100)) is not none and parse("x".repeat(101)) is none

@@ -14,7 +14,7 @@ import ./steps
 import ./topics { Tally }
 import ./variations { Variation }
 import ./waits { Party, Wait }
-import ./workflow { Relation, Step }
+import ./workflow { Relation, StepCounts }
 
 pub fn run(state: State, query: Query, now: Moment) -> List<Text> {
   match query {
@@ -97,8 +97,8 @@ fn position_of(link: Link, positions: Map<Name, Int>) -> (Int, Int) {
   (positions[link.from], positions[link.to])
 }
 
-fn step_line(name: Name, step: Step) -> Text {
-  Step { cases, starts, ends, stands, repeats, .. } = step
+fn step_line(name: Name, step: StepCounts) -> Text {
+  StepCounts { cases, starts, ends, stands, repeats, .. } = step
   "step name={name} cases={cases} starts={starts} ends={ends} stands={stands} repeats={repeats}"
 }
 

@@ -38,7 +38,7 @@ pub fn Stage.text(self) -> Text { @activities.join("+") }
 pub fn Route.text(self) -> Text { @stages.map(stage => stage.text()).join(">") }
 
 // The number of times that a case on this route took the step, in its first `stages` stages.
-pub spec fn Route.rounds(self, step: Name, stages: Int) -> Int {
+pub spec fn Route.times_within(self, step: Name, stages: Int) -> Int {
   range_list(0, stages).count(i => @has_at(i, step))
 }
 
@@ -47,4 +47,4 @@ pub spec fn Route.has_at(self, stage: Int, step: Name) -> Bool {
 }
 
 pub spec fn Route.has_last(self, step: Name) -> Bool { @has_at(@stages.size - 1, step) }
-pub spec fn Route.times_taken(self, step: Name) -> Int { @rounds(step, @stages.size) }
+pub spec fn Route.times_taken(self, step: Name) -> Int { @times_within(step, @stages.size) }

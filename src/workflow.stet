@@ -10,8 +10,8 @@ import ./state { State }
 import ./steps { Steps }
 import ./variations { Group, Variation, cases_where }
 
-// Each field but the last is a number of cases.
-pub data Step {
+// What WORKFLOW says of one step. Each field but the last is a number of cases.
+pub data StepCounts {
   cases: Int = 0,
   starts: Int = 0,         // It was among the first things to happen.
   ends: Int = 0,           // It was among the last, and the case is closed.
@@ -28,7 +28,7 @@ pub type Relation =
 pub data Usage { cases: Int = 0, times: Int = 0 }
 
 pub type Workflow {
-  pub readonly steps: Map<Name, Step> = Map(),
+  pub readonly steps: Map<Name, StepCounts> = Map(),
   pub readonly relations: Map<(Relation, Link), Usage> = Map(),
 
   // For steps that happen in either order, the cases that took each order. It has both directions.
@@ -38,39 +38,39 @@ pub type Workflow {
 // The cases that a workflow leaves out. One that has no opening is never counted as rare.
 pub data LeftOut { no_opening: Int, rare: Int }
 
-// Returns the workflow of the cases that we have from their start, without its rare routes.
+// Returns the workflow of the cases that have their opening, without its rare routes.
 pub fn of(state: State, threshold: Percent) -> (Workflow, LeftOut) {
-  spec whole = state.steps().filter(steps => has_its_start(steps, state.roles()))
+  spec opened = state.steps().filter(steps => has_its_opening(steps, state.roles()))
 
-  // No order is taken from a tie, or from a case whose start is missing. Behind each link that
-  // suggests one is a stored case that we have from its start, in which the second step came
-  // straight after the first, at a strictly later time.
+  // No order is taken from a tie, or from a case whose opening is missing. Behind each link that
+  // suggests one is a stored case that has its opening, in which the second step came straight
+  // after the first, at a strictly later time.
   claim every link: Link {
     if result.0.suggests_order(link) {
       any steps in state.steps() {
-        has_its_start(steps, state.roles()) and went_straight(steps, link)
+        has_its_opening(steps, state.roles()) and went_straight(steps, link)
       }
     }
   }
 
-  // Steps are called parallel only if each order was taken by a case that we have from its start.
+  // Steps are called parallel only if each order was taken by a case that has its opening.
   claim every link, _ in result.0.either_order {
     any steps in state.steps() {
-      has_its_start(steps, state.roles())
+      has_its_opening(steps, state.roles())
         and steps is some(timeline)
         and link.is_first_pass_of(routes.of(timeline))
     }
   }
 
-  // What's rare and what's shown go by all the cases that we have from their start, and no others.
+  // What's rare and what's shown go by all the cases that have their opening, and no others.
   claim before folding.fold(counted, _) {
     every variation: Variation {
-      (counted.counts.get(variation) else 0) == variations.takers(whole, state.roles(), variation)
+      (counted.counts.get(variation) else 0) == variations.takers(opened, state.roles(), variation)
     }
   }
 
-  // Each case whose start is missing is counted as such, and each of the others is shown or rare.
-  claim result.1.no_opening == state.cases.size() - whole.size
+  // Each case whose opening is missing is counted as such, and each other is shown or rare.
+  claim result.1.no_opening == state.cases.size() - opened.size
   claim any folding.fold(_, percent) returned selection {
     percent == threshold
       and result.1.rare == selection.left_out
@@ -83,7 +83,7 @@ pub fn of(state: State, threshold: Percent) -> (Workflow, LeftOut) {
   roles = state.roles()
   needs_opening = roles.is_used(:opens)
   prove every steps in state.steps() {
-    has_its_start(steps, roles)
+    has_its_opening(steps, roles)
       == (not needs_opening
         or (steps is some(timeline) and roles.any_has(timeline.first(), :opens)))
   }
@@ -93,11 +93,11 @@ pub fn of(state: State, threshold: Percent) -> (Workflow, LeftOut) {
     steps => not needs_opening
       or (steps is some(timeline) and roles.any_has(timeline.first(), :opens)),
   )
-  prove census.cases == whole.size
+  prove census.cases == opened.size
   selection = folding.fold(census, threshold)
   prove every group in selection.shown {
     any steps in state.steps() {
-      has_its_start(steps, roles) and variations.variation_of(steps, roles) == group.variation
+      has_its_opening(steps, roles) and variations.variation_of(steps, roles) == group.variation
     }
   } by {
     prove (census.counts.get(group.variation) else 0) > 0
@@ -124,8 +124,8 @@ spec fn went_straight(steps: Steps, link: Link) -> Bool {
   }
 }
 
-// Until staff have marked an activity that opens a case, nothing shows that a start is missing.
-spec fn has_its_start(steps: Steps, roles: Roles) -> Bool {
+// Until staff have marked an activity that opens a case, nothing shows that an opening is missing.
+spec fn has_its_opening(steps: Steps, roles: Roles) -> Bool {
   (steps is some(timeline)
       and timeline.ticks[0].work.any(work => roles.of(work.activity) is :opens))
     or every name: Name { roles.of(name) is not :opens }
@@ -137,7 +137,9 @@ fn discover(groups: [Group]) -> Workflow {
     result.suggests_order(link) == groups.any(group => link.is_in(group.variation.route))
   }
 
-  claim every name: Name { (result.steps.get(name) else Step {}).is_of(groups, name) }
+  claim every name: Name {
+    (result.steps.get(name) else StepCounts {}).is_of(groups, name)
+  }
 
   claim every link: Link {
     result.either_order.has(link) == is_either_order(groups, link)
@@ -154,7 +156,7 @@ fn discover(groups: [Group]) -> Workflow {
   var workflow = Workflow { either_order: find_either_order(groups) }
   for done, group in groups {
     invariant every name: Name {
-      (workflow.steps.get(name) else Step {}).is_of(groups[..done], name)
+      (workflow.steps.get(name) else StepCounts {}).is_of(groups[..done], name)
     }
 
     invariant every key: (Relation, Link) {
@@ -239,7 +241,7 @@ fn add_first_passes(edit counts: Map<Link, Int>, group: Group) {
 }
 
 // Every step of a tie counts alike, and a case has ended only if it's closed beyond doubt.
-spec fn Step.is_of(self, groups: [Group], name: Name) -> Bool {
+spec fn StepCounts.is_of(self, groups: [Group], name: Name) -> Bool {
   @cases == cases_where(groups, it => it.route.times_taken(name) >= 1)
     and @starts == cases_where(groups, it => it.route.has_at(0, name))
     and @ends
@@ -249,7 +251,7 @@ spec fn Step.is_of(self, groups: [Group], name: Name) -> Bool {
     and @repeats == cases_where(groups, it => it.route.times_taken(name) >= 2)
 }
 
-fn add_steps(edit steps: Map<Name, Step>, group: Group) {
+fn add_steps(edit steps: Map<Name, StepCounts>, group: Group) {
   spec route = group.variation.route
 
   claim every name: Name {
@@ -274,14 +276,14 @@ fn add_steps(edit steps: Map<Name, Step>, group: Group) {
 
       prove not route.stages[index].activities[..at].has(visit.activity)
       prove route.has_at(index, visit.activity)
-      prove visit.round == route.rounds(visit.activity, index) + 1
-      edit step = steps.get_or_insert(visit.activity, Step {})
-      if visit.round == 1 {
+      prove visit.occurrence == route.times_within(visit.activity, index) + 1
+      edit step = steps.get_or_insert(visit.activity, StepCounts {})
+      if visit.occurrence == 1 {
         step.cases += group.cases
         step.stages_before += index * group.cases
       }
 
-      if visit.round == 2 { step.repeats += group.cases }
+      if visit.occurrence == 2 { step.repeats += group.cases }
       if index == 0 { step.starts += group.cases }
       if index == stages.size - 1 {
         if is_closed { step.ends += group.cases } else { step.stands += group.cases }
@@ -294,7 +296,7 @@ fn add_steps(edit steps: Map<Name, Step>, group: Group) {
 spec fn shows(route: Route, stage: Int, key: (Relation, Link), is_parallel: Bool) -> Bool {
   (relation, link) = key
   is_rework = if is_parallel {
-    route.rounds(link.to, stage + 1) > route.rounds(link.from, stage)
+    route.times_within(link.to, stage + 1) > route.times_within(link.from, stage)
   } else {
     link.from == link.to or link.is_backward_in(route)
   }
@@ -394,10 +396,10 @@ fn count_relations(route: Route, either_order: Map<Link, Int>) -> Map<(Relation,
   times
 }
 
-// Returns none for a move between parallel steps, unless it begins a new round of them.
+// Returns none for a move between parallel steps, unless it begins to repeat them.
 fn classify(move: Move, is_parallel: Bool) -> Relation? {
   if is_parallel {
-    return if move.to.round > move.from.round { :rework } else { none }
+    return if move.to.occurrence > move.from.occurrence { :rework } else { none }
   }
 
   if move.goes_back() { :rework } else { :next }

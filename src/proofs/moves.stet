@@ -74,7 +74,7 @@ proof fn begins_once(route: Route, link: Link, stages: Int) {
   claim range_list(0, stages).count(stage => link.begins_at(route, stage))
     == Int(any stage in 0..stages { link.begins_at(route, stage) })
   claim range_list(0, stages).count(stage => link.begins_at(route, stage))
-    <= route.rounds(link.to, stages)
+    <= route.times_within(link.to, stages)
 
   if stages > 0 { begins_once(route, link, stages - 1) }
 }

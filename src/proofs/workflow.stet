@@ -2,20 +2,20 @@
 part of workflow
 
 // What a group's first `stages` stages add to a step's counts.
-spec fn share_of(group: Group, name: Name, stages: Int) -> Step {
+spec fn share_of(group: Group, name: Name, stages: Int) -> StepCounts {
   Variation { route, status } = group.variation
   is_last = stages == route.stages.size and route.has_last(name)
-  Step {
-    cases: if route.rounds(name, stages) >= 1 { group.cases } else { 0 },
+  StepCounts {
+    cases: if route.times_within(name, stages) >= 1 { group.cases } else { 0 },
     starts: if stages > 0 and route.has_at(0, name) { group.cases } else { 0 },
     ends: if is_last and status is :completed | :partial { group.cases } else { 0 },
     stands: if is_last and status is :open | :unclear { group.cases } else { 0 },
-    repeats: if route.rounds(name, stages) >= 2 { group.cases } else { 0 },
+    repeats: if route.times_within(name, stages) >= 2 { group.cases } else { 0 },
   }
 }
 
-spec fn has_grown(now: Step?, before: Step?, share: Step) -> Bool {
-  (step, earlier) = (now else Step {}, before else Step {})
+spec fn has_grown(now: StepCounts?, before: StepCounts?, share: StepCounts) -> Bool {
+  (step, earlier) = (now else StepCounts {}, before else StepCounts {})
   step.cases == earlier.cases + share.cases
     and step.starts == earlier.starts + share.starts
     and step.ends == earlier.ends + share.ends
