@@ -5,6 +5,7 @@ import ./state { State }
 import ./status { Status }
 import ./steps { Steps }
 import ./timeline { Timeline }
+import ./walk
 
 pub data Durations {
   completed: List<Duration> = [],
@@ -67,16 +68,10 @@ pub fn measure(state: State, now: Moment) -> Durations {
 
   roles = state.roles()
   var durations = Durations {}
-  for row in state.cases.all() {
-    invariant state.has_walked(durations.cases(), _rest.rows_left())
-    invariant durations.is_of(cases[..durations.cases()], roles, now)
+  for done, case in walk.over(state, roles) {
+    invariant _rest.is_at(done, state) and durations.cases() == done
+    invariant durations.is_of(cases[..done], roles, now)
 
-    spec done = durations.cases()
-    prove state.cases.entries()[done].0 == row.key()
-    prove identical(state.timelines()[done], row.value())
-
-    case = steps.of(row.value(), roles)
-    prove identical(cases[done], case)
     durations.add(case, roles, now)
     prove every wanted: Status {
       with_status(cases[..done + 1], roles, wanted)

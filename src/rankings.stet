@@ -4,6 +4,7 @@ import ./roles { Roles }
 import ./state { State }
 import ./steps { Steps }
 import ./waits { Wait }
+import ./walk
 
 // A wait, with the place that it's counted at.
 data Stop<P: Copy + Owned> { place: P, length: Duration }
@@ -44,21 +45,16 @@ pub fn add_up<P: Key + Copy + Owned>(
 
   roles = state.roles()
   var totals = Map<P, Total>()
-  spec var done = 0
-  for row in state.cases.all() {
-    invariant state.has_walked(done, _rest.rows_left())
+  for done, case in walk.over(state, roles) {
+    invariant _rest.is_at(done, state)
     invariant every place: P {
       (totals.get(place) else Total {}).is_of(cases[..done], place)
     }
 
-    prove state.cases.entries()[done].0 == row.key()
-    prove identical(state.timelines()[done], row.value())
-
-    stops = stops_of(steps.of(row.value(), roles), roles, now, place_of)
+    stops = stops_of(case, roles, now, place_of)
     prove identical(cases[done], stops)
     add_case(edit totals, stops)
     prove cases[..done + 1] == cases[..done] + [cases[done]]
-    spec done += 1
   }
 
   totals
@@ -176,16 +172,11 @@ fn coverage_of<P: Key + Copy + Owned>(
 
   roles = state.roles()
   var coverage = Coverage {}
-  for row in state.cases.all() {
-    invariant state.has_walked(coverage.cases(), _rest.rows_left())
-    invariant coverage.is_of(all[..coverage.cases()])
+  for done, case in walk.over(state, roles) {
+    invariant _rest.is_at(done, state) and coverage.cases() == done
+    invariant coverage.is_of(all[..done])
 
-    spec done = coverage.cases()
-    prove state.cases.entries()[done].0 == row.key()
-    prove identical(state.timelines()[done], row.value())
-
-    stops = stops_of(steps.of(row.value(), roles), roles, now, place_of)
-    coverage.add(stops, listed)
+    coverage.add(stops_of(case, roles, now, place_of), listed)
   }
 
   coverage

@@ -92,13 +92,6 @@ pub spec fn State.timelines(self) -> [Timeline] { @cases.entries().map(entry => 
 // The steps of each of those cases. The reports' claims are about this list.
 pub spec fn State.steps(self) -> [Steps] { @timelines().map(case => steps.of(case, @roles())) }
 
-// Whether a walk over the cases has been through just the first `done` of them.
-pub spec fn State.has_walked(self, done: Int, left: SpecMap<Name, Timeline>) -> Bool {
-  done >= 0
-    and done + left.size() == @cases.size()
-    and every i, entry in @cases.entries() { left.has(entry.0) == (i >= done) }
-}
-
 fn State.is_duplicate(self, case: Name, event: Event) -> Bool {
   claim result == @has_event(case, event)
 

@@ -4,6 +4,7 @@ import ./roles { Roles, Topic }
 import ./rounds { Outcome }
 import ./state { State }
 import ./steps { Steps }
+import ./walk
 
 pub data Tally {
   cases: Int = 0,
@@ -46,18 +47,14 @@ pub fn measure(state: State, now: Moment) -> Tallies {
 
   roles = state.roles()
   var tallies = Tallies {}
-  spec var done = 0
-  for row in state.cases.all() {
-    invariant state.has_walked(done, _rest.rows_left())
+  for done, case_steps in walk.over(state, roles) {
+    invariant _rest.is_at(done, state)
     invariant tallies.asked == cases[..done].count(case => case.size > 0)
     invariant every topic: Topic {
       tally_of(tallies.by_topic, topic).is_of(cases[..done], topic)
     }
 
-    prove state.cases.entries()[done].0 == row.key()
-    prove identical(state.timelines()[done], row.value())
-
-    case = timed_rounds(steps.of(row.value(), roles), roles, now)
+    case = timed_rounds(case_steps, roles, now)
     prove identical(cases[done], case)
     spec before = tallies.by_topic
     if not case.is_empty() { tallies.asked += 1 }
@@ -67,8 +64,6 @@ pub fn measure(state: State, now: Moment) -> Tallies {
     } by {
       one_more_case(cases, done, topic, tally_of(before, topic), tally_of(tallies.by_topic, topic))
     }
-
-    spec done += 1
   }
 
   tallies

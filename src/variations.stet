@@ -4,6 +4,7 @@ import ./routes { Route }
 import ./state { State }
 import ./status { Status }
 import ./steps { Steps }
+import ./walk
 
 pub data Variation { route: Route, status: Status }
 pub data Group { variation: Variation, cases: Int }
@@ -77,22 +78,15 @@ pub fn count_where(state: State, keep: pure fn(Steps) -> Bool) -> Census {
 
   roles = state.roles()
   var census = Census {}
-  spec var done = 0
-  for row in state.cases.all() {
-    invariant state.has_walked(done, _rest.rows_left())
+  for done, case in walk.over(state, roles) {
+    invariant _rest.is_at(done, state)
     invariant census.cases == state.steps()[..done].count(keep)
     invariant every variation: Variation {
       (census.counts.get(variation) else 0)
         == takers(state.steps()[..done].filter(keep), roles, variation)
     }
 
-    prove state.cases.entries()[done].0 == row.key()
-    prove identical(state.timelines()[done], row.value())
-
-    case = steps.of(row.value(), roles)  // This is the slow part, so it's done only once.
-    prove identical(state.steps()[done], case)
     if keep(case) { census.add(variation_of(case, roles)) }
-    spec done += 1
   }
 
   prove every variation, _ in census.counts { takers(kept, roles, variation) > 0 }
