@@ -8,7 +8,7 @@ import ./roles { Roles }
 import ./routes { Route }
 import ./state { State }
 import ./steps { Steps }
-import ./variations { Group, Variation, cases_where }
+import ./variations { Census, Group, Variation, cases_where }
 
 // What WORKFLOW says of one step. Each field but the last is a number of cases.
 pub data StepCounts {
@@ -78,37 +78,45 @@ pub fn of(state: State, threshold: Percent) -> (Workflow, LeftOut) {
         == state.cases.size()
   }
 
-  // A case whose opening is missing may be first seen inside a loop, where going back would look
-  // like going on.
-  roles = state.roles()
-  needs_opening = roles.is_used(:opens)
-  prove every steps in state.steps() {
-    has_its_opening(steps, roles)
-      == (not needs_opening
-        or (steps is some(timeline) and roles.any_has(timeline.first(), :opens)))
-  }
-
-  census = variations.count_where(
-    state,
-    steps => not needs_opening
-      or (steps is some(timeline) and roles.any_has(timeline.first(), :opens)),
-  )
-  prove census.cases == opened.size
+  census = count_opened(state)
   selection = folding.fold(census, threshold)
-  prove every group in selection.shown {
-    any steps in state.steps() {
-      has_its_opening(steps, roles) and variations.variation_of(steps, roles) == group.variation
-    }
-  } by {
-    prove (census.counts.get(group.variation) else 0) > 0
-  }
-
-  prove every steps in state.steps() { route_stands_for(steps, roles) } by {
-    route_matches_case(steps, roles)
-  }
+  proof shown_routes_were_taken(state, census, selection.shown)
 
   left_out = LeftOut { no_opening: state.cases.size() - census.cases, rare: selection.left_out }
   (discover(selection.shown), left_out)
+}
+
+// Counts the variations of just the cases that have their opening. Any other may be first seen
+// inside a loop, where going back would look like going on.
+fn count_opened(state: State) -> Census {
+  spec opened = state.steps().filter(steps => has_its_opening(steps, state.roles()))
+
+  claim result.cases == opened.size
+  claim every variation: Variation {
+    (result.counts.get(variation) else 0) == variations.takers(opened, state.roles(), variation)
+  }
+
+  claim every variation, _ in result.counts { has_opened_case(state, variation) }
+
+  roles = state.roles()
+  needs_opening = roles.is_used(:opens)
+  prove every steps in state.steps() {
+    has_its_opening(steps, roles) == (not needs_opening or was_opened(steps, roles))
+  }
+
+  variations.count_where(state, steps => not needs_opening or was_opened(steps, roles))
+}
+
+// A stored case that has its opening took the variation.
+spec fn has_opened_case(state: State, variation: Variation) -> Bool {
+  any steps in state.steps() {
+    has_its_opening(steps, state.roles())
+      and variations.variation_of(steps, state.roles()) == variation
+  }
+}
+
+fn was_opened(steps: Steps, roles: Roles) -> Bool {
+  steps is some(timeline) and roles.any_has(timeline.first(), :opens)
 }
 
 spec fn Workflow.suggests_order(self, link: Link) -> Bool {

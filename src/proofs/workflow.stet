@@ -93,3 +93,15 @@ spec fn route_stands_for(steps: Steps, roles: Roles) -> Bool {
 }
 
 proof fn route_matches_case(steps: Steps, roles: Roles) { claim route_stands_for(steps, roles) }
+
+// Behind each group that's shown is a stored case that has its opening, and its route is true of
+// it.
+proof fn shown_routes_were_taken(state: State, census: Census, shown: [Group]) {
+  require every variation, _ in census.counts { has_opened_case(state, variation) }
+  require every group in shown { census.counts.get(group.variation) == group.cases }
+
+  claim every group in shown { has_opened_case(state, group.variation) }
+  claim every steps in state.steps() { route_stands_for(steps, state.roles()) } by {
+    route_matches_case(steps, state.roles())
+  }
+}
