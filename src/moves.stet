@@ -31,10 +31,6 @@ pub fn Move.goes_back(self) -> Bool {
 // Returns a list of visits for each stage.
 pub fn visits_of(route: Route) -> List<List<Visit>> {
   claim result.size == route.stages.size
-  claim every i in 0..result.size {
-    every visit in result[i] { route.stages[i].activities.has(visit.activity) }
-  }
-
   claim every i in 0..result.size { are_visits_at(result[i], route, i) }
   claim every i in 0..result.size {
     every step: Name { times_in(result[i], step) == Int(route.has_at(i, step)) }
