@@ -118,6 +118,8 @@ pub fn of(route: Route) -> List<Move> {
   stages = visits_of(route)
   var moves = List<Move>()
   for stage in 1..stages.size {
+    // The prover can find this by itself, but only by a long search.
+    invariant every move in moves { crosses_stages(move, route) }
     invariant every at: Int {
       every link: Link {
         times_made(moves, at, link) == Int(at < stage and link.arrives_at(route, at))

@@ -54,7 +54,6 @@ pub fn add_up<P: Key + Copy + Owned>(
     stops = stops_of(case, roles, now, place_of)
     prove identical(cases[done], stops)
     add_case(edit totals, stops)
-    prove cases[..done + 1] == cases[..done] + [cases[done]]
   }
 
   totals

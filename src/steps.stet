@@ -14,6 +14,8 @@ pub fn of(take case: Timeline, roles: Roles) -> Steps {
   claim every event: Event { has_step(result, event) == is_step(old case, roles, event) }
 
   var steps = try case.only(work => roles.of(work.activity) is not :aside)
+
+  // What's set aside has no say in which closing is final, so the search can do without it.
   prove every closing: Event {
     is_final_closing(old case, roles, closing) == is_final_closing(steps, roles, closing)
   }

@@ -52,10 +52,9 @@ pub Walk is Iterator {
     spec done = @done()
     row = try @rows.next()
 
-    // The store says only that this is the least key that's left. These steps find its position in
-    // the table, first by its key and then for its value.
+    // The store says only that this is the least key that's left. This finds its position in the
+    // table, from which its value follows.
     prove @table.entries()[done].0 == row.key()
-    prove identical(@table.entries()[done].1, row.value())
 
     some(steps.of(row.value(), @roles))
   }
