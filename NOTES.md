@@ -40,8 +40,6 @@ None.
 - Two events are the same if their case, activity, office and instant are. Times are kept to the
   microsecond, so events that are closer than that can tie. All of a leap second is kept as
   23:59:59.999999 UTC.
-- An event that's more than five minutes ahead of the server's clock is refused, so that a planned
-  closing can't complete an open case.
 - A new event from before 1971 gets `ERR too_old` even if the disk or memory is full, or its batch
   can't be saved.
 - Once the disk has had no room for one event of a batch by itself, the batch's later new events get
